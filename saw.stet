@@ -1,0 +1,1 @@
+// Tells a lumberyard's sawyer what to cut next.
