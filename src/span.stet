@@ -1,0 +1,38 @@
+// Lengths and stretches of wood, in whole units of the caller's choosing.
+
+pub type Length = Int where it >= 1
+pub type Distance = Int where it >= 0
+
+// The wood from `start` up to `end`. Two spans that only touch share no wood.
+pub data Span { start: Distance, end: Distance } where start <= end
+
+pub fn Span.length(self) -> Distance { @end - @start }
+
+pub fn Span.contains(self, other: Span) -> Bool { @start <= other.start and other.end <= @end }
+
+pub fn Span.avoids(self, other: Span) -> Bool { @end <= other.start or other.end <= @start }
+
+// Returns the stretches of this span that lie between the flaws, in order. The flaws may be in any
+// order, overlap each other, or lie outside the span.
+pub fn Span.clear_runs(self, flaws: [Span]) -> List<Span> {
+  claim every run in result { @contains(run) and run.start < run.end }
+  claim every run in result {
+    every flaw in flaws { run.avoids(flaw) }
+  }
+
+  in_order = flaws.sorted_by(flaw => flaw.start)
+  var runs = List<Span>(), start = @start
+  for at, flaw in in_order {
+    invariant every passed in in_order[..at] { passed.end <= start }
+    invariant every run in runs {
+      every other in in_order { run.avoids(other) }
+    }
+
+    end = min(flaw.start, @end)
+    if start < end { runs.push(Span { start, end }) }
+    start = max(start, flaw.end)
+  }
+
+  if start < @end { runs.push(Span { start, end: @end }) }
+  runs
+}
