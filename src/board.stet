@@ -1,0 +1,132 @@
+// One board, and what has become of every part of it. The spans that its methods take and return
+// are measured along a part, from the end that has its label. Those that it stores are measured
+// along the original board, so a flaw stays put however the board is cut.
+
+import ./span { Distance, Length, Span }
+
+// The counter's code for a species, grade and cross-section. Only equal codes are interchangeable.
+pub type Material = Int
+
+// Names a line of an order, by its index in the lines that were placed.
+pub data LineId { order: Int, index: Int }
+
+// Where a part of a board belongs.
+pub type Place = rack | scrap | customer(LineId)
+
+// Where a board's length has gone. The last four add up to the first.
+pub data Ledger { original: Int, pieces: Int, blade_loss: Int, scrap: Int, remainder: Int }
+
+pub data Part { span: Span, place: Place } where span.start < span.end
+
+pub type Board {
+  pub readonly material: Material,
+  pub readonly length: Length,
+  // A part's number is never used again once it's cut, so an old label can't name the wrong wood.
+  pub readonly parts: Map<Int, Part>,
+  last_part: Int = 1,
+  pub readonly flaws: List<Span> = [],
+  blade_loss: Distance = 0,
+}
+  // **Every board adds up,** and no wood is counted twice.
+  claim @parts.values().sum(part => part.span.length()) + @blade_loss == @length
+  claim every number, part in @parts { number <= @last_part and part.span.end <= @length }
+  claim every number, part in @parts {
+    every other_number, other in @parts { number == other_number or part.span.avoids(other.span) }
+  }
+  // **No customer's piece includes a reported flaw.**
+  claim every _, part in @parts {
+    if part.place is :customer(_) {
+      every flaw in @flaws { flaw.end <= part.span.start or part.span.end <= flaw.start }
+    }
+  }
+
+// Returns a board that's on the rack, as part 1.
+pub fn Board.new(material: Material, length: Length) -> Board {
+  var parts = Map<Int, Part>()
+  parts[1] = Part { span: Span { start: 0, end: length }, place: :rack }
+  Board { material, length, parts }
+}
+
+pub fn Board.ledger(self) -> Ledger {
+  claim result.original == @length
+  claim result.pieces + result.blade_loss + result.scrap + result.remainder == @length
+
+  parts = @parts.values()
+  var pieces = 0, scrap = 0, remainder = 0
+  for at, part in parts {
+    invariant pieces + scrap + remainder == parts[..at].sum(counted => counted.span.length())
+
+    match part.place {
+      :customer(_) => pieces += part.span.length()
+      :scrap => scrap += part.span.length()
+      :rack => remainder += part.span.length()
+    }
+  }
+
+  Ledger { original: @length, pieces, blade_loss: @blade_loss, scrap, remainder }
+}
+
+pub fn Board.has_span(self, number: Int, span: Span) -> Bool {
+  @parts.get(number) is some(part) and span.end <= part.span.length()
+}
+
+// Returns whether the part reaches over this span, and has no flaw there.
+pub fn Board.is_clear(self, number: Int, span: Span) -> Bool {
+  if not @has_span(number, span) { return false }
+  along_board = @parts[number].along_board(span)
+  @flaws.all(flaw => flaw.avoids(along_board))
+}
+
+pub fn Board.clear_runs(self, number: Int) -> List<Span> {
+  proved require @parts.has(number)
+  claim every run in result { @is_clear(number, run) }
+
+  span = @parts[number].span
+  span.clear_runs(@flaws)
+    .map(run => Span { start: run.start - span.start, end: run.end - span.start })
+}
+
+// Turns a span of a part into sawdust. Returns the numbers of the wood before the blade and after
+// it, where there is any, and leaves both on the rack.
+pub fn Board.cut(edit self, number: Int, blade: Span) -> (Int?, Int?) {
+  proved require @has_span(number, blade) and @parts[number].place is :rack
+
+  part = @parts[number]
+  lost = part.along_board(blade)
+  @parts.swap_remove(number)
+  @blade_loss += lost.length()
+  front = add_part(edit @parts, edit @last_part, Span { start: part.span.start, end: lost.start })
+  rest = add_part(edit @parts, edit @last_part, Span { start: lost.end, end: part.span.end })
+  (front, rest)
+}
+
+fn add_part(edit parts: Map<Int, Part>, edit last_part: Int, span: Span) -> Int? {
+  if span.length() == 0 { return none }
+  last_part += 1
+  parts[last_part] = Part { span, place: :rack }
+  last_part
+}
+
+pub fn Board.send(edit self, number: Int, place: Place) {
+  proved require @parts.has(number)
+  proved require if place is :customer(_) {
+    @is_clear(number, Span { start: 0, end: @parts[number].span.length() })
+  }
+
+  @parts[number].place = place
+}
+
+// Records a flaw in a part. If that part was a customer's piece, it goes back on the rack.
+pub fn Board.add_flaw(edit self, number: Int, flaw: Span) {
+  proved require @has_span(number, flaw)
+
+  edit part = @parts[number]
+  if part.place is :customer(_) { part.place = :rack }
+  @flaws.push_unique(part.along_board(flaw))
+}
+
+fn Part.along_board(self, span: Span) -> Span {
+  proved require span.end <= @span.length()
+
+  Span { start: @span.start + span.start, end: @span.start + span.end }
+}
