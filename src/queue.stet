@@ -1,0 +1,107 @@
+// The orders, what each is still owed, and whose turn it may be.
+
+import ./board { LineId, Material }
+import ./span { Length }
+
+pub type Count = Int where it >= 0
+
+// A line of an order, and how many of its pieces are still to be cut.
+pub data OwedLine { material: Material, length: Length, owed: Count }
+
+pub data Order {
+  lines: List<OwedLine>,
+  // How many pieces have gone to later orders while this one waited.
+  times_overtaken: Count = 0,
+  is_canceled: Bool = false,
+}
+
+pub fn Order.is_waiting(self) -> Bool { not @is_canceled and @lines.any(line => line.owed > 0) }
+
+// Pieces that an order is waiting for.
+pub data Want { line: LineId, material: Material, length: Length, count: Count }
+
+// Orders are numbered from 1 as they arrive. One that's complete keeps its place, since a flaw in
+// one of its pieces makes it wait again.
+pub type Queue { pub readonly max_overtakes: Count, pub readonly orders: List<Order> = [] }
+  // **An order is overtaken only a set number of times.**
+  claim every order in @orders { order.times_overtaken <= @max_overtakes }
+  claim every method {
+    @max_overtakes == old @max_overtakes and @orders.size >= old @orders.size
+  }
+  claim every method except [serve] {
+    every at, order in old @orders { @orders[at].times_overtaken == order.times_overtaken }
+  }
+
+pub fn Queue.new(max_overtakes: Count) -> Queue { Queue { max_overtakes } }
+
+pub fn Queue.has_order(self, number: Int) -> Bool { 1 <= number <= @orders.size }
+
+pub fn Queue.has_line(self, id: LineId) -> Bool {
+  @has_order(id.order) and 0 <= id.index < @orders[id.order - 1].lines.size
+}
+
+pub fn Queue.line(self, id: LineId) -> OwedLine {
+  proved require @has_line(id)
+
+  @orders[id.order - 1].lines[id.index]
+}
+
+// Puts an order at the back, and returns its number.
+pub fn Queue.add(edit self, take lines: List<OwedLine>) -> Int {
+  @orders.push(Order { lines })
+  @orders.size
+}
+
+pub fn Queue.cancel(edit self, number: Int) {
+  proved require @has_order(number)
+
+  @orders[number - 1].is_canceled = true
+}
+
+// Returns all that's owed, with the oldest order first, and each order's longest pieces first.
+pub fn Queue.wants(self) -> List<Want> {
+  var wants = List<Want>()
+  for at, order in @orders {
+    if order.is_canceled { continue }
+    for index, line in order.lines {
+      if line.owed == 0 { continue }
+      id = LineId { order: at + 1, index }
+      wants.push(Want { line: id, material: line.material, length: line.length, count: line.owed })
+    }
+  }
+
+  wants.sorted_by(want => (want.line.order, -want.length))
+}
+
+// Returns whether this line is owed `count` pieces, and can have them now without any earlier order
+// being overtaken too often.
+pub fn Queue.may_serve(self, id: LineId, count: Count = 1) -> Bool {
+  if not @has_line(id) or @orders[id.order - 1].is_canceled { return false }
+
+  @line(id).owed >= count and @orders[..id.order - 1].all(earlier => {
+    count <= @max_overtakes - earlier.times_overtaken or not earlier.is_waiting()
+  })
+}
+
+// Records that a line got one of its pieces.
+pub fn Queue.serve(edit self, id: LineId) {
+  proved require @may_serve(id)
+  claim @line(id).owed == (old self).line(id).owed - 1
+  claim every at, order in old @orders {
+    is_overtaken = at + 1 < id.order and order.is_waiting()
+    @orders[at].times_overtaken == order.times_overtaken + if is_overtaken { 1 } else { 0 }
+  }
+
+  for edit earlier in @orders[..id.order - 1] {
+    if earlier.is_waiting() { earlier.times_overtaken += 1 }
+  }
+
+  @orders[id.order - 1].lines[id.index].owed -= 1
+}
+
+// Records that one of a line's pieces was taken back.
+pub fn Queue.owe_again(edit self, id: LineId) {
+  proved require @has_line(id)
+
+  @orders[id.order - 1].lines[id.index].owed += 1
+}

@@ -1,0 +1,32 @@
+fn owed(length: Length, count: Count) -> OwedLine { OwedLine { material: 1, length, owed: count } }
+
+fn first_line(order: Int) -> LineId { LineId { order, index: 0 } }
+
+test "wants come by arrival, and then longest first" {
+  var queue = Queue.new(2)
+  for lines in [[owed(300, 1), owed(500, 1)], [owed(900, 1), owed(100, 1)]] { _ = queue.add(lines) }
+  expect queue.wants().map(want => want.length) == [500, 300, 900, 100]
+}
+
+test "an order at its limit holds later ones back until it's served or canceled" {
+  var queue = Queue.new(2)
+  for count in [1, 1, 5] { _ = queue.add([owed(600, count)]) }
+  expect queue.may_serve(first_line(3), 2) and not queue.may_serve(first_line(3), 3)
+
+  queue.serve(first_line(3))
+  queue.serve(first_line(2))
+  expect queue.orders.map(order => order.times_overtaken) == [2, 1, 0]
+  expect queue.may_serve(first_line(1)) and not queue.may_serve(first_line(3))
+
+  if each(true, false) { queue.serve(first_line(1)) } else { queue.cancel(1) }
+  expect queue.may_serve(first_line(3), 4) and not queue.may_serve(first_line(1))
+}
+
+test "an order that waits again keeps its place and its count" {
+  var queue = Queue.new(1)
+  for count in [1, 5] { _ = queue.add([owed(600, count)]) }
+  for order in [2, 1, 2] { queue.serve(first_line(order)) }
+  queue.owe_again(first_line(1))
+  expect queue.orders[0].times_overtaken == 1
+  expect queue.may_serve(first_line(1)) and not queue.may_serve(first_line(2))
+}
