@@ -52,9 +52,11 @@ pub fn Board.ledger(self) -> Ledger {
   claim result.pieces + result.blade_loss + result.scrap + result.remainder == @length
 
   parts = @parts.values()
-  var pieces = 0, scrap = 0, remainder = 0
+  var pieces: Distance = 0, scrap: Distance = 0, remainder: Distance = 0
   for at, part in parts {
     invariant pieces + scrap + remainder == parts[..at].sum(counted => counted.span.length())
+
+    prove parts[..at + 1].sum(counted => counted.span.length()) <= @length
 
     match part.place {
       :customer(_) => pieces += part.span.length()

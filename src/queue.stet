@@ -103,5 +103,6 @@ pub fn Queue.serve(edit self, id: LineId) {
 pub fn Queue.owe_again(edit self, id: LineId) {
   proved require @has_line(id)
 
-  @orders[id.order - 1].lines[id.index].owed += 1
+  edit line = @orders[id.order - 1].lines[id.index]
+  line.owed = line.owed.checked_add(1) else panic("a line is never owed more than was ordered")
 }

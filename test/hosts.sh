@@ -1,0 +1,13 @@
+#!/bin/sh
+# Builds the library for C, and runs the C programs against it. It starts in the package's folder.
+set -e
+
+stet build --lib c saw.stet -o dist/c
+
+compile() {
+  cc -std=gnu11 -O1 -Wall -Wextra -Werror -iquote dist/c "hosts/c/$1.c" \
+    dist/c/saw_rt.c dist/c/libsaw.a -pthread -o "dist/$1"
+}
+
+compile api_test
+dist/api_test
