@@ -5,9 +5,11 @@
 // which is why the exports take plain numbers, and refuse bad ones with a Problem.
 must only panic explicitly
 
-import ./src/board { Ledger, Material }
-import ./src/queue { Count, Order, OwedLine, Queue }
-import ./src/span { Distance, Length }
+import ./src/board { Ledger, LineId, Material }
+import ./src/call { Action, Call, Piece }
+import ./src/planner
+import ./src/queue { Count, Order, OwedLine, Queue, Want }
+import ./src/span { Distance, Length, Span }
 import ./src/stock { Label, Stock, Tag }
 
 // Every length is in one unit of your choosing, such as millimeters or 32nds of an inch.
@@ -24,6 +26,23 @@ pub data Settings {
 // Asks for `count` pieces of one material and length.
 pub data Line { material: Material, length: Int, count: Int }
 
+pub type Next =
+  | call(Call)
+  // Nothing can be cut until there's wood for this line, or its order is canceled.
+  | needs_wood(Want)
+  // No order is waiting.
+  | idle
+
+// What a finished call left on the bench. Put each label on the end that's toward the stop.
+pub data Outcome {
+  // The wood on the stop's side of the blade, or all of it if there was no cut.
+  front: Label?,
+  // The wood on the far side of the blade.
+  rest: Label?,
+  // Whether `front` is the last piece that its order was waiting for.
+  completes_order: Bool,
+}
+
 // Why a report was refused. A refusal changes nothing.
 pub table Problem | description: Str {
   bad_settings    | "kerf and max_overtakes must be at least 0, and min_offcut at least 1"
@@ -34,13 +53,25 @@ pub table Problem | description: Str {
   unknown_tag     | "no wood has that tag now"
   unknown_order   | "there is no such order"
   not_waiting     | "that order is already complete or canceled"
+  closed_call     | "that call is not open"
 }
 
 // Returns a message for the screen. There's nothing to free.
 export fn Problem.message(self) -> Str { @description }
 
 // One saw, with its wood and its orders.
-pub type Yard { kerf: Distance, min_offcut: Length, queue: Queue, stock: Stock }
+pub type Yard {
+  kerf: Distance,
+  min_offcut: Length,
+  queue: Queue,
+  stock: Stock,
+  // This is none while we can't know where the length stop is.
+  stop: Length? = none,
+  // The calls made since one was last finished. The newest is the one on the screen, but the sawyer
+  // may have been partway through an older one when it was revised.
+  open_calls: List<Call> = [],
+  last_call: Size = 0,
+}
 
 export fn Yard.new(settings: Settings) -> Yard fails Problem {
   claim succeeds
@@ -76,6 +107,57 @@ export fn Yard.cancel_order(edit self, number: Int) fails Problem {
   @queue.cancel(number)
 }
 
+// Says what the sawyer should do now. Ask after every report. The sawyer may already be at work on
+// a call, so it stays the same, with the same number, unless a report has made it wrong.
+export fn Yard.next(edit self) -> Next {
+  if @open_calls.last() is some(call) and @is_still_right(call) { return :call(call) }
+
+  if planner.choose(@queue, @stock.runs()) is some(choice) {
+    piece = Piece { line: choice.want.line, length: choice.want.length }
+    action = Action.toward(piece, choice.run.wood, choice.run.span.start)
+    return :call(@open_call(choice.run.wood, action))
+  }
+
+  wants = @queue.wants()
+  if @stock.rack().first_where(wood => not @is_worth_racking(wood, wants)) is some(useless) {
+    return :call(@open_call(useless, :discard))
+  }
+
+  holding_up = wants.first_where(want => @queue.is_at_limit(want.line.order))
+  if (holding_up else wants.first()) is some(want) { :needs_wood(want) } else { :idle }
+}
+
+// Reports that a call was carried out, and returns where the wood goes. That may be a call that has
+// since been revised. If so, its piece only goes to the customer if it's still right for them.
+export fn Yard.finish(edit self, number: Int) -> Outcome fails Problem {
+  claim if fails { identical(self, old self) }
+
+  call = @open_calls.first_where(open => open.number == number) else fail :closed_call
+  if not @is_on_rack(call.wood) { fail :closed_call }
+  @open_calls.clear()
+  if call.action is :cut(piece) and number == @last_call { @stop = piece.length }
+
+  (front, rest) = match call.blade(@kerf) {
+    some(blade) => @stock.cut(call.wood.tag, blade)
+    none => (some(call.wood.tag), none)
+  }
+
+  var completes_order = false
+  match call.action {
+    :cut(piece) | :hand_over(piece) => {
+      if front is some(tag) { completes_order = @offer(tag, piece.line) }
+    }
+    :discard => @stock.scrap(call.wood.tag)
+    :trim(_) => {}
+  }
+
+  Outcome {
+    front: front.map(tag => @put_away(tag)),
+    rest: rest.map(tag => @put_away(tag)),
+    completes_order,
+  }
+}
+
 export fn Yard.order(self, number: Int) -> Order fails Problem {
   if not @queue.has_order(number) { fail :unknown_order }
   @queue.orders[number - 1]
@@ -97,6 +179,59 @@ export fn Yard.ledger(self, board: Int) -> Ledger fails Problem {
 
   if not @stock.has_board(board) { fail :unknown_board }
   @stock.boards[board - 1].ledger()
+}
+
+fn Yard.open_call(edit self, wood: Label, action: Action) -> Call {
+  moves_stop = action is :cut(piece) and @stop != piece.length
+  if moves_stop { @stop = none }
+  @last_call += 1
+  call = Call { number: @last_call, wood, action, moves_stop }
+  @open_calls.push(call)
+  call
+}
+
+fn Yard.is_on_rack(self, wood: Label) -> Bool {
+  wood.place is :rack and @stock.label(wood.tag) == wood
+}
+
+fn Yard.is_still_right(self, call: Call) -> Bool {
+  if not @is_on_rack(call.wood) { return false }
+  match call.goal() {
+    some((line, span)) => @may_give(call.wood, span, line)
+    none => not @is_worth_racking(call.wood, @queue.wants())
+  }
+}
+
+// Returns whether this span of wood is what the line ordered, and it may be that order's turn.
+fn Yard.may_give(self, wood: Label, span: Span, line: LineId) -> Bool {
+  @queue.may_serve(line)
+    and @queue.line(line).material == wood.material
+    and @queue.line(line).length == span.length()
+    and @stock.is_clear(wood.tag, span)
+}
+
+// Gives the wood to the line if it may have it. Returns whether that completed the order.
+fn Yard.offer(edit self, tag: Tag, line: LineId) -> Bool {
+  wood = @stock.label(tag) else panic("the wood on the bench has a label")
+  if not @may_give(wood, Span { start: 0, end: wood.length }, line) { return false }
+  @stock.give(tag, line)
+  @queue.serve(line)
+  not @queue.orders[line.order - 1].is_waiting()
+}
+
+// Scraps wood that isn't a customer's and isn't worth racking. Returns its label either way.
+fn Yard.put_away(edit self, tag: Tag) -> Label {
+  wood = @stock.label(tag) else panic("the wood on the bench has a label")
+  if wood.place is not :rack or @is_worth_racking(wood, @queue.wants()) { return wood }
+  @stock.scrap(tag)
+  Label { ..wood, place: :scrap }
+}
+
+fn Yard.is_worth_racking(self, wood: Label, wants: [Want]) -> Bool {
+  proved require @is_on_rack(wood)
+
+  clear = @stock.longest_clear(wood.tag)
+  clear >= @min_offcut or wants.any(want => want.material == wood.material and want.length <= clear)
 }
 
 fn checked_length(length: Int) -> Length { Length.of(length) else fail Problem.bad_length }

@@ -12,6 +12,44 @@ fn pieces(length: Int, count: Int = 1) -> Line { Line { material: pine, length, 
 
 fn tag(board: Int, part: Int = 1) -> Tag { Tag { board, part } }
 
+fn Yard.call(edit self) -> Call {
+  :call(call) = @next() else panic("expected a call")
+  call
+}
+
+fn describe_call(call: Call) -> Text {
+  wood = "{call.wood.tag.board}.{call.wood.tag.part}"
+  verb = if call.moves_stop { "set and cut" } else { "cut" }
+  match call.action {
+    :cut(piece) => "{verb} {piece.length} from {wood}"
+    :trim(trim) => "trim {wood} at {trim.mark}"
+    :hand_over(_) => "hand over {wood}"
+    :discard => "discard {wood}"
+  }
+}
+
+fn describe_label(label: Label) -> Text {
+  match label.place {
+    :customer(line) => "{label.length} to order {line.order}"
+    :rack => "rack {label.length}"
+    :scrap => "scrap {label.length}"
+  }
+}
+
+fn describe(outcome: Outcome) -> Text {
+  [outcome.front, outcome.rest].filter_map(label => describe_label(try label)).join(", ")
+}
+
+// Carries out calls until there are no more, and returns a line for each.
+fn Yard.work(edit self) -> List<Text> {
+  var log = List<Text>()
+  while @next() is :call(call) {
+    log.push("{describe_call(call)}: {describe(@finish(call.number))}")
+  }
+
+  log
+}
+
 test "a new board is all remainder" {
   yard = yard_with([2400])
   label = Label { tag: tag(1), material: pine, length: 2400, place: :rack }
@@ -44,4 +82,78 @@ test "numbers that make no sense are refused" {
   expect yard.ledger(unknown) fails :unknown_board
   expect yard.label(each(tag(unknown), tag(1, unknown))) fails :unknown_tag
   expect yard.cancel_order(unknown) fails :unknown_order
+}
+
+test "long remainders are racked and used, and short ones are scrapped" {
+  var yard = yard_with([2400, 2400])
+  _ = yard.place_order([pieces(400), pieces(900, 2)])
+  expect yard.work() == [
+    "set and cut 900 from 1.1: 900 to order 1, rack 1497",
+    "cut 900 from 1.3: 900 to order 1, rack 594",
+    "set and cut 400 from 1.5: 400 to order 1, scrap 191",
+  ]
+  expect yard.next() == :idle
+  expect yard.ledger(1)
+    == Ledger { original: 2400, pieces: 2200, blade_loss: 9, scrap: 191, remainder: 0 }
+}
+
+fn cut_600_from(length: Int) -> Text {
+  var yard = yard_with([length])
+  _ = yard.place_order([pieces(600)])
+  "{yard.work().join("; ")}; lose {yard.ledger(1).blade_loss}"
+}
+
+test cut_600_from {
+  600 => "hand over 1.1: 600 to order 1; lose 0"
+  601 => "set and cut 600 from 1.1: 600 to order 1; lose 1"
+  603 => "set and cut 600 from 1.1: 600 to order 1; lose 3"
+  604 => "set and cut 600 from 1.1: 600 to order 1, scrap 1; lose 3"
+  902 => "set and cut 600 from 1.1: 600 to order 1, scrap 299; lose 3"
+  903 => "set and cut 600 from 1.1: 600 to order 1, rack 300; lose 3"
+}
+
+test "a call stands while wood and customers arrive, and is finished only once" {
+  var yard = yard_with([2400])
+  _ = yard.place_order([pieces(600, 2)])
+  call = yard.call()
+  _ = yard.add_board(pine, 600)
+  _ = yard.place_order([pieces(2400)])
+  expect yard.call() == call
+  expect yard.finish(call.number + 1) fails :closed_call
+  expect not yard.finish(call.number).completes_order
+
+  second = yard.call()
+  expect yard.finish(call.number) fails :closed_call
+  expect yard.finish(second.number).completes_order
+}
+
+test "a short remainder is racked for a waiting order, and discarded if that's canceled" {
+  var yard = yard_with([1000])
+  for length in [800, 150] { _ = yard.place_order([pieces(length)]) }
+  expect describe(yard.finish(yard.call().number)) == "800 to order 1, rack 197"
+  yard.cancel_order(2)
+  expect yard.work() == ["discard 1.3: scrap 197"]
+}
+
+test "a cut that was under way when its order was canceled goes on the rack" {
+  var yard = yard_with([2400])
+  for length in [600, 900] { _ = yard.place_order([pieces(length)]) }
+  under_way = yard.call()
+  yard.cancel_order(1)
+  revised = yard.call()
+  expect describe(yard.finish(under_way.number)) == "rack 600, rack 1797"
+  expect yard.finish(revised.number) fails :closed_call
+  expect yard.work() == ["set and cut 900 from 1.3: 900 to order 2, rack 894"]
+}
+
+test "an order with no wood is overtaken up to the limit, and then holds up the saw" {
+  var yard = yard_with([2400])
+  _ = yard.place_order([Line { material: oak, length: 500, count: 1 }])
+  _ = yard.place_order([pieces(600, 3)])
+  expect yard.work().size == 2
+  expect yard.next() is :needs_wood(want) and want.line.order == 1 and want.material == oak
+
+  _ = yard.add_board(oak, 500)
+  expect yard.work()
+    == ["hand over 2.1: 500 to order 1", "cut 600 from 1.5: 600 to order 2, rack 591"]
 }

@@ -46,6 +46,10 @@ pub fn Queue.line(self, id: LineId) -> OwedLine {
   @orders[id.order - 1].lines[id.index]
 }
 
+pub fn Queue.is_at_limit(self, number: Int) -> Bool {
+  @has_order(number) and @orders[number - 1].times_overtaken == @max_overtakes
+}
+
 // Puts an order at the back, and returns its number.
 pub fn Queue.add(edit self, take lines: List<OwedLine>) -> Int {
   @orders.push(Order { lines })

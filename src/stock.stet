@@ -1,13 +1,16 @@
 // All of the yard's boards, and the labels by which people know their parts.
 
-import ./board { Board, Material, Place }
-import ./span { Length }
+import ./board { Board, LineId, Material, Place }
+import ./span { Distance, Length, Span }
 
 // Names one length of wood. Boards are numbered from 1, and one that hasn't been cut is part 1.
 pub data Tag { board: Int, part: Int }
 
 // What to print for a length of wood, and where to put it.
 pub data Label { tag: Tag, material: Material, length: Length, place: Place }
+
+// A stretch of racked wood that has no flaw, measured from the labeled end.
+pub data Run { wood: Label, span: Span }
 
 pub type Stock { pub readonly boards: List<Board> = [] }
 
@@ -43,4 +46,50 @@ pub fn Stock.rack(self) -> List<Label> {
   }
 
   rack
+}
+
+pub fn Stock.is_clear(self, tag: Tag, span: Span) -> Bool {
+  @has_board(tag.board) and @boards[tag.board - 1].is_clear(tag.part, span)
+}
+
+// Returns all of the wood that pieces can be cut from.
+pub fn Stock.runs(self) -> List<Run> {
+  var runs = List<Run>()
+  for wood in @rack() {
+    for span in @clear_spans(wood.tag) { runs.push(Run { wood, span }) }
+  }
+
+  runs
+}
+
+pub fn Stock.longest_clear(self, tag: Tag) -> Distance {
+  proved require @label(tag) is not none
+
+  @clear_spans(tag).map(span => span.length()).max() else 0
+}
+
+fn Stock.clear_spans(self, tag: Tag) -> List<Span> {
+  proved require @label(tag) is not none
+
+  @boards[tag.board - 1].clear_runs(tag.part)
+}
+
+// Returns the new tags of the wood before the blade and after it, where there is any.
+pub fn Stock.cut(edit self, tag: Tag, blade: Span) -> (Tag?, Tag?) {
+  proved require @label(tag) is some(wood) and wood.place is :rack and blade.end <= wood.length
+
+  (front, rest) = @boards[tag.board - 1].cut(tag.part, blade)
+  (front.map(part => Tag { ..tag, part }), rest.map(part => Tag { ..tag, part }))
+}
+
+pub fn Stock.give(edit self, tag: Tag, line: LineId) {
+  proved require @label(tag) is some(wood) and @is_clear(tag, Span { start: 0, end: wood.length })
+
+  @boards[tag.board - 1].send(tag.part, :customer(line))
+}
+
+pub fn Stock.scrap(edit self, tag: Tag) {
+  proved require @label(tag) is not none
+
+  @boards[tag.board - 1].send(tag.part, :scrap)
 }
