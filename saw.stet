@@ -48,6 +48,7 @@ pub table Problem | description: Str {
   bad_settings    | "kerf and max_overtakes must be at least 0, and min_offcut at least 1"
   bad_length      | "a length must be at least 1"
   bad_count       | "a line must ask for at least one piece"
+  bad_flaw        | "a flaw must start before it ends, and lie within the wood"
   empty_order     | "an order must have at least one line"
   unknown_board   | "there is no such board"
   unknown_tag     | "no wood has that tag now"
@@ -156,6 +157,36 @@ export fn Yard.finish(edit self, number: Int) -> Outcome fails Problem {
     rest: rest.map(tag => @put_away(tag)),
     completes_order,
   }
+}
+
+// Reports a split or other flaw from `start` up to `end`, measured from the labeled end, and
+// returns where that wood goes now. A customer's piece is taken back, and their order is owed
+// another. To write off wood that's lost or warped, report its whole length.
+export fn Yard.report_flaw(edit self, tag: Tag, start: Int, end: Int) -> Label fails Problem {
+  claim succeeds == ((old @stock).label(tag) is some(found) and 0 <= start < end <= found.length)
+  claim if fails { identical(self, old self) }
+  claim if succeeds { result.place is not :customer(_) }
+
+  // The board's record has the flaw just where it was reported.
+  claim if succeeds {
+    offset = (old @stock).boards[tag.board - 1].parts[tag.part].span.start
+    any flaw in @stock.boards[tag.board - 1].flaws {
+      flaw.start == offset + start and flaw.end == offset + end
+    }
+  }
+
+  wood = @label(tag)
+  if not 0 <= start < end <= wood.length { fail :bad_flaw }
+  @stock.add_flaw(tag, Span { start, end })
+  if wood.place is :customer(line) { @queue.owe_again(line) }
+  @put_away(tag)
+}
+
+// Returns the waiting lines for which no wood on the rack would give even one piece, so that the
+// counter can act before they hold up the saw.
+export fn Yard.shortages(self) -> List<Want> {
+  runs = @stock.runs()
+  @queue.wants().filter(want => not runs.any(run => planner.fits(want, run)))
 }
 
 export fn Yard.order(self, number: Int) -> Order fails Problem {

@@ -157,3 +157,79 @@ test "an order with no wood is overtaken up to the limit, and then holds up the 
   expect yard.work()
     == ["hand over 2.1: 500 to order 1", "cut 600 from 1.5: 600 to order 2, rack 591"]
 }
+
+test "a split in the called piece is trimmed off, with the blade in the bad wood" {
+  var yard = yard_with([2400])
+  _ = yard.place_order([pieces(1200)])
+  expect describe_call(yard.call()) == "set and cut 1200 from 1.1"
+  expect yard.report_flaw(tag(1), 500, 620).place == :rack
+  expect yard.work() == [
+    "trim 1.1 at 620: rack 617, rack 1780",
+    "set and cut 1200 from 1.3: 1200 to order 1, rack 577",
+  ]
+}
+
+test "a split that leaves no room moves the call to another board" {
+  var yard = yard_with([2000, 2400])
+  _ = yard.place_order([pieces(1900)])
+  expect yard.call().wood.tag == tag(1)
+  _ = yard.report_flaw(tag(1), 1899, 1900)
+  expect yard.work() == ["set and cut 1900 from 2.1: 1900 to order 1, rack 497"]
+}
+
+test "a split just past the piece leaves the call alone, and spoils the remainder" {
+  var yard = yard_with([1500])
+  _ = yard.place_order([pieces(1000)])
+  call = yard.call()
+  _ = yard.report_flaw(tag(1), 1000, 1201)
+  expect yard.call() == call
+  expect describe(yard.finish(call.number)) == "1000 to order 1, scrap 497"
+}
+
+test "a flaw at the very end may be narrower than the blade" {
+  var yard = yard_with([602])
+  _ = yard.report_flaw(tag(1), 0, 2)
+  _ = yard.place_order([pieces(600)])
+  expect yard.work() == ["trim 1.1 at 2: rack 600", "hand over 1.2: 600 to order 1"]
+}
+
+test "a split in a finished piece has it cut again, with the stop where it was" {
+  var yard = yard_with([2400])
+  _ = yard.place_order([pieces(500)])
+  _ = yard.work()
+  for _ in 0..2 { expect yard.report_flaw(tag(1, 2), 240, 260).place == :scrap }
+  expect yard.work() == ["cut 500 from 1.3: 500 to order 1, rack 1394"]
+  expect yard.ledger(1)
+    == Ledger { original: 2400, pieces: 500, blade_loss: 6, scrap: 500, remainder: 1394 }
+}
+
+test "a split that's reported during the cut keeps the piece from the customer" {
+  var yard = yard_with([1000, 2400])
+  _ = yard.place_order([pieces(900)])
+  under_way = yard.call()
+  _ = yard.report_flaw(tag(1), 850, 950)
+  expect yard.call().wood.tag == tag(2)
+  expect describe(yard.finish(under_way.number)) == "rack 900, scrap 97"
+  expect yard.work() == ["set and cut 900 from 2.1: 900 to order 1, rack 1497"]
+}
+
+test "wood that's written off closes its call, and shows as a shortage" {
+  var yard = yard_with([2400])
+  _ = yard.place_order([pieces(900, 2)])
+  call = yard.call()
+  expect yard.shortages().is_empty()
+  expect yard.report_flaw(tag(1), 0, 2400).place == :scrap
+  expect yard.finish(call.number) fails :closed_call
+
+  want = Want { line: LineId { order: 1, index: 0 }, material: pine, length: 900, count: 2 }
+  expect yard.shortages() == [want] and yard.next() == :needs_wood(want)
+}
+
+test "a flaw is refused if it's off the wood, or measured from a label that's out of date" {
+  var yard = yard_with([2400])
+  (start, end) = each((-1, 5), (5, 5), (6, 5), (2399, 2401), (Int.min_value(), Int.max_value()))
+  expect yard.report_flaw(tag(1), start, end) fails :bad_flaw
+  _ = yard.place_order([pieces(500)])
+  _ = yard.work()
+  expect yard.report_flaw(tag(1), 0, 5) fails :unknown_tag
+}

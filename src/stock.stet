@@ -93,3 +93,10 @@ pub fn Stock.scrap(edit self, tag: Tag) {
 
   @boards[tag.board - 1].send(tag.part, :scrap)
 }
+
+// Records a flaw. If the wood was a customer's piece, it goes back on the rack.
+pub fn Stock.add_flaw(edit self, tag: Tag, flaw: Span) {
+  proved require @label(tag) is some(wood) and flaw.end <= wood.length
+
+  @boards[tag.board - 1].add_flaw(tag.part, flaw)
+}

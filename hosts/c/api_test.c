@@ -45,6 +45,39 @@ static void test_bad_numbers_are_refused_without_a_crash(void) {
   saw_drop_Yard(&yard);
 }
 
+static saw_Call next_call(saw_Yard *yard) {
+  saw_Next next = saw_Yard_next(yard);
+  EXPECT(next.kind == saw_Next_call);
+  return next.call;
+}
+
+static saw_Outcome finish(saw_Yard *yard, saw_Call call) {
+  saw_OutcomeOrProblem outcome = saw_Yard_finish(yard, call.number);
+  EXPECT(outcome.kind == saw_OutcomeOrProblem_ok);
+  return outcome.ok;
+}
+
+static void test_a_split_revises_the_call(void) {
+  saw_Yard yard = yard_with_board(2400);
+  EXPECT(order(&yard, 1200, 1).ok == 1);
+  saw_Call first = next_call(&yard);
+  EXPECT(first.action.kind == saw_Action_cut && first.action.cut.length == 1200);
+  EXPECT(saw_Yard_report_flaw(&yard, &first.wood.tag, 100, 250).kind == saw_LabelOrProblem_ok);
+
+  saw_Call trim = next_call(&yard);
+  EXPECT(trim.action.kind == saw_Action_trim && trim.action.trim.mark == 250);
+  EXPECT(finish(&yard, trim).front.value.place.kind == saw_Place_scrap);
+  saw_Outcome last = finish(&yard, next_call(&yard));
+  EXPECT(last.completes_order && last.front.value.place.customer.order == 1);
+  EXPECT(saw_Yard_next(&yard).kind == saw_Next_idle);
+
+  saw_Ledger ledger = saw_Yard_ledger(&yard, 1).ok;
+  EXPECT(ledger.original == 2400 && ledger.pieces == 1200 && ledger.blade_loss == 6);
+  EXPECT(ledger.scrap == 247 && ledger.remainder == 947);
+  saw_drop_Yard(&yard);
+}
+
 int main(void) {
+  test_a_split_revises_the_call();
   test_bad_numbers_are_refused_without_a_crash();
 }
