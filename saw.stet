@@ -7,7 +7,8 @@ must only panic explicitly
 
 import ./src/board { Ledger, LineId, Material }
 import ./src/call { Action, Call, Piece }
-import ./src/planner
+import ./src/forecast { Saw }
+import ./src/planner { Reach }
 import ./src/queue { Count, Order, OwedLine, Queue, Want }
 import ./src/span { Distance, Length, Span }
 import ./src/stock { Label, Stock, Tag }
@@ -62,8 +63,7 @@ export fn Problem.message(self) -> Str { @description }
 
 // One saw, with its wood and its orders.
 pub type Yard {
-  kerf: Distance,
-  min_offcut: Length,
+  saw: Saw,
   queue: Queue,
   stock: Stock,
   // This is none while we can't know where the length stop is.
@@ -82,14 +82,23 @@ export fn Yard.new(settings: Settings) -> Yard fails Problem {
   kerf = Distance.of(settings.kerf) else fail :bad_settings
   min_offcut = Length.of(settings.min_offcut) else fail :bad_settings
   max_overtakes = Count.of(settings.max_overtakes) else fail :bad_settings
-  Yard { kerf, min_offcut, queue: Queue.new(max_overtakes), stock: Stock.new() }
+  Yard { saw: Saw { kerf, min_offcut }, queue: Queue.new(max_overtakes), stock: Stock.new() }
 }
 
 // Puts a new board on the rack, and returns its label.
 export fn Yard.add_board(edit self, material: Material, length: Int) -> Label fails Problem {
   claim if fails { identical(self, old self) }
 
-  @stock.add(material, checked_length(length))
+  @stock.add(material, checked_length(length), :new)
+}
+
+// Takes in an offcut that was cut elsewhere, to be used ahead of whole boards. Its label says
+// whether it's worth racking.
+export fn Yard.add_offcut(edit self, material: Material, length: Int) -> Label fails Problem {
+  claim if fails { identical(self, old self) }
+
+  wood = @stock.add(material, checked_length(length), :leftover)
+  @put_away(wood.tag)
 }
 
 // Puts an order in the queue, whether or not there's wood for it yet, and returns its number.
@@ -113,7 +122,7 @@ export fn Yard.cancel_order(edit self, number: Int) fails Problem {
 export fn Yard.next(edit self) -> Next {
   if @open_calls.last() is some(call) and @is_still_right(call) { return :call(call) }
 
-  if planner.choose(@queue, @stock.runs()) is some(choice) {
+  if planner.choose(@saw, @queue, @stock.runs()) is some(choice) {
     piece = Piece { line: choice.want.line, length: choice.want.length }
     action = Action.toward(piece, choice.run.wood, choice.run.span.start)
     return :call(@open_call(choice.run.wood, action))
@@ -138,7 +147,7 @@ export fn Yard.finish(edit self, number: Int) -> Outcome fails Problem {
   @open_calls.clear()
   if call.action is :cut(piece) and number == @last_call { @stop = piece.length }
 
-  (front, rest) = match call.blade(@kerf) {
+  (front, rest) = match call.blade(@saw.kerf) {
     some(blade) => @stock.cut(call.wood.tag, blade)
     none => (some(call.wood.tag), none)
   }
@@ -185,8 +194,8 @@ export fn Yard.report_flaw(edit self, tag: Tag, start: Int, end: Int) -> Label f
 // Returns the waiting lines for which no wood on the rack would give even one piece, so that the
 // counter can act before they hold up the saw.
 export fn Yard.shortages(self) -> List<Want> {
-  runs = @stock.runs()
-  @queue.wants().filter(want => not runs.any(run => planner.fits(want, run)))
+  reach = Reach.of(@stock.runs())
+  @queue.wants().filter(want => not reach.covers(want))
 }
 
 export fn Yard.order(self, number: Int) -> Order fails Problem {
@@ -261,8 +270,10 @@ fn Yard.put_away(edit self, tag: Tag) -> Label {
 fn Yard.is_worth_racking(self, wood: Label, wants: [Want]) -> Bool {
   proved require @is_on_rack(wood)
 
+  if @stock.is_whole_board(wood.tag) { return true }
   clear = @stock.longest_clear(wood.tag)
-  clear >= @min_offcut or wants.any(want => want.material == wood.material and want.length <= clear)
+  clear >= @saw.min_offcut
+    or wants.any(want => want.material == wood.material and want.length <= clear)
 }
 
 fn checked_length(length: Int) -> Length { Length.of(length) else fail Problem.bad_length }

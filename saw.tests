@@ -233,3 +233,42 @@ test "a flaw is refused if it's off the wood, or measured from a label that's ou
   _ = yard.work()
   expect yard.report_flaw(tag(1), 0, 5) fails :unknown_tag
 }
+
+test "an offcut is used ahead of a whole board that fits better" {
+  var yard = yard_with([1200])
+  _ = yard.add_offcut(pine, 1700)
+  _ = yard.place_order([pieces(1150)])
+  expect yard.work() == ["set and cut 1150 from 2.1: 1150 to order 1, rack 547"]
+}
+
+test "a short offcut is scrap, but a short whole board is kept" {
+  var yard = yard_with([299])
+  expect yard.add_offcut(pine, 299).place == :scrap and yard.add_offcut(pine, 300).place == :rack
+  expect yard.add_offcut(pine, 0) fails :bad_length
+  expect yard.next() == :idle and yard.rack().size == 2
+}
+
+test "one longer board is opened for two orders, and not a shorter one for each" {
+  var yard = yard_with([2400, 2400, 3000])
+  for length in [1500, 1400] { _ = yard.place_order([pieces(length)]) }
+  expect yard.work() == [
+    "set and cut 1500 from 3.1: 1500 to order 1, rack 1497",
+    "set and cut 1400 from 3.3: 1400 to order 2, scrap 94",
+  ]
+}
+
+test "the tightest board is passed over if that would leave a later order short" {
+  var yard = yard_with([1003, 1400])
+  for line in [pieces(700), pieces(500, 2), pieces(690)] { _ = yard.place_order([line]) }
+  expect yard.call().wood.tag == tag(2)
+  expect yard.work().size == 4 and yard.next() == :idle
+}
+
+test "the largest numbers work" {
+  most = Int.max_value()
+  var yard = yard_with([most, most], Settings { kerf: most, min_offcut: most, max_overtakes: most })
+  _ = yard.place_order([pieces(1, most), pieces(most - 1, most)])
+  _ = yard.report_flaw(tag(1), 0, most - 1)
+  expect yard.work().size == 3
+  expect yard.ledger(1).blade_loss == most - 1 and yard.ledger(2).pieces == most - 1
+}

@@ -16,11 +16,15 @@ pub type Place = rack | scrap | customer(LineId)
 // Where a board's length has gone. The last four add up to the first.
 pub data Ledger { original: Int, pieces: Int, blade_loss: Int, scrap: Int, remainder: Int }
 
+// A leftover is an offcut that was made before the yard kept records, or on another saw.
+pub type Origin = new | leftover
+
 pub data Part { span: Span, place: Place } where span.start < span.end
 
 pub type Board {
   pub readonly material: Material,
   pub readonly length: Length,
+  origin: Origin,
   // A part's number is never used again once it's cut, so an old label can't name the wrong wood.
   pub readonly parts: Map<Int, Part>,
   last_part: Int = 1,
@@ -41,11 +45,14 @@ pub type Board {
   }
 
 // Returns a board that's on the rack, as part 1.
-pub fn Board.new(material: Material, length: Length) -> Board {
+pub fn Board.new(material: Material, length: Length, origin: Origin = :new) -> Board {
   var parts = Map<Int, Part>()
   parts[1] = Part { span: Span { start: 0, end: length }, place: :rack }
-  Board { material, length, parts }
+  Board { material, length, origin, parts }
 }
+
+// Returns whether it could still be sold as it came from the mill.
+pub fn Board.is_whole(self) -> Bool { @origin is :new and @parts.has(1) and @flaws.is_empty() }
 
 pub fn Board.ledger(self) -> Ledger {
   claim result.original == @length

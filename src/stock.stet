@@ -1,6 +1,6 @@
 // All of the yard's boards, and the labels by which people know their parts.
 
-import ./board { Board, LineId, Material, Place }
+import ./board { Board, LineId, Material, Origin, Place }
 import ./span { Distance, Length, Span }
 
 // Names one length of wood. Boards are numbered from 1, and one that hasn't been cut is part 1.
@@ -10,16 +10,16 @@ pub data Tag { board: Int, part: Int }
 pub data Label { tag: Tag, material: Material, length: Length, place: Place }
 
 // A stretch of racked wood that has no flaw, measured from the labeled end.
-pub data Run { wood: Label, span: Span }
+pub data Run { wood: Label, span: Span, is_whole_board: Bool }
 
 pub type Stock { pub readonly boards: List<Board> = [] }
 
 pub fn Stock.new() -> Stock { Stock {} }
 
-pub fn Stock.add(edit self, material: Material, length: Length) -> Label {
+pub fn Stock.add(edit self, material: Material, length: Length, origin: Origin) -> Label {
   claim @label(result.tag) == result
 
-  @boards.push(Board.new(material, length))
+  @boards.push(Board.new(material, length, origin))
   Label { tag: Tag { board: @boards.size, part: 1 }, material, length, place: :rack }
 }
 
@@ -48,6 +48,10 @@ pub fn Stock.rack(self) -> List<Label> {
   rack
 }
 
+pub fn Stock.is_whole_board(self, tag: Tag) -> Bool {
+  @has_board(tag.board) and @boards[tag.board - 1].is_whole()
+}
+
 pub fn Stock.is_clear(self, tag: Tag, span: Span) -> Bool {
   @has_board(tag.board) and @boards[tag.board - 1].is_clear(tag.part, span)
 }
@@ -56,7 +60,8 @@ pub fn Stock.is_clear(self, tag: Tag, span: Span) -> Bool {
 pub fn Stock.runs(self) -> List<Run> {
   var runs = List<Run>()
   for wood in @rack() {
-    for span in @clear_spans(wood.tag) { runs.push(Run { wood, span }) }
+    is_whole_board = @is_whole_board(wood.tag)
+    for span in @clear_spans(wood.tag) { runs.push(Run { wood, span, is_whole_board }) }
   }
 
   runs

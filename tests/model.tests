@@ -51,7 +51,12 @@ fn Model.has_wood_for(self, id: LineId) -> Bool {
 
 fn Model.deliver_wood(edit self) {
   (material, length) = (@rng.below(2), 1 + @rng.below(40))
-  label = @yard.add_board(material, length)
+  label = if @rng.below(3) == 0 {
+    @yard.add_offcut(material, length)
+  } else {
+    @yard.add_board(material, length)
+  }
+
   expect not @board_lengths.has(label.tag.board)
   @board_lengths[label.tag.board] = length
   @sawdust[label.tag.board] = 0

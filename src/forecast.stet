@@ -1,0 +1,120 @@
+// Chooses the wood for a piece by looking ahead. It tries each likely length of wood, plays out the
+// other waiting pieces of that material, and sees which leaves the rack worth the most.
+
+import sorted { SortedMap }
+
+import ./span { Distance, Length }
+import ./stock { Run }
+
+// How many lengths of offcut are tried for a piece, and how many of whole board, tightest first.
+const lengths_to_try = 16
+
+// An offcut may never find a buyer, so it counts for less than the same length of whole board.
+const offcut_discount = 0.5
+
+pub data Saw { kerf: Distance, min_offcut: Length }
+
+// Clear wood, without regard to which board it's in.
+pub data Source { is_whole_board: Bool, length: Distance }
+
+// What's expected to follow from cutting a piece from `source`.
+pub data Forecast {
+  source: Source,
+  // The position of the first waiting piece that's then left without wood.
+  first_short: Size? = none,
+  short_count: Size = 0,
+  worth_used: F64 = 0.0,
+}
+
+// How many clear runs there are of each length, in one material.
+pub type Supply { saw: Saw, offcuts: SortedMap<Distance, Size>, boards: SortedMap<Distance, Size> }
+
+pub fn Supply.new(saw: Saw, runs: [Run]) -> Supply {
+  var supply = Supply { saw, offcuts: SortedMap.new(), boards: SortedMap.new() }
+  for run in runs { supply.add(Source.of(run)) }
+  supply
+}
+
+pub fn Source.of(run: Run) -> Source {
+  Source { is_whole_board: run.is_whole_board, length: run.span.length() }
+}
+
+// Returns the best way to cut `waiting[chosen]` first. Finding wood for the earliest pieces matters
+// most, then for as many as possible, and only then saving wood. A tie goes to the tightest offcut.
+pub fn Supply.best_for(self, waiting: [Length], chosen: Size) -> Forecast? {
+  require chosen < waiting.size
+
+  forecasts =
+    @sources_for(waiting[chosen]).map(source => play_out(copy self, waiting, chosen, source))
+  forecasts.min_by(f => (-(f.first_short else waiting.size), f.short_count, f.worth_used))
+}
+
+fn play_out(take supply: Supply, waiting: [Length], chosen: Size, source: Source) -> Forecast {
+  require chosen < waiting.size
+
+  var forecast = Forecast { source, worth_used: supply.cut(source, waiting[chosen]) }
+  for at, length in waiting {
+    if at == chosen { continue }
+    if supply.tightest(length) is some(tightest) {
+      forecast.worth_used += supply.cut(tightest, length)
+    } else {
+      forecast.first_short = forecast.first_short else at
+      forecast.short_count += 1
+    }
+  }
+
+  forecast
+}
+
+fn Supply.sources_for(self, piece: Length) -> List<Source> {
+  var sources = List<Source>()
+  for is_whole_board in [false, true] {
+    for tried, entry in @counts(is_whole_board).iter().at_least(piece) {
+      if tried == lengths_to_try { break }
+      sources.push(Source { is_whole_board, length: entry.key })
+    }
+  }
+
+  sources
+}
+
+fn Supply.tightest(self, piece: Length) -> Source? {
+  for is_whole_board in [false, true] {
+    if @counts(is_whole_board).iter().at_least(piece).first() is some(entry) {
+      return Source { is_whole_board, length: entry.key }
+    }
+  }
+
+  none
+}
+
+// Takes a piece from the source, and returns how much less the rack is worth for it.
+fn Supply.cut(edit self, source: Source, piece: Length) -> F64 {
+  @remove(source)
+  spare = source.length - piece
+  if spare <= @saw.kerf { return @worth(source) }
+
+  rest = Source { is_whole_board: false, length: spare - @saw.kerf }
+  @add(rest)
+  @worth(source) - @worth(rest)
+}
+
+// An offcut that's only just long enough to rack is worth nothing, so those get used up first.
+fn Supply.worth(self, source: Source) -> F64 {
+  if source.is_whole_board { return F64(source.length) }
+  offcut_discount * F64(max(source.length - @saw.min_offcut, 0))
+}
+
+fn Supply.add(edit self, source: Source) {
+  @counts(source.is_whole_board).get_or_insert(source.length, 0) += 1
+}
+
+fn Supply.remove(edit self, source: Source) {
+  edit counts = @counts(source.is_whole_board)
+  edit count = counts.get(source.length) else panic("a source comes from its own supply")
+  if count > 1 { count -= 1 } else { _ = counts.remove(source.length) }
+}
+
+fn Supply.counts(self, is_whole_board: Bool) -> edit SortedMap<Distance, Size> {
+  if is_whole_board { @boards } else { @offcuts }
+}
