@@ -122,7 +122,7 @@ export fn Yard.cancel_order(edit self, number: Int) fails Problem {
 export fn Yard.next(edit self) -> Next {
   if @open_calls.last() is some(call) and @is_still_right(call) { return :call(call) }
 
-  if planner.choose(@saw, @queue, @stock.runs()) is some(choice) {
+  if planner.choose(@saw, @queue, @stock.runs(), @stop) is some(choice) {
     piece = Piece { line: choice.want.line, length: choice.want.length }
     action = Action.toward(piece, choice.run.wood, choice.run.span.start)
     return :call(@open_call(choice.run.wood, action))

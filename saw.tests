@@ -272,3 +272,45 @@ test "the largest numbers work" {
   expect yard.work().size == 3
   expect yard.ledger(1).blade_loss == most - 1 and yard.ledger(2).pieces == most - 1
 }
+
+// Returns each piece as order:length, with a star where the stop is set for it.
+fn sequence(boards: [Int], orders: [List<Line>], max_overtakes: Int = 2) -> Text {
+  var yard = yard_with(boards, Settings { ..usual, max_overtakes }), cuts = List<Text>()
+  for lines in orders { _ = yard.place_order(lines) }
+  while yard.next() is :call(call) and call.action is :cut(piece) {
+    cuts.push("{if call.moves_stop { "*" } else { "" }}{piece.line.order}:{piece.length}")
+    _ = yard.finish(call.number)
+  }
+
+  cuts.join(" ")
+}
+
+test "later orders go ahead to keep the stop where it is, up to the limit" {
+  orders = [600, 900, 600, 600, 600].map(length => [pieces(length)].list())
+  expect sequence([4800], orders, 0) == "*1:600 *2:900 *3:600 4:600 5:600"
+  expect sequence([4800], orders, 2) == "*1:600 3:600 4:600 *2:900 *5:600"
+  expect sequence([4800], orders, 3) == "*1:600 3:600 4:600 5:600 *2:900"
+}
+
+test "nobody is overtaken for a line that couldn't be completed" {
+  expect sequence([4800], [[pieces(600)], [pieces(900)], [pieces(600, 3)]])
+    == "*1:600 *2:900 *3:600 3:600 3:600"
+}
+
+test "an order ends on the length that the next one needs" {
+  expect sequence([4800], [[pieces(900), pieces(600)], [pieces(1000), pieces(900)]], 0)
+    == "*1:600 *1:900 2:900 *2:1000"
+}
+
+test "a later order doesn't go ahead with wood that an earlier one needs" {
+  expect sequence([610, 1000], [[pieces(600)], [pieces(900)], [pieces(600)]]) == "*1:600 *2:900"
+}
+
+test "after a revised call, the stop is set again, since it may or may not have been moved" {
+  var yard = yard_with([4800], Settings { ..usual, max_overtakes: 0 })
+  for length in [600, 900, each(600, 900)] { _ = yard.place_order([pieces(length)]) }
+  _ = yard.finish(yard.call().number)
+  expect describe_call(yard.call()) == "set and cut 900 from 1.3"
+  yard.cancel_order(2)
+  expect yard.call().moves_stop
+}

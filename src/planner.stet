@@ -11,15 +11,42 @@ import ./stock { Run }
 // that a call takes, and not the queue.
 const pieces_in_view = 256
 
-pub data Choice { want: Want, run: Run }
+pub data Choice { want: Want, run: Run, is_wood_short: Bool }
 
 // Returns none if there's no wood for any order whose turn it may be.
-pub fn choose(saw: Saw, queue: Queue, runs: [Run]) -> Choice? {
+pub fn choose(saw: Saw, queue: Queue, runs: [Run], stop: Length?) -> Choice? {
   reach = Reach.of(runs)
   wants = queue.wants().filter(want => reach.covers(want))
   first = try wants.first()
   if not queue.may_serve(first.line) { return none }
+
+  // When wood is short, a piece that went ahead might take what an earlier or longer one needs.
+  for shortcut in [keeping_stop(queue, wants, stop), least_shared(wants, first.line.order)] {
+    want = shortcut else continue
+    choice = find_wood(saw, want, wants, runs) else continue
+    if want == first or not choice.is_wood_short { return choice }
+  }
+
   find_wood(saw, first, wants, runs)
+}
+
+// Returns the earliest want that can be cut with the stop where it is. It has to be allowed all of
+// its pieces now, or the stop would come back to this length anyway.
+fn keeping_stop(queue: Queue, wants: [Want], stop: Length?) -> Want? {
+  want = try wants.first_where(want => want.length == stop)
+  if queue.may_serve(want.line, want.count) { want } else { none }
+}
+
+// Returns the want of this order whose length is needed again latest, or never. The order then ends
+// with the stop where a following one wants it, and nobody is overtaken.
+fn least_shared(wants: [Want], order: Int) -> Want? {
+  var next_use = Map<Length, Size>()
+  for at, want in reverse wants {
+    if want.line.order != order { next_use[want.length] = at }
+  }
+
+  own = wants.filter(want => want.line.order == order)
+  own.max_by(want => (next_use.get(want.length) else wants.size, want.length))
 }
 
 fn find_wood(saw: Saw, want: Want, wants: [Want], runs: [Run]) -> Choice? {
@@ -30,7 +57,8 @@ fn find_wood(saw: Saw, want: Want, wants: [Want], runs: [Run]) -> Choice? {
 
   // A run that starts at the labeled end needs no trim.
   alike = candidates.filter(run => Source.of(run) == forecast.source)
-  Choice { want, run: try alike.min_by(run => run.span.start) }
+  run = try alike.min_by(run => run.span.start)
+  Choice { want, run, is_wood_short: forecast.short_count > 0 }
 }
 
 // Returns a material's wants in order, each repeated for every piece that it's owed.

@@ -21,6 +21,7 @@ type Model {
   customers: Map<Int, Customer> = Map(),
   // The sawyer doesn't always see that this has been revised.
   under_way: Call? = none,
+  stop: Int = 0,
 }
 
 fn Model.owed(self, id: LineId) -> Int {
@@ -91,6 +92,7 @@ fn Model.read_screen(edit self) {
   if next is :call(call) {
     @check_call(call)
     @under_way = call
+    if call.moves_stop and call.action is :cut(piece) { @stop = piece.length }
     return
   }
 
@@ -129,7 +131,7 @@ fn Model.carry_out(edit self) {
   waiting = @waiting_lines().map(id => id.order)
   outcome = @yard.finish(call.number)
   match call.action {
-    :cut(piece) => @saw_through(call.wood.tag, piece.length, outcome)
+    :cut(_) => @saw_through(call.wood.tag, @stop, outcome)
     :trim(trim) => @saw_through(call.wood.tag, trim.mark - @settings.kerf, outcome)
     :hand_over(_) | :discard => @put_down(outcome.front, stick.material, stick.cells)
   }
