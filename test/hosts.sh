@@ -11,3 +11,7 @@ compile() {
 
 compile api_test
 dist/api_test
+
+compile counter
+dist/counter < hosts/c/morning.txt > dist/morning.out
+diff hosts/c/morning.expected dist/morning.out
