@@ -15,3 +15,6 @@ dist/api_test
 compile counter
 dist/counter < hosts/c/morning.txt > dist/morning.out
 diff hosts/c/morning.expected dist/morning.out
+
+compile large_test
+dist/large_test 10000 1000
