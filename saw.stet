@@ -73,6 +73,14 @@ pub type Yard {
   open_calls: List<Call> = [],
   last_call: Size = 0,
 }
+  // **A customer gets what they ordered.**
+  claim every board in @stock.boards {
+    every _, part in board.parts {
+      if part.place is :customer(line) {
+        @queue.was_ordered(line, board.material, part.span.end - part.span.start)
+      }
+    }
+  }
 
 export fn Yard.new(settings: Settings) -> Yard fails Problem {
   claim succeeds
@@ -120,6 +128,12 @@ export fn Yard.cancel_order(edit self, number: Int) fails Problem {
 // Says what the sawyer should do now. Ask after every report. The sawyer may already be at work on
 // a call, so it stays the same, with the same number, unless a report has made it wrong.
 export fn Yard.next(edit self) -> Next {
+  // A piece is only called for if it's owed, in turn, and clear of flaws in wood that's on the
+  // rack.
+  claim if result is :call(call) and call.goal() is some((line, span)) {
+    @is_on_rack(call.wood) and @may_give(call.wood, span, line)
+  }
+
   if @open_calls.last() is some(call) and @is_still_right(call) { return :call(call) }
 
   if planner.choose(@saw, @queue, @stock.runs(), @stop) is some(choice) {
@@ -222,6 +236,8 @@ export fn Yard.ledger(self, board: Int) -> Ledger fails Problem {
 }
 
 fn Yard.open_call(edit self, wood: Label, action: Action) -> Call {
+  proved require action.fits(wood.length)
+
   moves_stop = action is :cut(piece) and @stop != piece.length
   if moves_stop { @stop = none }
   @last_call += 1

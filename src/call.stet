@@ -33,7 +33,7 @@ pub data Call {
   moves_stop: Bool,
 } where action.fits(wood.length)
 
-fn Action.fits(self, length: Length) -> Bool {
+pub fn Action.fits(self, length: Length) -> Bool {
   match self {
     :cut(piece) => piece.length < length
     :trim(trim) => trim.piece.length <= length - trim.mark

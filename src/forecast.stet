@@ -29,7 +29,11 @@ pub data Forecast {
 // How many clear runs there are of each length, in one material.
 pub type Supply { saw: Saw, offcuts: SortedMap<Distance, Size>, boards: SortedMap<Distance, Size> }
 
+pub spec fn Supply.is_valid(self) -> Bool { @offcuts.is_valid() and @boards.is_valid() }
+
 pub fn Supply.new(saw: Saw, runs: [Run]) -> Supply {
+  claim result.is_valid()
+
   var supply = Supply { saw, offcuts: SortedMap.new(), boards: SortedMap.new() }
   for run in runs { supply.add(Source.of(run)) }
   supply
@@ -43,6 +47,8 @@ pub fn Source.of(run: Run) -> Source {
 // most, then for as many as possible, and only then saving wood. A tie goes to the tightest offcut.
 pub fn Supply.best_for(self, waiting: [Length], chosen: Size) -> Forecast? {
   require chosen < waiting.size
+  proved require @is_valid()
+  claim if result is some(best) { best.source.length >= waiting[chosen] }
 
   forecasts =
     @sources_for(waiting[chosen]).map(source => play_out(copy self, waiting, chosen, source))
@@ -51,6 +57,7 @@ pub fn Supply.best_for(self, waiting: [Length], chosen: Size) -> Forecast? {
 
 fn play_out(take supply: Supply, waiting: [Length], chosen: Size, source: Source) -> Forecast {
   require chosen < waiting.size
+  claim result.source == source
 
   var forecast = Forecast { source, worth_used: supply.cut(source, waiting[chosen]) }
   for at, length in waiting {
@@ -67,6 +74,9 @@ fn play_out(take supply: Supply, waiting: [Length], chosen: Size, source: Source
 }
 
 fn Supply.sources_for(self, piece: Length) -> List<Source> {
+  proved require @is_valid()
+  claim every source in result { source.length >= piece }
+
   var sources = List<Source>()
   for is_whole_board in [false, true] {
     for tried, entry in @counts(is_whole_board).iter().at_least(piece) {

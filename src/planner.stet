@@ -15,6 +15,13 @@ pub data Choice { want: Want, run: Run, is_wood_short: Bool }
 
 // Returns none if there's no wood for any order whose turn it may be.
 pub fn choose(saw: Saw, queue: Queue, runs: [Run], stop: Length?) -> Choice? {
+  claim if result is some(Choice { want, run, .. }) {
+    queue.may_serve(want.line)
+      and queue.was_ordered(want.line, run.wood.material, want.length)
+      and runs.has(run)
+      and want.length <= run.span.length()
+  }
+
   reach = Reach.of(runs)
   wants = queue.wants().filter(want => reach.covers(want))
   first = try wants.first()
@@ -23,6 +30,9 @@ pub fn choose(saw: Saw, queue: Queue, runs: [Run], stop: Length?) -> Choice? {
   // When wood is short, a piece that went ahead might take what an earlier or longer one needs.
   for shortcut in [keeping_stop(queue, wants, stop), least_shared(wants, first.line.order)] {
     want = shortcut else continue
+    prove wants.has(want)
+    prove queue.was_ordered(want.line, want.material, want.length)
+    prove queue.may_serve(want.line)
     choice = find_wood(saw, want, wants, runs) else continue
     if want == first or not choice.is_wood_short { return choice }
   }
@@ -33,6 +43,10 @@ pub fn choose(saw: Saw, queue: Queue, runs: [Run], stop: Length?) -> Choice? {
 // Returns the earliest want that can be cut with the stop where it is. It has to be allowed all of
 // its pieces now, or the stop would come back to this length anyway.
 fn keeping_stop(queue: Queue, wants: [Want], stop: Length?) -> Want? {
+  claim if result is some(found) {
+    wants.has(found) and queue.may_serve(found.line, found.count)
+  }
+
   want = try wants.first_where(want => want.length == stop)
   if queue.may_serve(want.line, want.count) { want } else { none }
 }
@@ -40,6 +54,8 @@ fn keeping_stop(queue: Queue, wants: [Want], stop: Length?) -> Want? {
 // Returns the want of this order whose length is needed again latest, or never. The order then ends
 // with the stop where a following one wants it, and nobody is overtaken.
 fn least_shared(wants: [Want], order: Int) -> Want? {
+  claim if result is some(found) { wants.has(found) and found.line.order == order }
+
   var next_use = Map<Length, Size>()
   for at, want in reverse wants {
     if want.line.order != order { next_use[want.length] = at }
@@ -50,6 +66,13 @@ fn least_shared(wants: [Want], order: Int) -> Want? {
 }
 
 fn find_wood(saw: Saw, want: Want, wants: [Want], runs: [Run]) -> Choice? {
+  claim if result is some(choice) {
+    choice.want == want
+      and runs.has(choice.run)
+      and choice.run.wood.material == want.material
+      and want.length <= choice.run.span.length()
+  }
+
   waiting = next_pieces(want.material, wants)
   chosen = try waiting.find(want)
   candidates = runs.filter(run => run.wood.material == want.material)

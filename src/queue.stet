@@ -28,6 +28,15 @@ pub type Queue { pub readonly max_overtakes: Count, pub readonly orders: List<Or
   claim every method {
     @max_overtakes == old @max_overtakes and @orders.size >= old @orders.size
   }
+  // What was ordered never changes.
+  claim every method {
+    every at, order in old @orders {
+      @orders[at].lines.size == order.lines.size and every index, line in order.lines {
+        @orders[at].lines[index].material == line.material
+          and @orders[at].lines[index].length == line.length
+      }
+    }
+  }
   claim every method except [serve] {
     every at, order in old @orders { @orders[at].times_overtaken == order.times_overtaken }
   }
@@ -44,6 +53,10 @@ pub fn Queue.line(self, id: LineId) -> OwedLine {
   proved require @has_line(id)
 
   @orders[id.order - 1].lines[id.index]
+}
+
+pub spec fn Queue.was_ordered(self, id: LineId, material: Material, length: Int) -> Bool {
+  @has_line(id) and @line(id).material == material and @line(id).length == length
 }
 
 pub fn Queue.is_at_limit(self, number: Int) -> Bool {
@@ -64,6 +77,9 @@ pub fn Queue.cancel(edit self, number: Int) {
 
 // Returns all that's owed, with the oldest order first, and each order's longest pieces first.
 pub fn Queue.wants(self) -> List<Want> {
+  claim every want in result { @was_ordered(want.line, want.material, want.length) }
+  claim every want in result { want.count == @line(want.line).owed and want.count >= 1 }
+
   var wants = List<Want>()
   for at, order in @orders {
     if order.is_canceled { continue }

@@ -58,6 +58,12 @@ pub fn Stock.is_clear(self, tag: Tag, span: Span) -> Bool {
 
 // Returns all of the wood that pieces can be cut from.
 pub fn Stock.runs(self) -> List<Run> {
+  claim every run in result {
+    @label(run.wood.tag) == run.wood
+      and run.wood.place is :rack
+      and @is_clear(run.wood.tag, run.span)
+  }
+
   var runs = List<Run>()
   for wood in @rack() {
     is_whole_board = @is_whole_board(wood.tag)
