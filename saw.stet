@@ -81,6 +81,21 @@ pub type Yard {
       }
     }
   }
+  // A board's original length never changes, and a flaw is never forgotten.
+  claim every method {
+    @stock.boards.size >= old @stock.boards.size and every at, board in old @stock.boards {
+      @stock.boards[at].length == board.length
+        and every flaw in board.flaws { @stock.boards[at].flaws.has(flaw) }
+    }
+  }
+  // The limit on overtaking never changes, and no order's count ever goes down.
+  claim every method {
+    @queue.max_overtakes == old @queue.max_overtakes
+      and @queue.orders.size >= old @queue.orders.size
+      and every at, order in old @queue.orders {
+        @queue.orders[at].times_overtaken >= order.times_overtaken
+      }
+  }
 
 export fn Yard.new(settings: Settings) -> Yard fails Problem {
   claim succeeds
@@ -96,6 +111,7 @@ export fn Yard.new(settings: Settings) -> Yard fails Problem {
 // Puts a new board on the rack, and returns its label.
 export fn Yard.add_board(edit self, material: Material, length: Int) -> Label fails Problem {
   claim if fails { identical(self, old self) }
+  claim if succeeds { @stock.boards[result.tag.board - 1].length == length }
 
   @stock.add(material, checked_length(length), :new)
 }
@@ -104,6 +120,7 @@ export fn Yard.add_board(edit self, material: Material, length: Int) -> Label fa
 // whether it's worth racking.
 export fn Yard.add_offcut(edit self, material: Material, length: Int) -> Label fails Problem {
   claim if fails { identical(self, old self) }
+  claim if succeeds { @stock.boards[result.tag.board - 1].length == length }
 
   wood = @stock.add(material, checked_length(length), :leftover)
   @put_away(wood.tag)
@@ -112,6 +129,14 @@ export fn Yard.add_offcut(edit self, material: Material, length: Int) -> Label f
 // Puts an order in the queue, whether or not there's wood for it yet, and returns its number.
 export fn Yard.place_order(edit self, lines: [Line]) -> Int fails Problem {
   claim if fails { identical(self, old self) }
+  claim succeeds
+    == (not lines.is_empty() and lines.all(line => line.length >= 1 and line.count >= 1))
+  claim if succeeds { result == old @queue.orders.size + 1 }
+  claim if succeeds {
+    every index, line in lines {
+      @queue.was_ordered(LineId { order: result, index }, line.material, line.length)
+    }
+  }
 
   if lines.is_empty() { fail :empty_order }
   @queue.add(lines.map(checked_line))
@@ -155,6 +180,19 @@ export fn Yard.next(edit self) -> Next {
 // since been revised. If so, its piece only goes to the customer if it's still right for them.
 export fn Yard.finish(edit self, number: Int) -> Outcome fails Problem {
   claim if fails { identical(self, old self) }
+  claim if succeeds { @open_calls.is_empty() }
+  claim if not (old @open_calls).any(open => open.number == number) { fails }
+
+  // The labels agree with the records, and only the front can be a customer's.
+  claim if succeeds and result.front is some(label) { @stock.label(label.tag) == label }
+  claim if succeeds and result.rest is some(label) {
+    @stock.label(label.tag) == label and label.place is not :customer(_)
+  }
+
+  // **An order is overtaken only a set number of times,** since no piece goes uncounted.
+  claim if succeeds and result.front is some(label) and label.place is :customer(line) {
+    was_served(line, old @queue, @queue)
+  }
 
   call = @open_calls.first_where(open => open.number == number) else fail :closed_call
   if not @is_on_rack(call.wood) { fail :closed_call }
@@ -182,13 +220,33 @@ export fn Yard.finish(edit self, number: Int) -> Outcome fails Problem {
   }
 }
 
+// The line is owed one piece fewer, and every earlier order that was waiting is overtaken once
+// more.
+spec fn was_served(line: LineId, was: Queue, now: Queue) -> Bool {
+  was.has_line(line)
+    and now.has_line(line)
+    and now.line(line).owed == was.line(line).owed - 1
+    and every at in 0..line.order - 1 {
+      earlier = was.orders[at]
+      if not earlier.is_canceled and any its in earlier.lines { its.owed > 0 } {
+        now.orders[at].times_overtaken == earlier.times_overtaken + 1
+      }
+    }
+}
+
 // Reports a split or other flaw from `start` up to `end`, measured from the labeled end, and
 // returns where that wood goes now. A customer's piece is taken back, and their order is owed
 // another. To write off wood that's lost or warped, report its whole length.
 export fn Yard.report_flaw(edit self, tag: Tag, start: Int, end: Int) -> Label fails Problem {
   claim succeeds == ((old @stock).label(tag) is some(found) and 0 <= start < end <= found.length)
   claim if fails { identical(self, old self) }
-  claim if succeeds { result.place is not :customer(_) }
+  claim if succeeds {
+    @stock.label(tag) == result and result.place is not :customer(_)
+  }
+
+  claim if succeeds and (old @stock).label(tag)?.place is some(:customer(line)) {
+    @queue.line(line).owed == (old @queue).line(line).owed + 1
+  }
 
   // The board's record has the flaw just where it was reported.
   claim if succeeds {
@@ -268,6 +326,12 @@ fn Yard.may_give(self, wood: Label, span: Span, line: LineId) -> Bool {
 
 // Gives the wood to the line if it may have it. Returns whether that completed the order.
 fn Yard.offer(edit self, tag: Tag, line: LineId) -> Bool {
+  claim identical(self, old self)
+    or (@stock.label(tag)?.place == :customer(line) and was_served(line, old @queue, @queue))
+  claim every other: Tag {
+    other == tag or @stock.label(other) == (old @stock).label(other)
+  }
+
   wood = @stock.label(tag) else panic("the wood on the bench has a label")
   if not @may_give(wood, Span { start: 0, end: wood.length }, line) { return false }
   @stock.give(tag, line)
@@ -277,6 +341,13 @@ fn Yard.offer(edit self, tag: Tag, line: LineId) -> Bool {
 
 // Scraps wood that isn't a customer's and isn't worth racking. Returns its label either way.
 fn Yard.put_away(edit self, tag: Tag) -> Label {
+  claim identical(@queue, old @queue)
+  claim result.place is :scrap or (old @stock).label(tag) == result
+  claim @stock.label(tag) == result
+  claim every other: Tag {
+    other == tag or @stock.label(other) == (old @stock).label(other)
+  }
+
   wood = @stock.label(tag) else panic("the wood on the bench has a label")
   if wood.place is not :rack or @is_worth_racking(wood, @queue.wants()) { return wood }
   @stock.scrap(tag)

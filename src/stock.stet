@@ -88,6 +88,8 @@ fn Stock.clear_spans(self, tag: Tag) -> List<Span> {
 // Returns the new tags of the wood before the blade and after it, where there is any.
 pub fn Stock.cut(edit self, tag: Tag, blade: Span) -> (Tag?, Tag?) {
   proved require @label(tag) is some(wood) and wood.place is :rack and blade.end <= wood.length
+  claim if result.0 is some(made) { @label(made)?.place == :rack and result.1 != made }
+  claim if result.1 is some(made) { @label(made)?.place == :rack }
 
   (front, rest) = @boards[tag.board - 1].cut(tag.part, blade)
   (front.map(part => Tag { ..tag, part }), rest.map(part => Tag { ..tag, part }))
