@@ -5,6 +5,9 @@
 // which is why the exports take plain numbers, and refuse bad ones with a Problem.
 must only panic explicitly
 
+import bytes { Bytes }
+import crc
+
 import ./src/board { Ledger, LineId, Material }
 import ./src/call { Action, Call, Piece }
 import ./src/forecast { Saw }
@@ -56,6 +59,7 @@ pub table Problem | description: Str {
   unknown_order   | "there is no such order"
   not_waiting     | "that order is already complete or canceled"
   closed_call     | "that call is not open"
+  bad_save        | "that is not a saved yard, or it has been damaged"
 }
 
 // Returns a message for the screen. There's nothing to free.
@@ -96,6 +100,8 @@ pub type Yard {
         @queue.orders[at].times_overtaken >= order.times_overtaken
       }
   }
+
+Yard is Bytes { is_saved = true }
 
 export fn Yard.new(settings: Settings) -> Yard fails Problem {
   claim succeeds
@@ -291,6 +297,24 @@ export fn Yard.ledger(self, board: Int) -> Ledger fails Problem {
 
   if not @stock.has_board(board) { fail :unknown_board }
   @stock.boards[board - 1].ledger()
+}
+
+// Returns the whole yard as bytes for you to store, so that the labels on the rack still mean
+// something after a restart.
+export fn Yard.save(self) -> List<u8> {
+  contents = bytes.encode(self)
+  concat([crc.crc32(0, contents).be_bytes(), contents])
+}
+
+// Returns a yard as it was saved, with the settings that it had.
+export fn Yard.restore(saved: [u8]) -> Yard fails Problem {
+  if saved.size < 4 or saved.be32(0) != crc.crc32(0, saved[4..]) { fail :bad_save }
+  var yard = bytes.try_decode<Yard>(saved[4..]) else fail :bad_save
+
+  // Anyone may have moved the stop in the meantime.
+  yard.stop = none
+  for edit call in yard.open_calls { call.moves_stop = call.action is :cut(_) }
+  yard
 }
 
 fn Yard.open_call(edit self, wood: Label, action: Action) -> Call {

@@ -314,3 +314,24 @@ test "after a revised call, the stop is set again, since it may or may not have 
   yard.cancel_order(2)
   expect yard.call().moves_stop
 }
+
+test "a restored yard carries on with the same call, but has the stop set again" {
+  var yard = yard_with([2400])
+  _ = yard.place_order([pieces(600, 2)])
+  _ = yard.finish(yard.call().number)
+  call = yard.call()
+  var restored = Yard.restore(yard.save())
+  expect not call.moves_stop and restored.call() == Call { ..call, moves_stop: true }
+  expect restored.finish(call.number) == yard.finish(call.number)
+  expect restored == yard
+}
+
+test "a save that's cut short or damaged is refused" {
+  saved = yard_with([2400]).save()
+  for at in 0..saved.size {
+    expect Yard.restore(saved[..at]) fails :bad_save
+    var damaged = copy saved
+    damaged[at] ^= 1
+    expect Yard.restore(damaged) fails :bad_save
+  }
+}

@@ -2,6 +2,8 @@
 // are measured along a part, from the end that has its label. Those that it stores are measured
 // along the original board, so a flaw stays put however the board is cut.
 
+import bytes { Bytes }
+
 import ./span { Distance, Length, Span }
 
 // The counter's code for a species, grade and cross-section. Only equal codes are interchangeable.
@@ -34,15 +36,19 @@ pub type Board {
   // **Every board adds up,** and no wood is counted twice.
   claim @parts.values().sum(part => part.span.length()) + @blade_loss == @length
   claim every number, part in @parts { number <= @last_part and part.span.end <= @length }
+  // allow(slow-guard): a real board has at most some hundreds of parts.
   claim every number, part in @parts {
     every other_number, other in @parts { number == other_number or part.span.avoids(other.span) }
   }
   // **No customer's piece includes a reported flaw.**
+  // allow(slow-guard): a real board has few flaws.
   claim every _, part in @parts {
     if part.place is :customer(_) {
       every flaw in @flaws { flaw.end <= part.span.start or part.span.end <= flaw.start }
     }
   }
+
+pub Board is Bytes
 
 // Returns a board that's on the rack, as part 1.
 pub fn Board.new(material: Material, length: Length, origin: Origin = :new) -> Board {

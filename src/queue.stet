@@ -1,5 +1,7 @@
 // The orders, what each is still owed, and whose turn it may be.
 
+import bytes { Bytes }
+
 import ./board { LineId, Material }
 import ./span { Length }
 
@@ -40,6 +42,8 @@ pub type Queue { pub readonly max_overtakes: Count, pub readonly orders: List<Or
   claim every method except [serve] {
     every at, order in old @orders { @orders[at].times_overtaken == order.times_overtaken }
   }
+
+pub Queue is Bytes
 
 pub fn Queue.new(max_overtakes: Count) -> Queue { Queue { max_overtakes } }
 

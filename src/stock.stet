@@ -1,5 +1,7 @@
 // All of the yard's boards, and the labels by which people know their parts.
 
+import bytes { Bytes }
+
 import ./board { Board, LineId, Material, Origin, Place }
 import ./span { Distance, Length, Span }
 
@@ -13,6 +15,8 @@ pub data Label { tag: Tag, material: Material, length: Length, place: Place }
 pub data Run { wood: Label, span: Span, is_whole_board: Bool }
 
 pub type Stock { pub readonly boards: List<Board> = [] }
+
+pub Stock is Bytes
 
 pub fn Stock.new() -> Stock { Stock {} }
 

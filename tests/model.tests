@@ -214,7 +214,7 @@ fn Model.step(edit self) {
   match @rng.below(20) {
     0..=2 => @deliver_wood()
     3..=4 => @arrive()
-    5 => if @rng.below(2) == 0 { @leave() }
+    5 => if @rng.below(2) == 0 { @leave() } else { @yard = Yard.restore(@yard.save()) }
     6 => {
       tags = @sticks.keys()
       if @rng.choice(tags) is some(tag) { @find_flaw(tag) }

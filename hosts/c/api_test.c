@@ -77,7 +77,22 @@ static void test_a_split_revises_the_call(void) {
   saw_drop_Yard(&yard);
 }
 
+static void test_a_yard_survives_a_restart(void) {
+  saw_Yard yard = yard_with_board(2400);
+  saw_U8List saved = saw_Yard_save(&yard);
+  saw_drop_Yard(&yard);
+
+  saw_YardOrProblem torn = saw_Yard_restore((saw_Bytes){saved.data, saved.size - 1});
+  EXPECT(torn.kind == saw_YardOrProblem_failed && torn.failed == saw_Problem_bad_save);
+  saw_YardOrProblem restored = saw_Yard_restore((saw_Bytes){saved.data, saved.size});
+  saw_drop_U8List(&saved);
+  EXPECT(restored.kind == saw_YardOrProblem_ok);
+  EXPECT(saw_Yard_ledger(&restored.ok, 1).ok.remainder == 2400);
+  saw_drop_Yard(&restored.ok);
+}
+
 int main(void) {
+  test_a_yard_survives_a_restart();
   test_a_split_revises_the_call();
   test_bad_numbers_are_refused_without_a_crash();
 }

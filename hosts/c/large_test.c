@@ -52,6 +52,8 @@ static int work(saw_Yard *yard) {
   return calls;
 }
 
+static double ms_since(clock_t start) { return 1000.0 * (clock() - start) / CLOCKS_PER_SEC; }
+
 int main(int argc, char **argv) {
   assert(argc == 3);
   int boards = atoi(argv[1]), orders = atoi(argv[2]);
@@ -62,7 +64,15 @@ int main(int argc, char **argv) {
 
   clock_t start = clock();
   int calls = work(&made.ok);
-  printf("%d calls, %.2f ms each\n", calls, 1000.0 * (clock() - start) / CLOCKS_PER_SEC / calls);
+  printf("%d calls, %.2f ms each\n", calls, ms_since(start) / calls);
+
+  start = clock();
+  saw_U8List saved = saw_Yard_save(&made.ok);
+  saw_drop_Yard(&made.ok);
+  made = saw_Yard_restore((saw_Bytes){saved.data, saved.size});
+  assert(made.kind == saw_YardOrProblem_ok);
+  printf("%zu bytes saved and restored in %.0f ms\n", saved.size, ms_since(start));
+  saw_drop_U8List(&saved);
 
   int64_t delivered = 0;
   for (int board = 1; board <= boards; board++) {
