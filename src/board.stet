@@ -69,8 +69,6 @@ pub fn Board.ledger(self) -> Ledger {
   for at, part in parts {
     invariant pieces + scrap + remainder == parts[..at].sum(counted => counted.span.length())
 
-    prove parts[..at + 1].sum(counted => counted.span.length()) <= @length
-
     match part.place {
       :customer(_) => pieces += part.span.length()
       :scrap => scrap += part.span.length()

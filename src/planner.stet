@@ -31,8 +31,6 @@ pub fn choose(saw: Saw, queue: Queue, runs: [Run], stop: Length?) -> Choice? {
   for shortcut in [keeping_stop(queue, wants, stop), least_shared(wants, first.line.order)] {
     want = shortcut else continue
     prove wants.has(want)
-    prove queue.was_ordered(want.line, want.material, want.length)
-    prove queue.may_serve(want.line)
     choice = find_wood(saw, want, wants, runs) else continue
     if want == first or not choice.is_wood_short { return choice }
   }

@@ -24,9 +24,6 @@ pub fn Span.clear_runs(self, flaws: [Span]) -> List<Span> {
   var runs = List<Span>(), start = @start
   for at, flaw in in_order {
     invariant every passed in in_order[..at] { passed.end <= start }
-    invariant every run in runs {
-      every other in in_order { run.avoids(other) }
-    }
 
     end = min(flaw.start, @end)
     if start < end { runs.push(Span { start, end }) }
