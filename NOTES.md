@@ -6,6 +6,7 @@
   start or finish first.
 - **May an order that has no wood be overtaken past the limit?** SPEC.md makes no exception, so it
   may not. Once it reaches the limit, later orders wait until the counter adds wood or cancels it.
+- **How long should records be kept?** A piece may come back at any time, so none is dropped.
 
 ## Rules that must always hold
 1. Every board adds up: its pieces, blade losses, scrap and remainder are exactly its original
@@ -15,3 +16,25 @@
 4. I get the material and the lengths that I ordered, and no more pieces than I ordered.
 5. The saw never stands idle while there's wood for an order whose turn it is.
 6. A report that's refused changes nothing, and a cut that's reported twice counts once.
+
+## Other rules that a user would notice
+- A remainder is racked if it has a clear stretch of `min_offcut`, or one that a waiting order could
+  use. Otherwise it's scrap. A whole board with no flaw is always kept, however short.
+- A short offcut that's no longer wanted gets a `discard` call, once there's nothing to cut.
+- A board with a flaw can't be sold whole, so it's used up like an offcut.
+- Wood is never turned end for end. A flaw ahead of the piece is trimmed off, and what comes off is
+  racked or scrapped like any remainder. A trim doesn't move the stop, or count as overtaking.
+- A piece may end exactly where a flaw starts, and a board's ends aren't squared. For a margin or a
+  rough end, report a flaw that covers it.
+- If less than a blade's width is left past a cut, the blade loss is just what was left.
+- A call stands while wood and orders arrive, even if there's now a better one.
+- A revised call can still be finished, until another is finished or its wood is scrapped, since
+  the blade may already have been in the wood. Its piece then goes to the customer only if it's
+  still clear, owed and in turn.
+- If a call that moved the stop is revised, or a yard is restored, the next cut sets the stop again.
+- A later line goes ahead for the stop's sake only if all of its pieces can, and there looks to be
+  enough of its material for everyone in view.
+- An order's lengths are cut longest first, except that those which later orders share come last.
+- An order whose piece is taken back keeps its place and its count of overtakes. If it was canceled,
+  it stays canceled.
+- A yard's settings are fixed when it's made.

@@ -159,8 +159,7 @@ export fn Yard.cancel_order(edit self, number: Int) fails Problem {
 // Says what the sawyer should do now. Ask after every report. The sawyer may already be at work on
 // a call, so it stays the same, with the same number, unless a report has made it wrong.
 export fn Yard.next(edit self) -> Next {
-  // A piece is only called for if it's owed, in turn, and clear of flaws in wood that's on the
-  // rack.
+  // A piece is only called for if it's owed, it may be its turn, and the wood is racked and clear.
   claim if result is :call(call) and call.goal() is some((line, span)) {
     @is_on_rack(call.wood) and @may_give(call.wood, span, line)
   }
@@ -226,8 +225,7 @@ export fn Yard.finish(edit self, number: Int) -> Outcome fails Problem {
   }
 }
 
-// The line is owed one piece fewer, and every earlier order that was waiting is overtaken once
-// more.
+// The line is owed one piece fewer, and each earlier order that was waiting is overtaken once more.
 spec fn was_served(line: LineId, was: Queue, now: Queue) -> Bool {
   was.has_line(line)
     and now.has_line(line)
@@ -276,6 +274,7 @@ export fn Yard.shortages(self) -> List<Want> {
   @queue.wants().filter(want => not reach.covers(want))
 }
 
+// Returns what an order is still owed, and how often it has been overtaken.
 export fn Yard.order(self, number: Int) -> Order fails Problem {
   if not @queue.has_order(number) { fail :unknown_order }
   @queue.orders[number - 1]
@@ -284,10 +283,12 @@ export fn Yard.order(self, number: Int) -> Order fails Problem {
 // Returns the boards and offcuts that are on the rack.
 export fn Yard.rack(self) -> List<Label> { @stock.rack() }
 
+// Returns a tag's label as it stands now, for a reprint or a scan.
 export fn Yard.label(self, tag: Tag) -> Label fails Problem {
   @stock.label(tag) else fail :unknown_tag
 }
 
+// Returns where a board's length has gone.
 export fn Yard.ledger(self, board: Int) -> Ledger fails Problem {
   claim succeeds == (1 <= board <= @stock.boards.size)
   claim if succeeds {

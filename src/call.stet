@@ -14,8 +14,8 @@ pub data Trim { mark: Length, piece: Piece }
 pub type Action =
   // Cut the piece against the length stop.
   | cut(Piece)
-  // Cut off a flaw, so that the piece can be cut next. Leave the stop alone and cut to a pencil
-  // mark, with the blade on the label's side of it.
+  // Cut off a flaw, so that the piece can be cut next. Flip the stop up without moving it, and cut
+  // to a pencil mark, with the blade on the label's side of it.
   | trim(Trim)
   // The wood is already the right length, so hand it over without a cut.
   | hand_over(Piece)
