@@ -83,7 +83,7 @@ rack. Records of used boards and old orders are never dropped, so time and memor
 These are proved for every sequence of reports:
 - A board's pieces, blade losses, scrap and remainder add up exactly to its original length, and
   no two of its parts overlap.
-- No piece that's recorded or labeled as a customer's includes a reported flaw. A flaw is recorded
+- No piece that's recorded as a customer's includes a reported flaw. A flaw is recorded
   where it was reported, and is never forgotten. No call asks for a piece that includes one.
 - While an order waits, at most `max_overtakes` pieces go to later orders.
 - A customer's piece has the material and the length that they ordered.
@@ -91,11 +91,13 @@ These are proved for every sequence of reports:
 
 These are only tested, by examples, by random days against a model that really cuts its wood up, and
 from C:
-- The records match the physical wood: each cut's blade loss, and the ledger's separate columns.
+- The records match the physical wood: each cut's blade loss, what's on each label, and the
+  ledger's separate columns.
 - An order gets as many pieces as it asked for, and a cut that's reported twice counts once.
 - The saw doesn't stand idle while there's wood for an order whose turn it may be.
 - The stop is where a call says that it is.
 - The choice of wood and of order, what's racked or scrapped, and saving and restoring.
 
 At run time, `restore` checks a checksum and the rules above that can be seen in the records. Four
-internal assumptions, each a `panic` in the source, are also checked, and would abort if they broke.
+internal assumptions, each a `panic` in the source, are also checked, as are three counters for
+overflow. Any of those would abort the program if it broke.

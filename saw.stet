@@ -164,6 +164,15 @@ export fn Yard.next(edit self) -> Next {
     @is_on_rack(call.wood) and @may_give(call.wood, span, line)
   }
 
+  // **No call asks for a piece that includes a flaw.** This shares no helper with the code.
+  claim if result is :call(call) {
+    match call.action {
+      :cut(piece) | :hand_over(piece) => misses_flaws(@stock, call.wood.tag, 0, piece.length)
+      :trim(trim) => misses_flaws(@stock, call.wood.tag, trim.mark, trim.piece.length)
+      :discard => true
+    }
+  }
+
   if @open_calls.last() is some(call) and @is_still_right(call) { return :call(call) }
 
   if planner.choose(@saw, @queue, @stock.runs(), @stop) is some(choice) {
@@ -179,6 +188,13 @@ export fn Yard.next(edit self) -> Next {
 
   holding_up = wants.first_where(want => @queue.is_at_limit(want.line.order))
   if (holding_up else wants.first()) is some(want) { :needs_wood(want) } else { :idle }
+}
+
+spec fn misses_flaws(stock: Stock, tag: Tag, from_label: Int, length: Int) -> Bool {
+  board = stock.boards.get(tag.board - 1) else return false
+  part = board.parts.get(tag.part) else return false
+  start = part.span.start + from_label
+  every flaw in board.flaws { flaw.end <= start or start + length <= flaw.start }
 }
 
 // Reports that a call was carried out, and returns where the wood goes. That may be a call that has
