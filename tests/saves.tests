@@ -1,0 +1,78 @@
+// Restores bytes that an earlier build saved. Never regenerate a file in saves/: a counter may
+// still have one like it. When the format changes, add another.
+import /saw { Line, Yard }
+import /src/board { Ledger, LineId }
+import /src/call { Call, Piece, Trim }
+import /src/queue { Order, OwedLine }
+import /src/stock { Label, Tag }
+
+const pine = 1
+const oak = 2
+
+// The first release saved this from C, with a kerf of 3, a min_offcut of 300 and a max_overtakes of
+// 2. It has every kind of wood, order and call.
+const first_release: [u8] = embed "saves/2027-01-08.yard"
+
+fn tag(board: Int, part: Int = 1) -> Tag { Tag { board, part } }
+
+fn first_line(order: Int) -> LineId { LineId { order, index: 0 } }
+
+fn racked(board: Int, material: Int, length: Int) -> Label {
+  Label { tag: tag(board), material, length, place: :rack }
+}
+
+fn owed(material: Int, length: Int, count: Int) -> List<OwedLine> {
+  [OwedLine { material, length, owed: count }]
+}
+
+test "the first release's save has the same wood" {
+  yard = Yard.restore(first_release)
+  expect yard.rack() == [racked(2, pine, 2400), racked(3, oak, 500), racked(4, pine, 150)]
+  expect yard.label(tag(1, 2))
+    == Label { tag: tag(1, 2), material: pine, length: 600, place: :customer(first_line(2)) }
+  expect yard.ledger(1)
+    == Ledger { original: 700, pieces: 600, blade_loss: 3, scrap: 97, remainder: 0 }
+  expect yard.label(tag(1)) fails :unknown_tag
+}
+
+test "the first release's save has the same orders" {
+  yard = Yard.restore(first_release)
+  expect yard.order(1) == Order { lines: owed(oak, 900, 1), times_overtaken: 1 }
+  expect yard.order(2) == Order { lines: owed(pine, 600, 0) }
+  expect yard.order(3) == Order { lines: owed(pine, 150, 1), is_canceled: true }
+  expect yard.order(5) == Order { lines: owed(pine, 1200, 2) }
+}
+
+test "the first release's save carries on with its call, its flaw and its settings" {
+  var yard = Yard.restore(first_release)
+  trim = Trim { mark: 620, piece: Piece { line: first_line(5), length: 1200 } }
+  expect yard.next() == :call(Call {
+    number: 5,
+    wood: racked(2, pine, 2400),
+    action: :trim(trim),
+    moves_stop: false,
+  })
+
+  for number in [5, 6] {
+    expect yard.next() is :call(call) and call.number == number
+    _ = yard.finish(number)
+  }
+
+  expect yard.ledger(2)
+    == Ledger { original: 2400, pieces: 1200, blade_loss: 6, scrap: 0, remainder: 1194 }
+  expect yard.order(1).times_overtaken == 2
+  expect yard.add_offcut(pine, 299).place == :scrap and yard.add_offcut(pine, 300).place == :rack
+
+  // Order 1 is now at its limit, so this wood isn't cut for order 5.
+  _ = yard.add_board(pine, 2400)
+  expect yard.next() is :call(Call { action: :discard, .. })
+}
+
+test "the first release's revised calls can still be finished" {
+  var yard = Yard.restore(first_release)
+  expect yard.finish(1) fails :closed_call
+  (number, length) = each((2, 150), (3, 150), (4, 1200))
+  expect yard.finish(number).front is some(label)
+    and label.length == length
+    and label.place == if number == 4 { :rack } else { :scrap }
+}
