@@ -8,7 +8,7 @@ import /src/call { Call }
 import /src/stock { Label, Tag }
 
 type Cell = clear | flawed
-data Stick { material: Int, cells: List<Cell>, place: Place }
+data Stick { material: Int, cells: List<Cell>, place: Place, is_whole: Bool = false }
 data Customer { lines: List<Line>, has_left: Bool = false, times_overtaken: Int = 0 }
 
 type Model {
@@ -19,14 +19,15 @@ type Model {
   board_lengths: Map<Int, Int> = Map(),
   sawdust: Map<Int, Int> = Map(),
   customers: Map<Int, Customer> = Map(),
+  // The newest call, until one is finished.
+  on_screen: Call? = none,
   // The sawyer doesn't always see that this has been revised.
   under_way: Call? = none,
   stop: Int = 0,
 }
 
 fn Model.owed(self, id: LineId) -> Int {
-  ordered = @customers[id.order].lines[id.index].count
-  ordered - @sticks.count((_, stick) => stick.place == :customer(id))
+  @line(id).count - @sticks.count((_, stick) => stick.place == :customer(id))
 }
 
 fn Model.waiting_lines(self) -> List<LineId> {
@@ -41,27 +42,52 @@ fn Model.waiting_lines(self) -> List<LineId> {
   ids
 }
 
-fn Model.has_wood_for(self, id: LineId) -> Bool {
-  line = @customers[id.order].lines[id.index]
-  @sticks.any((_, stick) => {
-    stick.place == :rack
-      and stick.material == line.material
-      and stick.cells.split_where(cell => cell == :flawed).any(run => run.size >= line.length)
+fn Model.line(self, id: LineId) -> Line { @customers[id.order].lines[id.index] }
+
+fn Model.is_in_turn(self, id: LineId) -> Bool {
+  waiting = @waiting_lines()
+  waiting.has(id) and waiting.all(other => {
+    other.order >= id.order or @customers[other.order].times_overtaken < @settings.max_overtakes
   })
+}
+
+fn Stick.has_clear(self, length: Int) -> Bool {
+  @cells.split_where(cell => cell == :flawed).any(run => run.size >= length)
+}
+
+fn Stick.would_do_for(self, line: Line) -> Bool {
+  @material == line.material and @has_clear(line.length)
+}
+
+fn Model.has_wood_for(self, id: LineId) -> Bool {
+  @sticks.any((_, stick) => stick.place == :rack and stick.would_do_for(@line(id)))
+}
+
+fn Model.is_useful(self, stick: Stick) -> Bool {
+  stick.is_whole
+    or stick.has_clear(@settings.min_offcut)
+    or @waiting_lines().any(id => stick.would_do_for(@line(id)))
+}
+
+// Checks where a label has just sent wood that isn't a customer's.
+fn Model.check_sorted(self, tag: Tag) {
+  expect @sticks[tag].place == if @is_useful(@sticks[tag]) { :rack } else { :scrap }
 }
 
 fn Model.deliver_wood(edit self) {
   (material, length) = (@rng.below(2), 1 + @rng.below(40))
-  label = if @rng.below(3) == 0 {
-    @yard.add_offcut(material, length)
-  } else {
+  is_whole = @rng.below(3) != 0
+  label = if is_whole {
     @yard.add_board(material, length)
+  } else {
+    @yard.add_offcut(material, length)
   }
 
   expect not @board_lengths.has(label.tag.board)
   @board_lengths[label.tag.board] = length
   @sawdust[label.tag.board] = 0
-  @put_down(label, material, List.filled(length, Cell.clear))
+  @put_down(label, material, List.filled(length, Cell.clear), is_whole)
+  @check_sorted(label.tag)
 }
 
 fn Model.arrive(edit self) {
@@ -83,41 +109,67 @@ fn Model.find_flaw(edit self, tag: Tag) {
   start = @rng.below(@sticks[tag].cells.size)
   end = min(start + 1 + @rng.below(4), @sticks[tag].cells.size)
   @sticks[tag].cells[start..end].fill(:flawed)
+  @sticks[tag].is_whole = false
+  was_scrap = @sticks[tag].place == :scrap
   @sticks[tag].place = @yard.report_flaw(tag, start, end).place
+  if was_scrap { expect @sticks[tag].place == :scrap } else { @check_sorted(tag) }
+}
+
+// Somebody moves the stop while the counter is off, unless the sawyer is using it.
+fn Model.restart(edit self) {
+  @yard = Yard.restore(@yard.save())
+  if @under_way is none { @stop = 1 + @rng.below(12) }
+  if edit @on_screen is some(call) { call.moves_stop = call.action is :cut(_) }
 }
 
 fn Model.read_screen(edit self) {
-  next = @yard.next()
-  @under_way = none
-  if next is :call(call) {
-    @check_call(call)
-    @under_way = call
-    if call.moves_stop and call.action is :cut(piece) { @stop = piece.length }
-    return
-  }
-
-  // The saw stands idle only if there's no wood for anyone whose turn it may be.
-  waiting = @waiting_lines()
-  expect (next == :idle) == waiting.is_empty()
-  for id in waiting.filter(id => @has_wood_for(id)) {
-    expect next is :needs_wood(want)
-      and want.line.order < id.order
-      and waiting.has(want.line)
-      and @customers[want.line.order].times_overtaken == @settings.max_overtakes
+  @under_way = @refresh_screen()
+  if @under_way is some(call) and call.moves_stop and call.action is :cut(piece) {
+    @stop = piece.length
   }
 }
 
-fn Model.check_call(self, call: Call) {
+fn Model.refresh_screen(edit self) -> Call? {
+  next = @yard.next()
+  if @on_screen is some(standing) and @is_right(standing) {
+    expect next == :call(standing)
+    return standing
+  }
+
+  waiting = @waiting_lines()
+  could_cut = waiting.any(id => @is_in_turn(id) and @has_wood_for(id))
+  if next is :call(call) {
+    expect @is_right(call) and (call.action == :discard) != could_cut
+    @on_screen = call
+    return call
+  }
+
+  // The saw stands idle only if there's no wood for anyone whose turn it may be.
+  expect not could_cut and (next == :idle) == waiting.is_empty()
+  for id in waiting.filter(id => @has_wood_for(id)) {
+    expect next is :needs_wood(want)
+      and want.line.order < id.order
+      and @customers[want.line.order].times_overtaken == @settings.max_overtakes
+  }
+
+  if next is :needs_wood(want) {
+    expect waiting.has(want.line) and not @has_wood_for(want.line)
+  }
+
+  expect @sticks.all((_, stick) => stick.place != :rack or @is_useful(stick))
+  none
+}
+
+fn Model.is_right(self, call: Call) -> Bool {
   stick = @sticks[call.wood.tag]
-  expect stick.place == :rack
+  if stick.place != :rack { return false }
   (start, piece) = match call.action {
     :cut(first) | :hand_over(first) => (0, first)
     :trim(trim) => (trim.mark, trim.piece)
-    :discard => return
+    :discard => return not @is_useful(stick)
   }
 
-  expect @waiting_lines().has(piece.line)
-  expect not stick.cells[start..start + piece.length].has(:flawed)
+  @is_in_turn(piece.line) and not stick.cells[start..start + piece.length].has(:flawed)
 }
 
 fn Model.carry_out(edit self) {
@@ -129,19 +181,30 @@ fn Model.carry_out(edit self) {
   }
 
   waiting = @waiting_lines().map(id => id.order)
+  buyer: LineId? = match call.action {
+    :cut(piece) | :hand_over(piece) if @is_right(call) => piece.line
+    else => none
+  }
+
   outcome = @yard.finish(call.number)
+  expect @yard.finish(call.number) fails :closed_call
+  @on_screen = none
   match call.action {
     :cut(_) => @saw_through(call.wood.tag, @stop, outcome)
     :trim(trim) => @saw_through(call.wood.tag, trim.mark - @settings.kerf, outcome)
-    :hand_over(_) | :discard => @put_down(outcome.front, stick.material, stick.cells)
+    :hand_over(_) | :discard =>
+      @put_down(outcome.front, stick.material, stick.cells, stick.is_whole)
   }
 
-  some(:customer(served)) = outcome.front?.place else {
+  if outcome.rest is some(rest) { @check_sorted(rest.tag) }
+  served = buyer else {
     expect not outcome.completes_order
+    front = outcome.front else return
+    if call.action == :discard { expect front.place == :scrap } else { @check_sorted(front.tag) }
     return
   }
 
-  expect waiting.has(served.order)
+  expect outcome.front?.place == :customer(served)
   expect outcome.completes_order == @waiting_lines().all(id => id.order != served.order)
   for order in 1..served.order {
     if waiting.has(order) { @customers[order].times_overtaken += 1 }
@@ -165,11 +228,17 @@ fn Model.saw_through(edit self, tag: Tag, blade_start: Int, outcome: Outcome) {
   @put_down(outcome.rest, stick.material, rest)
 }
 
-fn Model.put_down(edit self, printed: Label?, material: Int, cells: [Cell]) {
+fn Model.put_down(
+  edit self,
+  printed: Label?,
+  material: Int,
+  cells: [Cell],
+  is_whole: Bool = false,
+) {
   expect (printed is none) == cells.is_empty()
   label = printed else return
   expect label.length == cells.size and label.material == material
-  @sticks[label.tag] = Stick { material, cells, place: label.place }
+  @sticks[label.tag] = Stick { material, cells, place: label.place, is_whole }
 }
 
 fn Model.length_in(self, board: Int, is_counted: fn(Place) -> Bool) -> Int {
@@ -194,7 +263,7 @@ fn Model.check_rules(self) {
 
   for _, stick in @sticks {
     :customer(id) = stick.place else continue
-    line = @customers[id.order].lines[id.index]
+    line = @line(id)
     expect not stick.cells.has(:flawed)
     expect stick.material == line.material and stick.cells.size == line.length and @owed(id) >= 0
   }
@@ -202,6 +271,9 @@ fn Model.check_rules(self) {
   for order, customer in @customers {
     expect customer.times_overtaken <= @settings.max_overtakes
     expect @yard.order(order).times_overtaken == customer.times_overtaken
+    for index, line in @yard.order(order).lines {
+      expect line.owed == @owed(LineId { order, index })
+    }
   }
 
   racked = @sticks.filter((_, stick) => stick.place == :rack).keys()
@@ -214,13 +286,13 @@ fn Model.step(edit self) {
   match @rng.below(20) {
     0..=2 => @deliver_wood()
     3..=4 => @arrive()
-    5 => if @rng.below(2) == 0 { @leave() } else { @yard = Yard.restore(@yard.save()) }
+    5 => if @rng.below(2) == 0 { @leave() } else { @restart() }
     6 => {
       tags = @sticks.keys()
       if @rng.choice(tags) is some(tag) { @find_flaw(tag) }
     }
     7..=8 => if @under_way is some(call) { @find_flaw(call.wood.tag) }
-    9..=10 => _ = @yard.next()
+    9..=10 => _ = @refresh_screen()
     11..=12 => @read_screen()
     else => {
       @carry_out()
