@@ -264,6 +264,41 @@ test "the tightest board is passed over if that would leave a later order short"
   expect yard.work().size == 4 and yard.next() == :idle
 }
 
+test "a split board is used ahead of a whole one that fits better" {
+  var yard = yard_with([1200, 2400])
+  _ = yard.report_flaw(tag(2), 1700, 1800)
+  _ = yard.place_order([pieces(1150)])
+  expect yard.work() == ["set and cut 1150 from 2.1: 1150 to order 1, rack 1247"]
+}
+
+test "a tight run past a split is used, which keeps the long one for a later order" {
+  var yard = yard_with([2400])
+  _ = yard.report_flaw(tag(1), 1700, 1790)
+  for length in [600, 1700] { _ = yard.place_order([pieces(length)]) }
+  expect yard.work() == [
+    "trim 1.1 at 1790: rack 1787, rack 610",
+    "set and cut 600 from 1.3: 600 to order 1, scrap 7",
+    "set and cut 1700 from 1.2: 1700 to order 2, scrap 84",
+  ]
+}
+
+test "of two equal runs, the one that needs no trim is used" {
+  var yard = yard_with([1000, 1000])
+  (near, far) = each((1, 2), (2, 1))
+  _ = yard.report_flaw(tag(near), 0, 100)
+  _ = yard.report_flaw(tag(far), 900, 1000)
+  _ = yard.place_order([pieces(800)])
+  expect describe_call(yard.call()) == "set and cut 800 from {far}.1"
+}
+
+test "orders for another material don't sway the choice of wood" {
+  var yard = yard_with([1600, 3000])
+  _ = yard.add_board(oak, 1400)
+  _ = yard.place_order([pieces(1500)])
+  _ = yard.place_order([Line { material: oak, length: 1400, count: 1 }])
+  expect describe_call(yard.call()) == "set and cut 1500 from 1.1"
+}
+
 test "the largest numbers work" {
   most = Int.max_value()
   var yard = yard_with([most, most], Settings { kerf: most, min_offcut: most, max_overtakes: most })
