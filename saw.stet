@@ -100,6 +100,23 @@ pub type Yard {
         @queue.orders[at].times_overtaken >= order.times_overtaken
       }
   }
+  // **Wood becomes a customer's only in `finish`,** and nothing else counts as overtaking.
+  claim every pub method except [finish] {
+    every tag: Tag {
+      @stock.owner(tag) is none or @stock.owner(tag) == (old @stock).owner(tag)
+    }
+  }
+  claim every pub method except [finish] {
+    every at, order in @queue.orders {
+      order.times_overtaken == ((old @queue.orders).get(at)?.times_overtaken else 0)
+    }
+  }
+  // **A customer's piece stays theirs** until a flaw is reported in it.
+  claim every pub method except [report_flaw] {
+    every tag: Tag {
+      (old @stock).owner(tag) is none or @stock.part_at(tag) == (old @stock).part_at(tag)
+    }
+  }
 
 Yard is Bytes { is_saved = true }
 
@@ -107,6 +124,9 @@ export fn Yard.new(settings: Settings) -> Yard fails Problem {
   claim succeeds
     == (settings.kerf >= 0 and settings.min_offcut >= 1 and settings.max_overtakes >= 0)
   claim if succeeds { result.queue.max_overtakes == settings.max_overtakes }
+  claim if succeeds {
+    result.queue.orders.is_empty() and result.stock.boards.is_empty()
+  }
 
   kerf = Distance.of(settings.kerf) else fail :bad_settings
   min_offcut = Length.of(settings.min_offcut) else fail :bad_settings
@@ -211,8 +231,18 @@ export fn Yard.finish(edit self, number: Int) -> Outcome fails Problem {
   }
 
   // **An order is overtaken only a set number of times,** since no piece goes uncounted.
-  claim if succeeds and result.front is some(label) and label.place is :customer(line) {
-    was_served(line, old @queue, @queue)
+  claim if succeeds {
+    every tag: Tag {
+      @stock.owner(tag) == (old @stock).owner(tag) or result.front?.tag == tag
+    }
+  }
+
+  claim if succeeds {
+    if result.front is some(label) and label.place is :customer(line) {
+      (old @stock).owner(label.tag) is none and was_served(line, old @queue, @queue)
+    } else {
+      identical(@queue, old @queue)
+    }
   }
 
   call = @open_calls.first_where(open => open.number == number) else fail :closed_call
@@ -241,16 +271,17 @@ export fn Yard.finish(edit self, number: Int) -> Outcome fails Problem {
   }
 }
 
-// The line is owed one piece fewer, and each earlier order that was waiting is overtaken once more.
+// The line is owed one piece fewer, each earlier order that was waiting is overtaken once more, and
+// no other order is.
 spec fn was_served(line: LineId, was: Queue, now: Queue) -> Bool {
   was.has_line(line)
     and now.has_line(line)
     and now.line(line).owed == was.line(line).owed - 1
-    and every at in 0..line.order - 1 {
-      earlier = was.orders[at]
-      if not earlier.is_canceled and any its in earlier.lines { its.owed > 0 } {
-        now.orders[at].times_overtaken == earlier.times_overtaken + 1
-      }
+    and now.orders.size == was.orders.size
+    and every at, order in was.orders {
+      is_waiting = not order.is_canceled and any its in order.lines { its.owed > 0 }
+      is_overtaken = at + 1 < line.order and is_waiting
+      now.orders[at].times_overtaken == order.times_overtaken + Int(is_overtaken)
     }
 }
 
@@ -266,6 +297,11 @@ export fn Yard.report_flaw(edit self, tag: Tag, start: Int, end: Int) -> Label f
 
   claim if succeeds and (old @stock).label(tag)?.place is some(:customer(line)) {
     @queue.line(line).owed == (old @queue).line(line).owed + 1
+  }
+
+  // No other wood changes hands or place.
+  claim every other: Tag {
+    other == tag or @stock.part_at(other) == (old @stock).part_at(other)
   }
 
   // The board's record has the flaw just where it was reported.
@@ -369,9 +405,7 @@ fn Yard.may_give(self, wood: Label, span: Span, line: LineId) -> Bool {
 fn Yard.offer(edit self, tag: Tag, line: LineId) -> Bool {
   claim identical(self, old self)
     or (@stock.label(tag)?.place == :customer(line) and was_served(line, old @queue, @queue))
-  claim every other: Tag {
-    other == tag or @stock.label(other) == (old @stock).label(other)
-  }
+  claim @stock.only_moved(tag, old @stock)
 
   wood = @stock.label(tag) else panic("the wood on the bench has a label")
   if not @may_give(wood, Span { start: 0, end: wood.length }, line) { return false }
@@ -385,9 +419,7 @@ fn Yard.put_away(edit self, tag: Tag) -> Label {
   claim identical(@queue, old @queue)
   claim result.place is :scrap or (old @stock).label(tag) == result
   claim @stock.label(tag) == result
-  claim every other: Tag {
-    other == tag or @stock.label(other) == (old @stock).label(other)
-  }
+  claim @stock.only_moved(tag, old @stock)
 
   wood = @stock.label(tag) else panic("the wood on the bench has a label")
   if wood.place is not :rack or @is_worth_racking(wood, @queue.wants()) { return wood }

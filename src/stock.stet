@@ -2,7 +2,7 @@
 
 import bytes { Bytes }
 
-import ./board { Board, LineId, Material, Origin, Place }
+import ./board { Board, LineId, Material, Origin, Part, Place }
 import ./span { Distance, Length, Span }
 
 // Names one length of wood. Boards are numbered from 1, and one that hasn't been cut is part 1.
@@ -17,6 +17,28 @@ pub data Run { wood: Label, span: Span, is_whole_board: Bool }
 pub type Stock { pub readonly boards: List<Board> = [] }
 
 pub Stock is Bytes
+
+// The spec functions read the records directly, so that a slip in the code can't change them too.
+pub spec fn Stock.part_at(self, tag: Tag) -> Part? {
+  board = try @boards.get(tag.board - 1)
+  board.parts.get(tag.part)
+}
+
+// The line whose piece this is, if it's a customer's.
+pub spec fn Stock.owner(self, tag: Tag) -> LineId? {
+  if @part_at(tag)?.place is some(:customer(line)) { line } else { none }
+}
+
+// All that has changed is where this one part belongs.
+pub spec fn Stock.only_moved(self, tag: Tag, was: Stock) -> Bool {
+  @boards.size == was.boards.size
+    and @part_at(tag)?.span == was.part_at(tag)?.span
+    and (every other: Tag { other == tag or @part_at(other) == was.part_at(other) })
+    and every at, board in was.boards {
+      now = @boards[at]
+      now.material == board.material and now.length == board.length and now.flaws == board.flaws
+    }
+}
 
 pub fn Stock.new() -> Stock { Stock {} }
 
@@ -94,6 +116,13 @@ pub fn Stock.cut(edit self, tag: Tag, blade: Span) -> (Tag?, Tag?) {
   proved require @label(tag) is some(wood) and wood.place is :rack and blade.end <= wood.length
   claim if result.0 is some(made) { @label(made)?.place == :rack and result.1 != made }
   claim if result.1 is some(made) { @label(made)?.place == :rack }
+  claim every other: Tag {
+    if result.0 == other or result.1 == other {
+      (old self).part_at(other) is none
+    } else {
+      @part_at(other) == if other == tag { none } else { (old self).part_at(other) }
+    }
+  }
 
   (front, rest) = @boards[tag.board - 1].cut(tag.part, blade)
   (front.map(part => Tag { ..tag, part }), rest.map(part => Tag { ..tag, part }))
@@ -101,12 +130,14 @@ pub fn Stock.cut(edit self, tag: Tag, blade: Span) -> (Tag?, Tag?) {
 
 pub fn Stock.give(edit self, tag: Tag, line: LineId) {
   proved require @label(tag) is some(wood) and @is_clear(tag, Span { start: 0, end: wood.length })
+  claim @only_moved(tag, old self) and @owner(tag) == line
 
   @boards[tag.board - 1].send(tag.part, :customer(line))
 }
 
 pub fn Stock.scrap(edit self, tag: Tag) {
   proved require @label(tag) is not none
+  claim @only_moved(tag, old self) and @part_at(tag)?.place == :scrap
 
   @boards[tag.board - 1].send(tag.part, :scrap)
 }
