@@ -117,6 +117,22 @@ pub type Yard {
       (old @stock).owner(tag) is none or @stock.part_at(tag) == (old @stock).part_at(tag)
     }
   }
+  // **An order gets no more pieces than it asked for,** and is owed all that it lacks. What a line
+  // is owed and what it holds start as the count that was ordered, and their sum never changes.
+  claim every method {
+    every line: LineId {
+      if (old @queue).has_line(line) { @owed_and_held(line) == (old self).owed_and_held(line) }
+    }
+  }
+  // No order appears unless it's placed, or is canceled unless that's asked for.
+  claim every pub method except [place_order] { @queue.orders.size == old @queue.orders.size }
+  claim every pub method except [cancel_order] {
+    every at, order in old @queue.orders { @queue.orders[at].is_canceled == order.is_canceled }
+  }
+
+spec fn Yard.owed_and_held(self, line: LineId) -> Int {
+  @queue.owed(line) + @stock.pieces_held(line)
+}
 
 Yard is Bytes { is_saved = true }
 
@@ -157,10 +173,20 @@ export fn Yard.place_order(edit self, lines: [Line]) -> Int fails Problem {
   claim if fails { identical(self, old self) }
   claim succeeds
     == (not lines.is_empty() and lines.all(line => line.length >= 1 and line.count >= 1))
-  claim if succeeds { result == old @queue.orders.size + 1 }
+  claim if succeeds {
+    result == old @queue.orders.size + 1 and @queue.orders.size == result
+  }
+
+  claim if succeeds {
+    @queue.orders[result - 1].lines.size == lines.size and not @queue.orders[result - 1].is_canceled
+  }
+
   claim if succeeds {
     every index, line in lines {
-      @queue.was_ordered(LineId { order: result, index }, line.material, line.length)
+      id = LineId { order: result, index }
+      @queue.was_ordered(id, line.material, line.length)
+        and @queue.owed(id) == line.count
+        and @stock.pieces_held(id) == 0
     }
   }
 
@@ -171,6 +197,12 @@ export fn Yard.place_order(edit self, lines: [Line]) -> Int fails Problem {
 // Drops what an order is still owed. Pieces that were already cut stay the customer's.
 export fn Yard.cancel_order(edit self, number: Int) fails Problem {
   claim if fails { identical(self, old self) }
+  claim succeeds == ((old @queue.orders).get(number - 1) is some(order) and waits(order))
+  claim if succeeds {
+    every at, order in old @queue.orders {
+      @queue.orders[at].is_canceled == (order.is_canceled or at + 1 == number)
+    }
+  }
 
   if not @order(number).is_waiting() { fail :not_waiting }
   @queue.cancel(number)
@@ -245,6 +277,11 @@ export fn Yard.finish(edit self, number: Int) -> Outcome fails Problem {
     }
   }
 
+  claim if succeeds {
+    result.completes_order
+      == (result.front?.place is some(:customer(line)) and not waits(@queue.orders[line.order - 1]))
+  }
+
   call = @open_calls.first_where(open => open.number == number) else fail :closed_call
   if not @is_on_rack(call.wood) { fail :closed_call }
   @open_calls.clear()
@@ -271,6 +308,10 @@ export fn Yard.finish(edit self, number: Int) -> Outcome fails Problem {
   }
 }
 
+spec fn waits(order: Order) -> Bool {
+  not order.is_canceled and any line in order.lines { line.owed > 0 }
+}
+
 // The line is owed one piece fewer, each earlier order that was waiting is overtaken once more, and
 // no other order is.
 spec fn was_served(line: LineId, was: Queue, now: Queue) -> Bool {
@@ -279,8 +320,7 @@ spec fn was_served(line: LineId, was: Queue, now: Queue) -> Bool {
     and now.line(line).owed == was.line(line).owed - 1
     and now.orders.size == was.orders.size
     and every at, order in was.orders {
-      is_waiting = not order.is_canceled and any its in order.lines { its.owed > 0 }
-      is_overtaken = at + 1 < line.order and is_waiting
+      is_overtaken = at + 1 < line.order and waits(order)
       now.orders[at].times_overtaken == order.times_overtaken + Int(is_overtaken)
     }
 }
@@ -403,6 +443,7 @@ fn Yard.may_give(self, wood: Label, span: Span, line: LineId) -> Bool {
 
 // Gives the wood to the line if it may have it. Returns whether that completed the order.
 fn Yard.offer(edit self, tag: Tag, line: LineId) -> Bool {
+  proved require @stock.part_at(tag)?.place == :rack
   claim identical(self, old self)
     or (@stock.label(tag)?.place == :customer(line) and was_served(line, old @queue, @queue))
   claim @stock.only_moved(tag, old @stock)

@@ -60,6 +60,10 @@ pub fn Board.new(material: Material, length: Length, origin: Origin = :new) -> B
 // Returns whether it could still be sold as it came from the mill.
 pub fn Board.is_whole(self) -> Bool { @origin is :new and @parts.has(1) and @flaws.is_empty() }
 
+pub spec fn Board.pieces_held(self, line: LineId) -> Int {
+  @parts.values().count(part => part.place == :customer(line))
+}
+
 pub fn Board.ledger(self) -> Ledger {
   claim result.original == @length
   claim result.pieces + result.blade_loss + result.scrap + result.remainder == @length
@@ -103,6 +107,7 @@ pub fn Board.clear_runs(self, number: Int) -> List<Span> {
 // it, where there is any, and leaves both on the rack.
 pub fn Board.cut(edit self, number: Int, blade: Span) -> (Int?, Int?) {
   proved require @has_span(number, blade) and @parts[number].place is :rack
+  claim every line: LineId { @pieces_held(line) == (old self).pieces_held(line) }
 
   part = @parts[number]
   lost = part.along_board(blade)

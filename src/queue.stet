@@ -63,6 +63,11 @@ pub spec fn Queue.was_ordered(self, id: LineId, material: Material, length: Int)
   @has_line(id) and @line(id).material == material and @line(id).length == length
 }
 
+pub spec fn Queue.owed(self, id: LineId) -> Int {
+  order = @orders.get(id.order - 1) else return 0
+  order.lines.get(id.index)?.owed else 0
+}
+
 pub fn Queue.is_at_limit(self, number: Int) -> Bool {
   @has_order(number) and @orders[number - 1].times_overtaken == @max_overtakes
 }
@@ -111,6 +116,7 @@ pub fn Queue.may_serve(self, id: LineId, count: Count = 1) -> Bool {
 pub fn Queue.serve(edit self, id: LineId) {
   proved require @may_serve(id)
   claim @line(id).owed == (old self).line(id).owed - 1
+  claim every other: LineId { other == id or @owed(other) == (old self).owed(other) }
   claim every at, order in old @orders {
     is_overtaken = at + 1 < id.order and order.is_waiting()
     @orders[at].times_overtaken == order.times_overtaken + if is_overtaken { 1 } else { 0 }

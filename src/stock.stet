@@ -15,6 +15,10 @@ pub data Label { tag: Tag, material: Material, length: Length, place: Place }
 pub data Run { wood: Label, span: Span, is_whole_board: Bool }
 
 pub type Stock { pub readonly boards: List<Board> = [] }
+  // A line's count of pieces changes only with the piece that's given or taken back.
+  claim every method except [give, scrap, add_flaw] {
+    every line: LineId { @pieces_held(line) == (old self).pieces_held(line) }
+  }
 
 pub Stock is Bytes
 
@@ -29,6 +33,10 @@ pub spec fn Stock.owner(self, tag: Tag) -> LineId? {
   if @part_at(tag)?.place is some(:customer(line)) { line } else { none }
 }
 
+pub spec fn Stock.pieces_held(self, line: LineId) -> Int {
+  @boards.sum(board => board.pieces_held(line))
+}
+
 // All that has changed is where this one part belongs.
 pub spec fn Stock.only_moved(self, tag: Tag, was: Stock) -> Bool {
   @boards.size == was.boards.size
@@ -38,6 +46,14 @@ pub spec fn Stock.only_moved(self, tag: Tag, was: Stock) -> Bool {
       now = @boards[at]
       now.material == board.material and now.length == board.length and now.flaws == board.flaws
     }
+}
+
+// Each line's count of pieces has changed only if this part has changed hands.
+pub spec fn Stock.has_recounted(self, tag: Tag, was: Stock) -> Bool {
+  every line: LineId {
+    @pieces_held(line) - Int(@owner(tag) == line)
+      == was.pieces_held(line) - Int(was.owner(tag) == line)
+  }
 }
 
 pub fn Stock.new() -> Stock { Stock {} }
@@ -131,6 +147,7 @@ pub fn Stock.cut(edit self, tag: Tag, blade: Span) -> (Tag?, Tag?) {
 pub fn Stock.give(edit self, tag: Tag, line: LineId) {
   proved require @label(tag) is some(wood) and @is_clear(tag, Span { start: 0, end: wood.length })
   claim @only_moved(tag, old self) and @owner(tag) == line
+  claim @has_recounted(tag, old self)
 
   @boards[tag.board - 1].send(tag.part, :customer(line))
 }
@@ -138,6 +155,7 @@ pub fn Stock.give(edit self, tag: Tag, line: LineId) {
 pub fn Stock.scrap(edit self, tag: Tag) {
   proved require @label(tag) is not none
   claim @only_moved(tag, old self) and @part_at(tag)?.place == :scrap
+  claim @has_recounted(tag, old self)
 
   @boards[tag.board - 1].send(tag.part, :scrap)
 }
@@ -145,6 +163,7 @@ pub fn Stock.scrap(edit self, tag: Tag) {
 // Records a flaw. If the wood was a customer's piece, it goes back on the rack.
 pub fn Stock.add_flaw(edit self, tag: Tag, flaw: Span) {
   proved require @label(tag) is some(wood) and flaw.end <= wood.length
+  claim @has_recounted(tag, old self)
 
   @boards[tag.board - 1].add_flaw(tag.part, flaw)
 }
