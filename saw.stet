@@ -85,6 +85,13 @@ pub type Yard {
       }
     }
   }
+  // The open calls are the latest ones, so no two have the same number.
+  claim every at, call in @open_calls { call.number == @last_call - @open_calls.size + at + 1 }
+  // **A cut that's reported twice counts once,** since a call that's closed is never open again.
+  claim every method {
+    @last_call >= old @last_call
+      and every call in @open_calls { call.number > old @last_call or (old @open_calls).has(call) }
+  }
   // A board's original length never changes, and a flaw is never forgotten.
   claim every method {
     @stock.boards.size >= old @stock.boards.size and every at, board in old @stock.boards {
@@ -211,6 +218,8 @@ export fn Yard.cancel_order(edit self, number: Int) fails Problem {
 // Says what the sawyer should do now. Ask after every report. The sawyer may already be at work on
 // a call, so it stays the same, with the same number, unless a report has made it wrong.
 export fn Yard.next(edit self) -> Next {
+  claim if result is :call(call) { @open_calls.last() == call }
+
   // A piece is only called for if it's owed, it may be its turn, and the wood is racked and clear.
   claim if result is :call(call) and call.goal() is some((line, span)) {
     @is_on_rack(call.wood) and @may_give(call.wood, span, line)
@@ -253,8 +262,9 @@ spec fn misses_flaws(stock: Stock, tag: Tag, from_label: Int, length: Int) -> Bo
 // since been revised. If so, its piece only goes to the customer if it's still right for them.
 export fn Yard.finish(edit self, number: Int) -> Outcome fails Problem {
   claim if fails { identical(self, old self) }
-  claim if succeeds { @open_calls.is_empty() }
-  claim if not (old @open_calls).any(open => open.number == number) { fails }
+  claim if succeeds { @open_calls.is_empty() and number <= @last_call }
+  claim succeeds
+    == any call in old @open_calls { call.number == number and (old self).is_on_rack(call.wood) }
 
   // The labels agree with the records, and only the front can be a customer's.
   claim if succeeds and result.front is some(label) { @stock.label(label.tag) == label }

@@ -112,6 +112,11 @@ test "a save is refused if an order is past the limit on overtaking" {
   expect is_refused(forged((edit yard) => yard.queue.orders[0].times_overtaken = 3))
 }
 
+test "a save is refused if it would give a call's number out twice" {
+  expect is_refused(forged((edit yard) => yard.last_call = 1))
+  expect is_refused(forged((edit yard) => yard.open_calls += copy yard.open_calls))
+}
+
 test "a save is refused if a call doesn't fit its wood" {
   too_long = Piece { line: LineId { order: 1, index: 0 }, length: 1798 }
   action = each(Action.cut(too_long), :hand_over(too_long))
