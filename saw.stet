@@ -99,6 +99,13 @@ pub type Yard {
         and every flaw in board.flaws { @stock.boards[at].flaws.has(flaw) }
     }
   }
+  // Only `finish` cuts wood, and the blade's width and the shortest offcut never change.
+  claim every pub method except [finish] {
+    @stock.has_same_blade_losses(old @stock) and every tag: Tag {
+      if (old @stock).part_at(tag) is some(part) { @stock.part_at(tag)?.span == part.span }
+    }
+  }
+  claim every method { @saw == old @saw }
   // The limit on overtaking never changes, and no order's count ever goes down.
   claim every method {
     @queue.max_overtakes == old @queue.max_overtakes
@@ -146,7 +153,12 @@ Yard is Bytes { is_saved = true }
 export fn Yard.new(settings: Settings) -> Yard fails Problem {
   claim succeeds
     == (settings.kerf >= 0 and settings.min_offcut >= 1 and settings.max_overtakes >= 0)
-  claim if succeeds { result.queue.max_overtakes == settings.max_overtakes }
+  claim if succeeds {
+    result.saw.kerf == settings.kerf
+      and result.saw.min_offcut == settings.min_offcut
+      and result.queue.max_overtakes == settings.max_overtakes
+  }
+
   claim if succeeds {
     result.queue.orders.is_empty() and result.stock.boards.is_empty()
   }
@@ -160,7 +172,9 @@ export fn Yard.new(settings: Settings) -> Yard fails Problem {
 // Puts a new board on the rack, and returns its label.
 export fn Yard.add_board(edit self, material: Material, length: Int) -> Label fails Problem {
   claim if fails { identical(self, old self) }
-  claim if succeeds { @stock.boards[result.tag.board - 1].length == length }
+  claim succeeds == (length >= 1)
+  claim if succeeds { was_taken_in(result, material, length, old @stock, @stock) }
+  claim if succeeds { result.place is :rack }
 
   @stock.add(material, checked_length(length), :new)
 }
@@ -169,10 +183,21 @@ export fn Yard.add_board(edit self, material: Material, length: Int) -> Label fa
 // whether it's worth racking.
 export fn Yard.add_offcut(edit self, material: Material, length: Int) -> Label fails Problem {
   claim if fails { identical(self, old self) }
-  claim if succeeds { @stock.boards[result.tag.board - 1].length == length }
+  claim succeeds == (length >= 1)
+  claim if succeeds { was_taken_in(result, material, length, old @stock, @stock) }
 
   wood = @stock.add(material, checked_length(length), :leftover)
   @put_away(wood.tag)
+}
+
+// There's one more board, and all of it is under this label.
+spec fn was_taken_in(wood: Label, material: Material, length: Int, was: Stock, now: Stock) -> Bool {
+  now.boards.size == was.boards.size + 1
+    and wood.tag.board == now.boards.size
+    and now.is_described_by(wood)
+    and wood.material == material
+    and wood.length == length
+    and now.boards[was.boards.size].length == length
 }
 
 // Puts an order in the queue, whether or not there's wood for it yet, and returns its number.
@@ -266,6 +291,13 @@ export fn Yard.finish(edit self, number: Int) -> Outcome fails Problem {
   claim succeeds
     == any call in old @open_calls { call.number == number and (old self).is_on_rack(call.wood) }
 
+  // **A cut loses one blade's width,** just where the call said, and no other wood changes.
+  claim if succeeds {
+    every call in old @open_calls {
+      if call.number == number { was_carried_out(call, @saw.kerf, result, old @stock, @stock) }
+    }
+  }
+
   // The labels agree with the records, and only the front can be a customer's.
   claim if succeeds and result.front is some(label) { @stock.label(label.tag) == label }
   claim if succeeds and result.rest is some(label) {
@@ -315,6 +347,22 @@ export fn Yard.finish(edit self, number: Int) -> Outcome fails Problem {
     front: front.map(tag => @put_away(tag)),
     rest: rest.map(tag => @put_away(tag)),
     completes_order,
+  }
+}
+
+spec fn was_carried_out(call: Call, kerf: Int, outcome: Outcome, was: Stock, now: Stock) -> Bool {
+  (tag, front, rest) = (call.wood.tag, outcome.front?.tag, outcome.rest?.tag)
+  has_left_others = every other: Tag {
+    other == tag
+      or (was.part_at(other) is none and (front == other or rest == other))
+      or now.part_at(other) == was.part_at(other)
+  }
+
+  has_left_others and match call.action {
+    :cut(piece) =>
+      now.was_sawn(was, tag, piece.length, min(piece.length + kerf, call.wood.length), front, rest)
+    :trim(trim) => now.was_sawn(was, tag, max(trim.mark - kerf, 0), trim.mark, front, rest)
+    :hand_over(_) | :discard => front == tag and rest is none and now.only_moved(tag, was)
   }
 }
 
@@ -387,6 +435,9 @@ export fn Yard.rack(self) -> List<Label> { @stock.rack() }
 
 // Returns a tag's label as it stands now, for a reprint or a scan.
 export fn Yard.label(self, tag: Tag) -> Label fails Problem {
+  claim succeeds == (@stock.part_at(tag) is not none)
+  claim if succeeds { result.tag == tag and @stock.is_described_by(result) }
+
   @stock.label(tag) else fail :unknown_tag
 }
 
@@ -396,6 +447,7 @@ export fn Yard.ledger(self, board: Int) -> Ledger fails Problem {
   claim if succeeds {
     result.original == @stock.boards[board - 1].length
       and result.pieces + result.blade_loss + result.scrap + result.remainder == result.original
+      and @stock.boards[board - 1].is_booked_in(result)
   }
 
   if not @stock.has_board(board) { fail :unknown_board }

@@ -31,7 +31,7 @@ pub type Board {
   pub readonly parts: Map<Int, Part>,
   last_part: Int = 1,
   pub readonly flaws: List<Span> = [],
-  blade_loss: Distance = 0,
+  pub readonly blade_loss: Distance = 0,
 }
   // **Every board adds up,** and no wood is counted twice.
   claim @parts.values().sum(part => part.span.length()) + @blade_loss == @length
@@ -64,13 +64,30 @@ pub spec fn Board.pieces_held(self, line: LineId) -> Int {
   @parts.values().count(part => part.place == :customer(line))
 }
 
+// **Each length is in its own column of the ledger.**
+pub spec fn Board.is_booked_in(self, ledger: Ledger) -> Bool {
+  parts = @parts.values()
+  ledger.pieces == parts.sum(part => part.length_if(part.place is :customer(_)))
+    and ledger.scrap == parts.sum(part => part.length_if(part.place is :scrap))
+    and ledger.remainder == parts.sum(part => part.length_if(part.place is :rack))
+    and ledger.blade_loss == @blade_loss
+}
+
+spec fn Part.length_if(self, is_counted: Bool) -> Int {
+  if is_counted { @span.end - @span.start } else { 0 }
+}
+
 pub fn Board.ledger(self) -> Ledger {
   claim result.original == @length
   claim result.pieces + result.blade_loss + result.scrap + result.remainder == @length
+  claim @is_booked_in(result)
 
   parts = @parts.values()
   var pieces: Distance = 0, scrap: Distance = 0, remainder: Distance = 0
   for at, part in parts {
+    invariant pieces == parts[..at].sum(done => done.length_if(done.place is :customer(_)))
+    invariant scrap == parts[..at].sum(done => done.length_if(done.place is :scrap))
+    invariant remainder == parts[..at].sum(done => done.length_if(done.place is :rack))
     invariant pieces + scrap + remainder == parts[..at].sum(counted => counted.span.length())
 
     match part.place {

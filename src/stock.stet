@@ -41,11 +41,24 @@ pub spec fn Stock.pieces_held(self, line: LineId) -> Int {
 pub spec fn Stock.only_moved(self, tag: Tag, was: Stock) -> Bool {
   @boards.size == was.boards.size
     and @part_at(tag)?.span == was.part_at(tag)?.span
+    and @has_same_blade_losses(was)
     and (every other: Tag { other == tag or @part_at(other) == was.part_at(other) })
     and every at, board in was.boards {
       now = @boards[at]
       now.material == board.material and now.length == board.length and now.flaws == board.flaws
     }
+}
+
+pub spec fn Stock.has_same_blade_losses(self, was: Stock) -> Bool {
+  every at, board in @boards { board.blade_loss == (was.boards.get(at)?.blade_loss else 0) }
+}
+
+// The label says what the records do.
+pub spec fn Stock.is_described_by(self, label: Label) -> Bool {
+  part = @part_at(label.tag) else return false
+  label.material == @boards[label.tag.board - 1].material
+    and label.length == part.span.end - part.span.start
+    and label.place == part.place
 }
 
 // Each line's count of pieces has changed only if this part has changed hands.
@@ -54,6 +67,35 @@ pub spec fn Stock.has_recounted(self, tag: Tag, was: Stock) -> Bool {
     @pieces_held(line) - Int(@owner(tag) == line)
       == was.pieces_held(line) - Int(was.owner(tag) == line)
   }
+}
+
+// The wood at `tag` is gone. From `start` to `end` along it is blade loss, and what lay on either
+// side of that is now `front` and `rest`.
+pub spec fn Stock.was_sawn(
+  self,
+  was: Stock,
+  tag: Tag,
+  start: Int,
+  end: Int,
+  front: Tag?,
+  rest: Tag?,
+) -> Bool {
+  span = was.part_at(tag)?.span else return false
+  @part_at(tag) is none
+    and @lies_at(front, tag.board, span.start, span.start + start)
+    and @lies_at(rest, tag.board, span.start + end, span.end)
+    and @boards.size == was.boards.size
+    and every at, board in was.boards {
+      @boards[at].blade_loss == board.blade_loss + if at + 1 == tag.board { end - start } else { 0 }
+    }
+}
+
+spec fn Stock.lies_at(self, wood: Tag?, board: Int, start: Int, end: Int) -> Bool {
+  tag = wood else return start == end
+  tag.board == board
+    and @part_at(tag) is some(part)
+    and part.span.start == start
+    and part.span.end == end
 }
 
 pub fn Stock.new() -> Stock { Stock {} }
@@ -69,6 +111,9 @@ pub fn Stock.has_board(self, number: Int) -> Bool { 1 <= number <= @boards.size 
 
 // Returns none if there was never such a tag, or its wood has since been cut.
 pub fn Stock.label(self, tag: Tag) -> Label? {
+  claim (result is none) == (@part_at(tag) is none)
+  claim if result is some(label) { label.tag == tag and @is_described_by(label) }
+
   if not @has_board(tag.board) { return none }
   board = @boards[tag.board - 1]
   part = try board.parts.get(tag.part)
@@ -132,6 +177,7 @@ pub fn Stock.cut(edit self, tag: Tag, blade: Span) -> (Tag?, Tag?) {
   proved require @label(tag) is some(wood) and wood.place is :rack and blade.end <= wood.length
   claim if result.0 is some(made) { @label(made)?.place == :rack and result.1 != made }
   claim if result.1 is some(made) { @label(made)?.place == :rack }
+  claim @was_sawn(old self, tag, blade.start, blade.end, result.0, result.1)
   claim every other: Tag {
     if result.0 == other or result.1 == other {
       (old self).part_at(other) is none
