@@ -131,6 +131,14 @@ pub type Yard {
       (old @stock).owner(tag) is none or @stock.part_at(tag) == (old @stock).part_at(tag)
     }
   }
+  // **Good wood isn't scrapped.** `finish` has its own claim, since it also carries out discards.
+  claim every pub method except [finish] {
+    every tag: Tag {
+      if @stock.part_at(tag)?.place == :scrap and (old @stock).part_at(tag)?.place != :scrap {
+        not @is_useful(tag)
+      }
+    }
+  }
   // **An order gets no more pieces than it asked for,** and is owed all that it lacks. What a line
   // is owed and what it holds start as the count that was ordered, and their sum never changes.
   claim every method {
@@ -146,6 +154,27 @@ pub type Yard {
 
 spec fn Yard.owed_and_held(self, line: LineId) -> Int {
   @queue.owed(line) + @stock.pieces_held(line)
+}
+
+// The wood is a whole board, or has a clear stretch that's long enough to rack, or one that would
+// do for a waiting order.
+spec fn Yard.is_useful(self, tag: Tag) -> Bool {
+  opaque
+  @stock.is_as_milled(tag)
+    or @stock.has_clear(tag, @saw.min_offcut)
+    or any line: LineId { @would_do_for(tag, line) }
+}
+
+spec fn Yard.would_do_for(self, tag: Tag, line: LineId) -> Bool {
+  @queue.is_waiting_for(line)
+    and @stock.has_clear(tag, @queue.orders[line.order - 1].lines[line.index].length)
+    and @stock.boards[tag.board - 1].material
+      == @queue.orders[line.order - 1].lines[line.index].material
+}
+
+// Wood that isn't a customer's goes on the rack if it's useful, and in the scrap bin if it isn't.
+spec fn Yard.is_sorted(self, wood: Label) -> Bool {
+  wood.place is :customer(_) or (wood.place is :rack) == @is_useful(wood.tag)
 }
 
 Yard is Bytes { is_saved = true }
@@ -174,7 +203,7 @@ export fn Yard.add_board(edit self, material: Material, length: Int) -> Label fa
   claim if fails { identical(self, old self) }
   claim succeeds == (length >= 1)
   claim if succeeds { was_taken_in(result, material, length, old @stock, @stock) }
-  claim if succeeds { result.place is :rack }
+  claim if succeeds { result.place is :rack and @stock.is_as_milled(result.tag) }
 
   @stock.add(material, checked_length(length), :new)
 }
@@ -185,6 +214,7 @@ export fn Yard.add_offcut(edit self, material: Material, length: Int) -> Label f
   claim if fails { identical(self, old self) }
   claim succeeds == (length >= 1)
   claim if succeeds { was_taken_in(result, material, length, old @stock, @stock) }
+  claim if succeeds { @is_sorted(result) and not @stock.is_as_milled(result.tag) }
 
   wood = @stock.add(material, checked_length(length), :leftover)
   @put_away(wood.tag)
@@ -259,6 +289,9 @@ export fn Yard.next(edit self) -> Next {
     }
   }
 
+  // **No call discards good wood.**
+  claim if result is :call(call) and call.action is :discard { not @is_useful(call.wood.tag) }
+
   if @open_calls.last() is some(call) and @is_still_right(call) { return :call(call) }
 
   if planner.choose(@saw, @queue, @stock.runs(), @stop) is some(choice) {
@@ -302,6 +335,16 @@ export fn Yard.finish(edit self, number: Int) -> Outcome fails Problem {
   claim if succeeds and result.front is some(label) { @stock.label(label.tag) == label }
   claim if succeeds and result.rest is some(label) {
     @stock.label(label.tag) == label and label.place is not :customer(_)
+  }
+
+  // **Good wood is racked,** unless this was a call to discard it.
+  claim if succeeds and result.rest is some(label) { @is_sorted(label) }
+  claim if succeeds and result.front is some(label) {
+    every call in old @open_calls {
+      if call.number == number {
+        if call.action is :discard { label.place is :scrap } else { @is_sorted(label) }
+      }
+    }
   }
 
   // **An order is overtaken only a set number of times,** since no piece goes uncounted.
@@ -395,6 +438,14 @@ export fn Yard.report_flaw(edit self, tag: Tag, start: Int, end: Int) -> Label f
 
   claim if succeeds and (old @stock).label(tag)?.place is some(:customer(line)) {
     @queue.line(line).owed == (old @queue).line(line).owed + 1
+  }
+
+  claim if succeeds {
+    if (old @stock).part_at(tag)?.place == :scrap {
+      result.place is :scrap
+    } else {
+      @is_sorted(result)
+    }
   }
 
   // No other wood changes hands or place.
@@ -522,6 +573,13 @@ fn Yard.put_away(edit self, tag: Tag) -> Label {
   claim identical(@queue, old @queue)
   claim result.place is :scrap or (old @stock).label(tag) == result
   claim @stock.label(tag) == result
+  claim if (old @stock).part_at(tag)?.place == :rack {
+    @is_sorted(result)
+  } else {
+    identical(self, old self)
+  }
+
+  claim every other: Tag { @is_useful(other) == (old self).is_useful(other) }
   claim @stock.only_moved(tag, old @stock)
 
   wood = @stock.label(tag) else panic("the wood on the bench has a label")
@@ -531,7 +589,8 @@ fn Yard.put_away(edit self, tag: Tag) -> Label {
 }
 
 fn Yard.is_worth_racking(self, wood: Label, wants: [Want]) -> Bool {
-  proved require @is_on_rack(wood)
+  proved require @is_on_rack(wood) and @queue.are_all_wants(wants)
+  claim result == @is_useful(wood.tag)
 
   if @stock.is_whole_board(wood.tag) { return true }
   clear = @stock.longest_clear(wood.tag)

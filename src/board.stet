@@ -26,7 +26,7 @@ pub data Part { span: Span, place: Place } where span.start < span.end
 pub type Board {
   pub readonly material: Material,
   pub readonly length: Length,
-  origin: Origin,
+  pub readonly origin: Origin,
   // A part's number is never used again once it's cut, so an old label can't name the wrong wood.
   pub readonly parts: Map<Int, Part>,
   last_part: Int = 1,
@@ -114,6 +114,10 @@ pub fn Board.is_clear(self, number: Int, span: Span) -> Bool {
 pub fn Board.clear_runs(self, number: Int) -> List<Span> {
   proved require @parts.has(number)
   claim every run in result { @is_clear(number, run) }
+  claim every length: Length {
+    @parts[number].span.has_clear(@flaws, length)
+      == any run in result { length <= run.end - run.start }
+  }
 
   span = @parts[number].span
   span.clear_runs(@flaws)

@@ -68,6 +68,22 @@ pub spec fn Queue.owed(self, id: LineId) -> Int {
   order.lines.get(id.index)?.owed else 0
 }
 
+pub spec fn Queue.is_waiting_for(self, id: LineId) -> Bool {
+  @owed(id) > 0 and not @orders[id.order - 1].is_canceled
+}
+
+// These are just the lines that are waiting, each with what it ordered.
+pub spec fn Queue.are_all_wants(self, wants: [Want]) -> Bool {
+  (every want in wants {
+    @is_waiting_for(want.line) and @was_ordered(want.line, want.material, want.length)
+  })
+    and every id: LineId {
+      if @is_waiting_for(id) {
+        any want in wants { want.line == id }
+      }
+    }
+}
+
 pub fn Queue.is_at_limit(self, number: Int) -> Bool {
   @has_order(number) and @orders[number - 1].times_overtaken == @max_overtakes
 }
@@ -86,13 +102,26 @@ pub fn Queue.cancel(edit self, number: Int) {
 
 // Returns all that's owed, with the oldest order first, and each order's longest pieces first.
 pub fn Queue.wants(self) -> List<Want> {
-  claim every want in result { @was_ordered(want.line, want.material, want.length) }
+  claim @are_all_wants(result)
   claim every want in result { want.count == @line(want.line).owed and want.count >= 1 }
 
   var wants = List<Want>()
   for at, order in @orders {
+    invariant every id: LineId {
+      if @is_waiting_for(id) and id.order <= at {
+        any want in wants { want.line == id }
+      }
+    }
+
     if order.is_canceled { continue }
     for index, line in order.lines {
+      invariant every done: LineId {
+        if @is_waiting_for(done)
+            and (done.order <= at or (done.order == at + 1 and done.index < index)) {
+          any want in wants { want.line == done }
+        }
+      }
+
       if line.owed == 0 { continue }
       id = LineId { order: at + 1, index }
       wants.push(Want { line: id, material: line.material, length: line.length, count: line.owed })

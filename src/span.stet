@@ -12,6 +12,18 @@ pub fn Span.contains(self, other: Span) -> Bool { @start <= other.start and othe
 
 pub fn Span.avoids(self, other: Span) -> Bool { @end <= other.start or other.end <= @start }
 
+// Somewhere in this span, there's this much wood with no flaw.
+pub spec fn Span.has_clear(self, flaws: [Span], length: Int) -> Bool {
+  opaque
+  any start: Int {
+    @start <= start and start + length <= @end and misses(flaws, start, start + length)
+  }
+}
+
+pub spec fn misses(flaws: [Span], start: Int, end: Int) -> Bool {
+  every flaw in flaws { flaw.end <= start or end <= flaw.start }
+}
+
 // Returns the stretches of this span that lie between the flaws, in order. The flaws may be in any
 // order, overlap each other, or lie outside the span.
 pub fn Span.clear_runs(self, flaws: [Span]) -> List<Span> {
@@ -20,10 +32,22 @@ pub fn Span.clear_runs(self, flaws: [Span]) -> List<Span> {
     every flaw in flaws { run.avoids(flaw) }
   }
 
+  // No clear wood is overlooked.
+  claim every length: Length {
+    @has_clear(flaws, length) == any run in result { length <= run.end - run.start }
+  }
+
   in_order = flaws.sorted_by(flaw => flaw.start)
   var runs = List<Span>(), start = @start
   for at, flaw in in_order {
     invariant every passed in in_order[..at] { passed.end <= start }
+    invariant every from: Int {
+      every to: Int {
+        if @start <= from < to <= @end and from < start and misses(flaws, from, to) {
+          any run in runs { run.start <= from and to <= run.end }
+        }
+      }
+    }
 
     end = min(flaw.start, @end)
     if start < end { runs.push(Span { start, end }) }
@@ -31,5 +55,14 @@ pub fn Span.clear_runs(self, flaws: [Span]) -> List<Span> {
   }
 
   if start < @end { runs.push(Span { start, end: @end }) }
+  prove every run in runs { misses(flaws, run.start, run.end) }
+  prove every run in runs {
+    every length: Length {
+      if length <= run.end - run.start {
+        misses(flaws, run.start, run.start + length) and @has_clear(flaws, length)
+      }
+    }
+  }
+
   runs
 }

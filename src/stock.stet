@@ -37,6 +37,17 @@ pub spec fn Stock.pieces_held(self, line: LineId) -> Int {
   @boards.sum(board => board.pieces_held(line))
 }
 
+pub spec fn Stock.has_clear(self, tag: Tag, length: Int) -> Bool {
+  @part_at(tag) is some(part) and part.span.has_clear(@boards[tag.board - 1].flaws, length)
+}
+
+// It came from the mill, and has been neither cut nor found flawed.
+pub spec fn Stock.is_as_milled(self, tag: Tag) -> Bool {
+  @part_at(Tag { ..tag, part: 1 }) is not none
+    and @boards[tag.board - 1].origin is :new
+    and @boards[tag.board - 1].flaws.is_empty()
+}
+
 // All that has changed is where this one part belongs.
 pub spec fn Stock.only_moved(self, tag: Tag, was: Stock) -> Bool {
   @boards.size == was.boards.size
@@ -45,7 +56,10 @@ pub spec fn Stock.only_moved(self, tag: Tag, was: Stock) -> Bool {
     and (every other: Tag { other == tag or @part_at(other) == was.part_at(other) })
     and every at, board in was.boards {
       now = @boards[at]
-      now.material == board.material and now.length == board.length and now.flaws == board.flaws
+      now.material == board.material
+        and now.length == board.length
+        and now.origin == board.origin
+        and identical(now.flaws, board.flaws)
     }
 }
 
@@ -162,6 +176,7 @@ pub fn Stock.runs(self) -> List<Run> {
 
 pub fn Stock.longest_clear(self, tag: Tag) -> Distance {
   proved require @label(tag) is not none
+  claim every length: Length { @has_clear(tag, length) == (length <= result) }
 
   @clear_spans(tag).map(span => span.length()).max() else 0
 }
