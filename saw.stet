@@ -172,6 +172,19 @@ spec fn Yard.would_do_for(self, tag: Tag, line: LineId) -> Bool {
       == @queue.orders[line.order - 1].lines[line.index].material
 }
 
+spec fn Yard.has_wood_for(self, line: LineId) -> Bool {
+  any tag: Tag {
+    @stock.part_at(tag)?.place == :rack and @would_do_for(tag, line)
+  }
+}
+
+// The line is waiting, and no earlier order that's waiting has reached the limit.
+spec fn Yard.is_in_turn(self, line: LineId) -> Bool {
+  @queue.is_waiting_for(line) and every earlier in @queue.orders[..line.order - 1] {
+    not waits(earlier) or earlier.times_overtaken < @queue.max_overtakes
+  }
+}
+
 // Wood that isn't a customer's goes on the rack if it's useful, and in the scrap bin if it isn't.
 spec fn Yard.is_sorted(self, wood: Label) -> Bool {
   wood.place is :customer(_) or (wood.place is :rack) == @is_useful(wood.tag)
@@ -280,17 +293,30 @@ export fn Yard.next(edit self) -> Next {
     @is_on_rack(call.wood) and @may_give(call.wood, span, line)
   }
 
-  // **No call asks for a piece that includes a flaw.** This shares no helper with the code.
+  // **No call asks for a piece that includes a flaw,** or that isn't due. This doesn't rely on the
+  // code's own tests.
   claim if result is :call(call) {
     match call.action {
-      :cut(piece) | :hand_over(piece) => misses_flaws(@stock, call.wood.tag, 0, piece.length)
-      :trim(trim) => misses_flaws(@stock, call.wood.tag, trim.mark, trim.piece.length)
+      :cut(piece) | :hand_over(piece) => @is_due(piece, call.wood, 0)
+      :trim(trim) => @is_due(trim.piece, call.wood, trim.mark)
       :discard => true
     }
   }
 
   // **No call discards good wood.**
   claim if result is :call(call) and call.action is :discard { not @is_useful(call.wood.tag) }
+
+  // **The saw never stands idle** while there's wood for an order whose turn it may be.
+  claim if result is not :call(_)
+      or (@last_call != old @last_call and result is :call(Call { action: :discard, .. })) {
+    every line: LineId { not (@is_in_turn(line) and @has_wood_for(line)) }
+  }
+
+  claim if result is :idle {
+    every line: LineId { not @queue.is_waiting_for(line) }
+  }
+
+  claim if result is :needs_wood(want) { @queue.is_waiting_for(want.line) }
 
   if @open_calls.last() is some(call) and @is_still_right(call) { return :call(call) }
 
@@ -307,6 +333,13 @@ export fn Yard.next(edit self) -> Next {
 
   holding_up = wants.first_where(want => @queue.is_at_limit(want.line.order))
   if (holding_up else wants.first()) is some(want) { :needs_wood(want) } else { :idle }
+}
+
+// The piece is what its line ordered, it may be that order's turn, and the wood is clear there.
+spec fn Yard.is_due(self, piece: Piece, wood: Label, from_label: Int) -> Bool {
+  @is_in_turn(piece.line)
+    and @queue.was_ordered(piece.line, wood.material, piece.length)
+    and misses_flaws(@stock, wood.tag, from_label, piece.length)
 }
 
 spec fn misses_flaws(stock: Stock, tag: Tag, from_label: Int, length: Int) -> Bool {
@@ -335,6 +368,16 @@ export fn Yard.finish(edit self, number: Int) -> Outcome fails Problem {
   claim if succeeds and result.front is some(label) { @stock.label(label.tag) == label }
   claim if succeeds and result.rest is some(label) {
     @stock.label(label.tag) == label and label.place is not :customer(_)
+  }
+
+  // **A cut that's still right gives its piece to the customer** whom the call named.
+  claim if succeeds {
+    every call in old @open_calls {
+      if call.number == number {
+        (if result.front is some(label) { @stock.owner(label.tag) } else { none })
+          == (old self).buyer(call)
+      }
+    }
   }
 
   // **Good wood is racked,** unless this was a call to discard it.
@@ -390,6 +433,14 @@ export fn Yard.finish(edit self, number: Int) -> Outcome fails Problem {
     front: front.map(tag => @put_away(tag)),
     rest: rest.map(tag => @put_away(tag)),
     completes_order,
+  }
+}
+
+// Who should get the front of this call's wood, if it were finished now.
+spec fn Yard.buyer(self, call: Call) -> LineId? {
+  match call.action {
+    :cut(piece) | :hand_over(piece) if @is_due(piece, call.wood, 0) => piece.line
+    else => none
   }
 }
 
@@ -471,6 +522,11 @@ export fn Yard.report_flaw(edit self, tag: Tag, start: Int, end: Int) -> Label f
 // Returns the waiting lines for which no wood on the rack would give even one piece, so that the
 // counter can act before they hold up the saw.
 export fn Yard.shortages(self) -> List<Want> {
+  claim every line: LineId {
+    (any want in result { want.line == line })
+      == (@queue.is_waiting_for(line) and not @has_wood_for(line))
+  }
+
   reach = Reach.of(@stock.runs())
   @queue.wants().filter(want => not reach.covers(want))
 }
@@ -557,6 +613,15 @@ fn Yard.may_give(self, wood: Label, span: Span, line: LineId) -> Bool {
 // Gives the wood to the line if it may have it. Returns whether that completed the order.
 fn Yard.offer(edit self, tag: Tag, line: LineId) -> Bool {
   proved require @stock.part_at(tag)?.place == :rack
+  claim if (old @stock).label(tag) is some(found) {
+    @stock.owner(tag)
+      == if (old self).is_due(Piece { line, length: found.length }, found, 0) {
+        some(line)
+      } else {
+        none
+      }
+  }
+
   claim identical(self, old self)
     or (@stock.label(tag)?.place == :customer(line) and was_served(line, old @queue, @queue))
   claim @stock.only_moved(tag, old @stock)

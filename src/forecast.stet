@@ -31,11 +31,26 @@ pub type Supply { saw: Saw, offcuts: SortedMap<Distance, Size>, boards: SortedMa
 
 pub spec fn Supply.is_valid(self) -> Bool { @offcuts.is_valid() and @boards.is_valid() }
 
+pub spec fn Supply.has(self, source: Source) -> Bool {
+  if source.is_whole_board { @boards.has(source.length) } else { @offcuts.has(source.length) }
+}
+
 pub fn Supply.new(saw: Saw, runs: [Run]) -> Supply {
   claim result.is_valid()
+  claim every source: Source {
+    result.has(source) == any run in runs { Source.of(run) == source }
+  }
 
   var supply = Supply { saw, offcuts: SortedMap.new(), boards: SortedMap.new() }
-  for run in runs { supply.add(Source.of(run)) }
+  for at, run in runs {
+    invariant supply.is_valid()
+    invariant every source: Source {
+      supply.has(source) == any added in runs[..at] { Source.of(added) == source }
+    }
+
+    supply.add(Source.of(run))
+  }
+
   supply
 }
 
@@ -48,7 +63,10 @@ pub fn Source.of(run: Run) -> Source {
 pub fn Supply.best_for(self, waiting: [Length], chosen: Size) -> Forecast? {
   require chosen < waiting.size
   proved require @is_valid()
-  claim if result is some(best) { best.source.length >= waiting[chosen] }
+  claim if result is some(best) { @has(best.source) and best.source.length >= waiting[chosen] }
+  claim if result is none {
+    every source: Source { not @has(source) or source.length < waiting[chosen] }
+  }
 
   forecasts =
     @sources_for(waiting[chosen]).map(source => play_out(copy self, waiting, chosen, source))
@@ -75,11 +93,29 @@ fn play_out(take supply: Supply, waiting: [Length], chosen: Size, source: Source
 
 fn Supply.sources_for(self, piece: Length) -> List<Source> {
   proved require @is_valid()
-  claim every source in result { source.length >= piece }
+  claim every source in result { @has(source) and source.length >= piece }
+  claim if result.is_empty() {
+    every source: Source { not @has(source) or source.length < piece }
+  }
 
   var sources = List<Source>()
-  for is_whole_board in [false, true] {
-    for tried, entry in @counts(is_whole_board).iter().at_least(piece) {
+  for kinds_done, is_whole_board in [false, true] {
+    invariant every source: Source {
+      if sources.is_empty() and Int(source.is_whole_board) < kinds_done {
+        not @has(source) or source.length < piece
+      }
+    }
+
+    long_enough = @counts(is_whole_board).iter().at_least(piece)
+    spec found = long_enough.entries()
+    spec before = sources.size
+    prove every length: Distance {
+      if @has(Source { is_whole_board, length }) and length >= piece { found.size > 0 }
+    }
+
+    for tried, entry in long_enough {
+      invariant sources.size == before + tried and tried + _rest.entries().size == found.size
+
       if tried == lengths_to_try { break }
       sources.push(Source { is_whole_board, length: entry.key })
     }
@@ -116,6 +152,11 @@ fn Supply.worth(self, source: Source) -> F64 {
 }
 
 fn Supply.add(edit self, source: Source) {
+  claim if (old self).is_valid() {
+    @is_valid()
+      and every other: Source { @has(other) == (other == source or (old self).has(other)) }
+  }
+
   @counts(source.is_whole_board).get_or_insert(source.length, 0) += 1
 }
 

@@ -1,7 +1,7 @@
 // Chooses which piece to cut next, and from which wood. No plan is kept between calls, so there's
 // none to repair when a customer arrives or a split turns up.
 
-import ./board { Material }
+import ./board { LineId, Material }
 import ./forecast { Saw, Source, Supply }
 import ./queue { Queue, Want }
 import ./span { Distance, Length }
@@ -22,6 +22,14 @@ pub fn choose(saw: Saw, queue: Queue, runs: [Run], stop: Length?) -> Choice? {
       and want.length <= run.span.length()
   }
 
+  claim if result is none {
+    every line: LineId {
+      if queue.may_serve(line) {
+        not has_wood(runs, queue.line(line).material, queue.line(line).length)
+      }
+    }
+  }
+
   reach = Reach.of(runs)
   wants = queue.wants().filter(want => reach.covers(want))
   first = try wants.first()
@@ -36,6 +44,12 @@ pub fn choose(saw: Saw, queue: Queue, runs: [Run], stop: Length?) -> Choice? {
   }
 
   find_wood(saw, first, wants, runs)
+}
+
+pub spec fn has_wood(runs: [Run], material: Material, length: Int) -> Bool {
+  any run in runs {
+    run.wood.material == material and length <= run.span.end - run.span.start
+  }
 }
 
 // Returns the earliest want that can be cut with the stop where it is. It has to be allowed all of
@@ -71,10 +85,21 @@ fn find_wood(saw: Saw, want: Want, wants: [Want], runs: [Run]) -> Choice? {
       and want.length <= choice.run.span.length()
   }
 
+  claim if wants.first() == want
+      and want.count >= 1
+      and has_wood(runs, want.material, want.length) {
+    result is not none
+  }
+
   waiting = next_pieces(want.material, wants)
   chosen = try waiting.find(want)
   candidates = runs.filter(run => run.wood.material == want.material)
-  forecast = try Supply.new(saw, candidates).best_for(waiting.map(piece => piece.length), chosen)
+  supply = Supply.new(saw, candidates)
+  prove every run in runs {
+    if run.wood.material == want.material { candidates.has(run) and supply.has(Source.of(run)) }
+  }
+
+  forecast = try supply.best_for(waiting.map(piece => piece.length), chosen)
 
   // A run that starts at the labeled end needs no trim.
   alike = candidates.filter(run => Source.of(run) == forecast.source)
@@ -84,8 +109,21 @@ fn find_wood(saw: Saw, want: Want, wants: [Want], runs: [Run]) -> Choice? {
 
 // Returns a material's wants in order, each repeated for every piece that it's owed.
 fn next_pieces(material: Material, wants: [Want]) -> List<Want> {
+  claim if wants.first() is some(first) and first.material == material and first.count >= 1 {
+    result.first() == first
+  }
+
   var pieces = List<Want>()
-  for want in wants {
+  for at, want in wants {
+    invariant pieces.size <= pieces_in_view
+    invariant if at == 0 {
+      pieces.is_empty()
+    } else if wants[0].material == material and wants[0].count >= 1 {
+      pieces.first() == wants[0]
+    } else {
+      true
+    }
+
     if want.material == material {
       pieces.grow_by(min(want.count, pieces_in_view - pieces.size), want)
     }
@@ -98,8 +136,19 @@ fn next_pieces(material: Material, wants: [Want]) -> List<Want> {
 pub type Reach { longest: Map<Material, Distance> }
 
 pub fn Reach.of(runs: [Run]) -> Reach {
+  claim every want: Want {
+    result.covers(want) == has_wood(runs, want.material, want.length)
+  }
+
   var longest = Map<Material, Distance>()
-  for run in runs {
+  for at, run in runs {
+    invariant every material: Material {
+      every needed: Length {
+        (longest.get(material) is some(most) and most >= needed)
+          == has_wood(runs[..at], material, needed)
+      }
+    }
+
     edit length = longest.get_or_insert(run.wood.material, 0)
     length = max(length, run.span.length())
   }

@@ -104,6 +104,9 @@ pub fn Queue.cancel(edit self, number: Int) {
 pub fn Queue.wants(self) -> List<Want> {
   claim @are_all_wants(result)
   claim every want in result { want.count == @line(want.line).owed and want.count >= 1 }
+  claim every later, want in result {
+    every earlier in result[..later] { earlier.line.order <= want.line.order }
+  }
 
   var wants = List<Want>()
   for at, order in @orders {

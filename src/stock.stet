@@ -136,10 +136,28 @@ pub fn Stock.label(self, tag: Tag) -> Label? {
 
 pub fn Stock.rack(self) -> List<Label> {
   claim every wood in result { @label(wood.tag) == wood and wood.place is :rack }
+  claim every tag: Tag {
+    if @part_at(tag)?.place == :rack {
+      any wood in result { wood.tag == tag }
+    }
+  }
 
   var rack = List<Label>()
   for at, board in @boards {
+    invariant every done: Tag {
+      if @part_at(done)?.place == :rack and done.board <= at {
+        any wood in rack { wood.tag == done }
+      }
+    }
+
     for number, part in board.parts {
+      invariant every done: Tag {
+        if @part_at(done)?.place == :rack
+            and (done.board <= at or (done.board == at + 1 and not _rest.has(done.part))) {
+          any wood in rack { wood.tag == done }
+        }
+      }
+
       if part.place is not :rack { continue }
       tag = Tag { board: at + 1, part: number }
       rack.push(Label { tag, material: board.material, length: part.span.length(), place: :rack })
@@ -165,13 +183,45 @@ pub fn Stock.runs(self) -> List<Run> {
       and @is_clear(run.wood.tag, run.span)
   }
 
+  claim every tag: Tag {
+    if @part_at(tag)?.place == :rack { @is_covered_by(tag, result) }
+  }
+
+  claim every run in result {
+    every length: Length {
+      if length <= run.span.end - run.span.start { @has_clear(run.wood.tag, length) }
+    }
+  }
+
   var runs = List<Run>()
-  for wood in @rack() {
+  rack = @rack()
+  for at, wood in rack {
+    invariant every done in rack[..at] { @is_covered_by(done.tag, runs) }
+
     is_whole_board = @is_whole_board(wood.tag)
-    for span in @clear_spans(wood.tag) { runs.push(Run { wood, span, is_whole_board }) }
+    spans = @clear_spans(wood.tag)
+    for index, span in spans {
+      invariant every done in rack[..at] { @is_covered_by(done.tag, runs) }
+      invariant every done in spans[..index] {
+        any run in runs { run.wood == wood and run.span == done }
+      }
+
+      runs.push(Run { wood, span, is_whole_board })
+    }
   }
 
   runs
+}
+
+// Any clear length in this wood would fit in one of the runs.
+pub spec fn Stock.is_covered_by(self, tag: Tag, runs: [Run]) -> Bool {
+  every length: Length {
+    if @has_clear(tag, length) {
+      any run in runs {
+        run.wood.tag == tag and length <= run.span.end - run.span.start
+      }
+    }
+  }
 }
 
 pub fn Stock.longest_clear(self, tag: Tag) -> Distance {
