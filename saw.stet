@@ -92,11 +92,23 @@ pub type Yard {
     @last_call >= old @last_call
       and every call in @open_calls { call.number > old @last_call or (old @open_calls).has(call) }
   }
-  // A board's original length never changes, and a flaw is never forgotten.
+  // A board's material and original length never change, and a flaw is never forgotten.
   claim every method {
     @stock.boards.size >= old @stock.boards.size and every at, board in old @stock.boards {
       @stock.boards[at].length == board.length
+        and @stock.boards[at].material == board.material
+        and @stock.boards[at].origin == board.origin
         and every flaw in board.flaws { @stock.boards[at].flaws.has(flaw) }
+    }
+  }
+  // No flaw is made up, which would be a way to waste good wood.
+  claim every method except [report_flaw] {
+    every at, board in @stock.boards {
+      if (old @stock.boards).get(at) is some(was) {
+        board.flaws == was.flaws
+      } else {
+        board.flaws.is_empty()
+      }
     }
   }
   // Only `finish` cuts wood, and the blade's width and the shortest offcut never change.
@@ -129,6 +141,12 @@ pub type Yard {
   claim every pub method except [report_flaw] {
     every tag: Tag {
       (old @stock).owner(tag) is none or @stock.part_at(tag) == (old @stock).part_at(tag)
+    }
+  }
+  // Scrap stays scrap.
+  claim every pub method {
+    every tag: Tag {
+      if (old @stock).part_at(tag)?.place == :scrap { @stock.part_at(tag)?.place == :scrap }
     }
   }
   // **Good wood isn't scrapped.** `finish` has its own claim, since it also carries out discards.
@@ -504,11 +522,21 @@ export fn Yard.report_flaw(edit self, tag: Tag, start: Int, end: Int) -> Label f
     other == tag or @stock.part_at(other) == (old @stock).part_at(other)
   }
 
-  // The board's record has the flaw just where it was reported.
+  // The board's record has the flaw just where it was reported, and gains no other.
   claim if succeeds {
     offset = (old @stock).boards[tag.board - 1].parts[tag.part].span.start
     any flaw in @stock.boards[tag.board - 1].flaws {
       flaw.start == offset + start and flaw.end == offset + end
+    }
+  }
+
+  claim if succeeds {
+    offset = (old @stock).boards[tag.board - 1].parts[tag.part].span.start
+    @stock.boards.size == old @stock.boards.size and every at, board in @stock.boards {
+      every flaw in board.flaws {
+        (old @stock).boards[at].flaws.has(flaw)
+          or (at + 1 == tag.board and flaw.start == offset + start and flaw.end == offset + end)
+      }
     }
   }
 
@@ -533,6 +561,9 @@ export fn Yard.shortages(self) -> List<Want> {
 
 // Returns what an order is still owed, and how often it has been overtaken.
 export fn Yard.order(self, number: Int) -> Order fails Problem {
+  claim succeeds == (1 <= number <= @queue.orders.size)
+  claim if succeeds { result == @queue.orders[number - 1] }
+
   if not @queue.has_order(number) { fail :unknown_order }
   @queue.orders[number - 1]
 }
@@ -564,12 +595,31 @@ export fn Yard.ledger(self, board: Int) -> Ledger fails Problem {
 // Returns the whole yard as bytes for you to store, so that the labels on the rack still mean
 // something after a restart.
 export fn Yard.save(self) -> List<u8> {
+  claim holds(result, self)
+
   contents = bytes.encode(self)
   concat([crc.crc32(0, contents).be_bytes(), contents])
 }
 
 // Returns a yard as it was saved, with the settings that it had.
 export fn Yard.restore(saved: [u8]) -> Yard fails Problem {
+  // **A restart loses nothing** but the stop's position, so the other claims carry across it.
+  claim every was: Yard {
+    if holds(saved, was) {
+      succeeds
+        and result.stop is none
+        and result.saw == was.saw
+        and identical(result.queue, was.queue)
+        and identical(result.stock, was.stock)
+        and result.last_call == was.last_call
+        and result.open_calls.size == was.open_calls.size
+        and every at, call in result.open_calls {
+          call.wood == was.open_calls[at].wood and call.action == was.open_calls[at].action
+        }
+    }
+  }
+
+  proof maps_go_by_entries()
   if saved.size < 4 or saved.be32(0) != crc.crc32(0, saved[4..]) { fail :bad_save }
   var yard = bytes.try_decode<Yard>(saved[4..]) else fail :bad_save
 
@@ -577,6 +627,10 @@ export fn Yard.restore(saved: [u8]) -> Yard fails Problem {
   yard.stop = none
   for edit call in yard.open_calls { call.moves_stop = call.action is :cut(_) }
   yard
+}
+
+spec fn holds(saved: [u8], yard: Yard) -> Bool {
+  saved.size >= 4 and saved.be32(0) == crc.crc32(0, saved[4..]) and bytes.spells(saved[4..], yard)
 }
 
 fn Yard.open_call(edit self, wood: Label, action: Action) -> Call {
