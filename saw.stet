@@ -92,6 +92,8 @@ pub type Yard {
     @last_call >= old @last_call
       and every call in @open_calls { call.number > old @last_call or (old @open_calls).has(call) }
   }
+  // A call stays open, even if it's revised, until one is finished.
+  claim every pub method except [finish] { (old @open_calls).is_prefix_of(@open_calls) }
   // A board's material and original length never change, and a flaw is never forgotten.
   claim every method {
     @stock.boards.size >= old @stock.boards.size and every at, board in old @stock.boards {
@@ -304,7 +306,8 @@ export fn Yard.cancel_order(edit self, number: Int) fails Problem {
 // Says what the sawyer should do now. Ask after every report. The sawyer may already be at work on
 // a call, so it stays the same, with the same number, unless a report has made it wrong.
 export fn Yard.next(edit self) -> Next {
-  claim if result is :call(call) { @open_calls.last() == call }
+  // `finish` would accept this call.
+  claim if result is :call(call) { @open_calls.last() == call and @is_on_rack(call.wood) }
 
   // A piece is only called for if it's owed, it may be its turn, and the wood is racked and clear.
   claim if result is :call(call) and call.goal() is some((line, span)) {
@@ -569,7 +572,14 @@ export fn Yard.order(self, number: Int) -> Order fails Problem {
 }
 
 // Returns the boards and offcuts that are on the rack.
-export fn Yard.rack(self) -> List<Label> { @stock.rack() }
+export fn Yard.rack(self) -> List<Label> {
+  claim every wood in result { @stock.is_described_by(wood) }
+  claim every tag: Tag {
+    (any wood in result { wood.tag == tag }) == (@stock.part_at(tag)?.place == :rack)
+  }
+
+  @stock.rack()
+}
 
 // Returns a tag's label as it stands now, for a reprint or a scan.
 export fn Yard.label(self, tag: Tag) -> Label fails Problem {
@@ -645,6 +655,8 @@ fn Yard.open_call(edit self, wood: Label, action: Action) -> Call {
 }
 
 fn Yard.is_on_rack(self, wood: Label) -> Bool {
+  claim result == (wood.place is :rack and @stock.is_described_by(wood))
+
   wood.place is :rack and @stock.label(wood.tag) == wood
 }
 

@@ -16,6 +16,7 @@ type Model {
   yard: Yard,
   rng: random.Rng,
   sticks: Map<Tag, Stick> = Map(),
+  cut_up: Set<Tag> = Set(),
   board_lengths: Map<Int, Int> = Map(),
   sawdust: Map<Int, Int> = Map(),
   customers: Map<Int, Customer> = Map(),
@@ -213,6 +214,7 @@ fn Model.carry_out(edit self) {
 
 fn Model.saw_through(edit self, tag: Tag, blade_start: Int, outcome: Outcome) {
   stick = @sticks.swap_remove(tag) else panic("the wood is on the saw")
+  @cut_up.add(tag)
   var front = List<Cell>(), rest = List<Cell>()
   for at, cell in stick.cells {
     if at < blade_start {
@@ -276,6 +278,7 @@ fn Model.check_rules(self) {
     }
   }
 
+  for tag in @cut_up { expect @yard.label(tag) fails :unknown_tag }
   racked = @sticks.filter((_, stick) => stick.place == :rack).keys()
   expect Set.of(@yard.rack().map(label => label.tag)) == Set.of(racked)
   short = @waiting_lines().filter(id => not @has_wood_for(id))
