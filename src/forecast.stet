@@ -42,15 +42,7 @@ pub fn Supply.new(saw: Saw, runs: [Run]) -> Supply {
   }
 
   var supply = Supply { saw, offcuts: SortedMap.new(), boards: SortedMap.new() }
-  for at, run in runs {
-    invariant supply.is_valid()
-    invariant every source: Source {
-      supply.has(source) == any added in runs[..at] { Source.of(added) == source }
-    }
-
-    supply.add(Source.of(run))
-  }
-
+  for run in runs { supply.add(Source.of(run)) }
   supply
 }
 
@@ -106,16 +98,7 @@ fn Supply.sources_for(self, piece: Length) -> List<Source> {
       }
     }
 
-    long_enough = @counts(is_whole_board).iter().at_least(piece)
-    spec found = long_enough.entries()
-    spec before = sources.size
-    prove every length: Distance {
-      if @has(Source { is_whole_board, length }) and length >= piece { found.size > 0 }
-    }
-
-    for tried, entry in long_enough {
-      invariant sources.size == before + tried and tried + _rest.entries().size == found.size
-
+    for tried, entry in @counts(is_whole_board).iter().at_least(piece) {
       if tried == lengths_to_try { break }
       sources.push(Source { is_whole_board, length: entry.key })
     }

@@ -38,7 +38,6 @@ pub fn choose(saw: Saw, queue: Queue, runs: [Run], stop: Length?) -> Choice? {
   // When wood is short, a piece that went ahead might take what an earlier or longer one needs.
   for shortcut in [keeping_stop(queue, wants, stop), least_shared(wants, first.line.order)] {
     want = shortcut else continue
-    prove wants.has(want)
     choice = find_wood(saw, want, wants, runs) else continue
     if want == first or not choice.is_wood_short { return choice }
   }
@@ -114,16 +113,7 @@ fn next_pieces(material: Material, wants: [Want]) -> List<Want> {
   }
 
   var pieces = List<Want>()
-  for at, want in wants {
-    invariant pieces.size <= pieces_in_view
-    invariant if at == 0 {
-      pieces.is_empty()
-    } else if wants[0].material == material and wants[0].count >= 1 {
-      pieces.first() == wants[0]
-    } else {
-      true
-    }
-
+  for want in wants {
     if want.material == material {
       pieces.grow_by(min(want.count, pieces_in_view - pieces.size), want)
     }

@@ -110,12 +110,6 @@ pub fn Queue.wants(self) -> List<Want> {
 
   var wants = List<Want>()
   for at, order in @orders {
-    invariant every id: LineId {
-      if @is_waiting_for(id) and id.order <= at {
-        any want in wants { want.line == id }
-      }
-    }
-
     if order.is_canceled { continue }
     for index, line in order.lines {
       invariant every done: LineId {

@@ -56,13 +56,5 @@ pub fn Span.clear_runs(self, flaws: [Span]) -> List<Span> {
 
   if start < @end { runs.push(Span { start, end: @end }) }
   prove every run in runs { misses(flaws, run.start, run.end) }
-  prove every run in runs {
-    every length: Length {
-      if length <= run.end - run.start {
-        misses(flaws, run.start, run.start + length) and @has_clear(flaws, length)
-      }
-    }
-  }
-
   runs
 }

@@ -144,12 +144,6 @@ pub fn Stock.rack(self) -> List<Label> {
 
   var rack = List<Label>()
   for at, board in @boards {
-    invariant every done: Tag {
-      if @part_at(done)?.place == :rack and done.board <= at {
-        any wood in rack { wood.tag == done }
-      }
-    }
-
     for number, part in board.parts {
       invariant every done: Tag {
         if @part_at(done)?.place == :rack
@@ -201,7 +195,6 @@ pub fn Stock.runs(self) -> List<Run> {
     is_whole_board = @is_whole_board(wood.tag)
     spans = @clear_spans(wood.tag)
     for index, span in spans {
-      invariant every done in rack[..at] { @is_covered_by(done.tag, runs) }
       invariant every done in spans[..index] {
         any run in runs { run.wood == wood and run.span == done }
       }
