@@ -264,6 +264,14 @@ test "the tightest board is passed over if that would leave a later order short"
   expect yard.work().size == 4 and yard.next() == :idle
 }
 
+test "when one order must go short anyway, the wood is chosen so that no more do" {
+  var yard = yard_with([500, 2000])
+  _ = yard.add_offcut(pine, 900)
+  for line in [pieces(400), pieces(2000, 2), pieces(900)] { _ = yard.place_order([line]) }
+  expect describe_call(yard.call()) == "set and cut 400 from 1.1"
+  expect yard.work().size == 3
+}
+
 test "a split board is used ahead of a whole one that fits better" {
   var yard = yard_with([1200, 2400])
   _ = yard.report_flaw(tag(2), 1700, 1800)
