@@ -13,9 +13,12 @@
    length, and no wood is counted twice.
 2. No customer's piece includes a reported flaw, even one that's reported after the cut.
 3. My order is overtaken by later ones no more than the set number of times.
-4. I get the material and the lengths that I ordered, and no more pieces than I ordered.
+4. I get the material and the lengths that I ordered, and no more pieces than I ordered. A piece
+   stays mine until a flaw is reported in it.
 5. The saw never stands idle while there's wood for an order whose turn it is.
 6. A report that's refused changes nothing, and a cut that's reported twice counts once.
+7. The sawyer is never told to scrap wood that's worth racking.
+8. A restart loses nothing but the stop's position, even if an earlier release made the save.
 
 ## Other rules that a user would notice
 - A remainder is racked if it has a clear stretch of `min_offcut`, or one that a waiting order could
@@ -23,14 +26,15 @@
 - A short offcut that's no longer wanted gets a `discard` call, once there's nothing to cut.
 - A board with a flaw can't be sold whole, so it's used up like an offcut.
 - Wood is never turned end for end. A flaw ahead of the piece is trimmed off, and what comes off is
-  racked or scrapped like any remainder. A trim doesn't move the stop, or count as overtaking.
+  racked or scrapped like any remainder. A trim doesn't move the stop, or count as overtaking. If the
+  flaw is narrower than the blade, the trim also takes a little of the clear wood ahead of it.
 - A piece may end exactly where a flaw starts, and a board's ends aren't squared. For a margin or a
   rough end, report a flaw that covers it.
 - If less than a blade's width is left past a cut, the blade loss is just what was left.
 - A call stands while wood and orders arrive, even if there's now a better one.
 - A revised call can still be finished, until another is finished or its wood is scrapped, since
   the blade may already have been in the wood. Its piece then goes to the customer only if it's
-  still clear, owed and in turn.
+  still clear, owed and in turn. Finishing a revised discard still scraps its wood.
 - If a call that moved the stop is revised, or a yard is restored, the next cut sets the stop again.
 - A later line goes ahead for the stop's sake only if all of its pieces can, and there looks to be
   enough of its material for everyone in view.

@@ -73,31 +73,51 @@ good choice, and not always the best.
 
 Five simulated seasons compare it with a sawyer who takes orders as they come, from the tightest
 offcut or else the tightest board. It sells over 96% of the wood that it opens, against under 93%.
-It leaves at most a quarter as many offcuts, and moves the stop at least 10% less.
+It leaves at most a quarter as many offcuts, and moves the stop at least 10% less. With three
+materials, and splits in one board in three, it sells over 91% against under 83%, leaves at most a
+third as many offcuts, and moves the stop at least 5% less.
 
 A call takes about 2 ms with 10,000 boards and 1,000 orders, and 50 ms with 200,000 boards on the
 rack. Records of used boards and old orders are never dropped, so time and memory grow with them.
 
 ## What's proved, and what's tested
 
-These are proved for every sequence of reports:
+These are proved of each report, and so hold for every sequence of them:
 - A board's pieces, blade losses, scrap and remainder add up exactly to its original length, and
-  no two of its parts overlap.
-- No piece that's recorded as a customer's includes a reported flaw. A flaw is recorded
-  where it was reported, and is never forgotten. No call asks for a piece that includes one.
-- While an order waits, at most `max_overtakes` pieces go to later orders.
-- A customer's piece has the material and the length that they ordered.
-- A report that's refused changes nothing.
+  no two of its parts overlap. The ledger has each length in its own column.
+- A cut loses one blade's width, just where the call said, or less where the blade overhangs an end.
+  No other wood changes, and each label says what the records do.
+- No piece that's recorded as a customer's includes a reported flaw. A flaw is recorded where it was
+  reported, and is never forgotten or made up. No call asks for a piece that includes one.
+- While an order waits, at most `max_overtakes` pieces go to later orders. Wood becomes a customer's
+  only when a call is finished, one piece at a time, and each is counted.
+- A customer's piece has the material and the length that they ordered, and stays theirs until a
+  flaw is reported in it. What a line holds and what it's owed add up to the count that was ordered.
+- Wood is racked if it's a whole board, or has a clear stretch of `min_offcut` or one that a waiting
+  order could use. Only other wood is scrapped, or called to be discarded. A discard that's reported
+  done scraps its wood even if an order for it has come since the call.
+- `next` calls for work on a piece whenever there's wood for an order whose turn it may be, unless a
+  discard is already on the screen. A cut that's still right when it's finished gives its piece to
+  that customer. `shortages` lists just the waiting lines that have no wood.
+- A report that's refused changes nothing, and a cut that's reported twice counts once.
+- Restoring what the same build saved gives back the same settings, wood, orders and open calls.
+
+The proofs are about the records. They stop at the C interface, and assume that the sawyer does what
+was called, that the program keeps the latest save, and that memory doesn't run out.
 
 These are only tested, by examples, by random days against a model that really cuts its wood up, and
 from C:
-- The records match the physical wood: each cut's blade loss, what's on each label, and the
-  ledger's separate columns.
-- An order gets as many pieces as it asked for, and a cut that's reported twice counts once.
-- The saw doesn't stand idle while there's wood for an order whose turn it may be.
-- The stop is where a call says that it is.
-- The choice of wood and of order, what's racked or scrapped, and saving and restoring.
+- The choice of wood and of order, including the seasons' figures, and that a trim is followed by
+  the cut that it was for.
+- The stop is where a call says that it is, and a call stands until a report makes it wrong.
+- `needs_wood` names the line that's holding up the saw.
+- A tag is refused for good once its wood is cut.
+- A save from the first release, kept in [tests/saves](tests/saves), still restores and carries on.
+- A damaged save is refused, and so is one with a right checksum that fails the checks below.
 
-At run time, `restore` checks a checksum and the rules above that can be seen in the records. Four
-internal assumptions, each a `panic` in the source, are also checked, as are three counters for
-overflow. Any of those would abort the program if it broke.
+At run time, `restore` checks a checksum, and that each board adds up with no overlap, each
+customer's piece is clear and as ordered, no order is past the limit, and no recorded tag or open
+call has a number that's still to be given out. It can't check how many pieces an order is owed,
+since the count that was ordered isn't saved. Four internal assumptions, each a `panic` in the
+source, are also checked, as are three counters for overflow. Any of those would abort the program
+if it broke, and a save that's forged with a counter at its limit could break one.
