@@ -369,6 +369,16 @@ test "a restored yard carries on with the same call, but has the stop set again"
   expect restored == yard
 }
 
+test "a cut that's made before a restart, and reported after it, doesn't say where the stop is" {
+  var yard = yard_with([2400])
+  _ = yard.place_order([pieces(600, 2)])
+  made = yard.call()
+  var restored = Yard.restore(yard.save())
+  if each(false, true) { expect restored.call().number == made.number }
+  _ = restored.finish(made.number)
+  expect describe_call(restored.call()) == "set and cut 600 from 1.3"
+}
+
 test "a save that's cut short or damaged is refused" {
   saved = yard_with([2400]).save()
   for at in 0..saved.size {
