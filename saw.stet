@@ -122,6 +122,8 @@ pub type Yard {
     }
   }
   claim every method { @saw == old @saw }
+  // **Only a call puts the stop somewhere.** A report may come late, so it can't say where that is.
+  claim every pub method except [next] { @stop is none or @stop == old @stop }
   // The limit on overtaking never changes, and no order's count ever goes down.
   claim every method {
     @queue.max_overtakes == old @queue.max_overtakes

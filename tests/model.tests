@@ -25,6 +25,8 @@ type Model {
   // The sawyer doesn't always see that this has been revised.
   under_way: Call? = none,
   stop: Int = 0,
+  // Where the stop was for the call under way. Its cut may be made long before it's reported.
+  stop_used: Int = 0,
 }
 
 fn Model.owed(self, id: LineId) -> Int {
@@ -116,10 +118,10 @@ fn Model.find_flaw(edit self, tag: Tag) {
   if was_scrap { expect @sticks[tag].place == :scrap } else { @check_sorted(tag) }
 }
 
-// Somebody moves the stop while the counter is off, unless the sawyer is using it.
+// Somebody moves the stop while the counter is off.
 fn Model.restart(edit self) {
   @yard = Yard.restore(@yard.save())
-  if @under_way is none { @stop = 1 + @rng.below(12) }
+  @stop = 1 + @rng.below(12)
   if edit @on_screen is some(call) { call.moves_stop = call.action is :cut(_) }
 }
 
@@ -128,6 +130,8 @@ fn Model.read_screen(edit self) {
   if @under_way is some(call) and call.moves_stop and call.action is :cut(piece) {
     @stop = piece.length
   }
+
+  @stop_used = @stop
 }
 
 fn Model.refresh_screen(edit self) -> Call? {
@@ -191,7 +195,7 @@ fn Model.carry_out(edit self) {
   expect @yard.finish(call.number) fails :closed_call
   @on_screen = none
   match call.action {
-    :cut(_) => @saw_through(call.wood.tag, @stop, outcome)
+    :cut(_) => @saw_through(call.wood.tag, @stop_used, outcome)
     :trim(trim) => @saw_through(call.wood.tag, trim.mark - @settings.kerf, outcome)
     :hand_over(_) | :discard =>
       @put_down(outcome.front, stick.material, stick.cells, stick.is_whole)
