@@ -72,7 +72,7 @@ pub type Yard {
   saw: Saw,
   queue: Queue,
   stock: Stock,
-  // This is none while we can't know where the length stop is.
+  // Where the length stop is once the newest call has been carried out, or none if we can't know.
   stop: Length? = none,
   // The calls made since one was last finished. The newest is the one on the screen, but the sawyer
   // may have been partway through an older one when it was revised.
@@ -297,7 +297,7 @@ export fn Yard.next(edit self) -> Next {
 
   if @open_calls.last() is some(call) and @is_still_right(call) { return :call(call) }
 
-  if planner.choose(@saw, @queue, @stock.runs(), @stop) is some(choice) {
+  if planner.choose(@saw, @queue, @stock.runs(), @sure_stop()) is some(choice) {
     piece = Piece { line: choice.want.line, length: choice.want.length }
     action = Action.toward(piece, choice.run.wood, choice.run.span.start)
     return :call(@open_call(choice.run.wood, action))
@@ -375,8 +375,8 @@ export fn Yard.finish(edit self, number: Int) -> Outcome fails Problem {
 
   call = @open_calls.first_where(open => open.number == number) else fail :closed_call
   if not @is_on_rack(call.wood) { fail :closed_call }
+  if number != @last_call { @stop = @sure_stop() }
   @open_calls.clear()
-  if call.action is :cut(piece) and number == @last_call { @stop = piece.length }
 
   (front, rest) = match call.blade(@saw.kerf) {
     some(blade) => @stock.cut(call.wood.tag, blade)
@@ -543,12 +543,17 @@ export fn Yard.restore(saved: [u8]) -> Yard fails Problem {
 fn Yard.open_call(edit self, wood: Label, action: Action) -> Call {
   proved require action.fits(wood.length)
 
-  moves_stop = action is :cut(piece) and @stop != piece.length
-  if moves_stop { @stop = none }
+  before = @sure_stop()
+  @stop = if action is :cut(piece) { piece.length } else { before }
   @last_call += 1
-  call = Call { number: @last_call, wood, action, moves_stop }
+  call = Call { number: @last_call, wood, action, moves_stop: @stop != before }
   @open_calls.push(call)
   call
+}
+
+// Returns where the stop is, whether or not the sawyer has begun any of the open calls.
+fn Yard.sure_stop(self) -> Length? {
+  if @open_calls.any(call => call.moves_stop) { none } else { @stop }
 }
 
 fn Yard.is_on_rack(self, wood: Label) -> Bool {

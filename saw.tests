@@ -366,7 +366,7 @@ test "a restored yard carries on with the same call, but has the stop set again"
   var restored = Yard.restore(yard.save())
   expect not call.moves_stop and restored.call() == Call { ..call, moves_stop: true }
   expect restored.finish(call.number) == yard.finish(call.number)
-  expect restored == yard
+  expect restored == Yard { ..yard, stop: none }
 }
 
 test "a cut that's made before a restart, and reported after it, doesn't say where the stop is" {
