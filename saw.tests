@@ -290,6 +290,15 @@ test "a tight run past a split is used, which keeps the long one for a later ord
   ]
 }
 
+test "a trim at a crack that's narrower than the blade spares the side that's needed" {
+  var yard = yard_with([2400])
+  crack = each(1700, 699)
+  _ = yard.report_flaw(tag(1), crack, crack + 1)
+  for length in [600, 1700] { _ = yard.place_order([pieces(length)]) }
+  _ = yard.work()
+  expect yard.next() == :idle
+}
+
 test "of two equal runs, the one that needs no trim is used" {
   var yard = yard_with([1000, 1000])
   (near, far) = each((1, 2), (2, 1))
@@ -347,6 +356,16 @@ test "an order ends on the length that the next one needs" {
 
 test "a later order doesn't go ahead with wood that an earlier one needs" {
   expect sequence([610, 1000], [[pieces(600)], [pieces(900)], [pieces(600)]]) == "*1:600 *2:900"
+}
+
+test "a later order doesn't go ahead with a trim whose blade would spoil an earlier one's wood" {
+  var yard = yard_with([603])
+  for length in [600, 1700, 600] { _ = yard.place_order([pieces(length)]) }
+  _ = yard.finish(yard.call().number)
+  _ = yard.add_board(pine, 2400)
+  _ = yard.report_flaw(tag(2), 1700, 1701)
+  _ = yard.work()
+  expect yard.next() == :idle
 }
 
 test "after a revised call, the stop is set again, since it may or may not have been moved" {
