@@ -26,6 +26,12 @@ pub data Forecast {
   worth_used: F64 = 0.0,
 }
 
+// Less is better. Finding wood for the earliest pieces matters most, and then for as many as
+// possible.
+pub fn Forecast.shortfall(self) -> (Int, Size) {
+  (-(@first_short else Int.max_value()), @short_count)
+}
+
 // How many clear runs there are of each length, in one material.
 pub type Supply { saw: Saw, offcuts: SortedMap<Distance, Size>, boards: SortedMap<Distance, Size> }
 
@@ -50,8 +56,8 @@ pub fn Source.of(run: Run) -> Source {
   Source { is_whole_board: run.is_whole_board, length: run.span.length() }
 }
 
-// Returns the best way to cut `waiting[chosen]` first. Finding wood for the earliest pieces matters
-// most, then for as many as possible, and only then saving wood. A tie goes to the tightest offcut.
+// Returns the best way to cut `waiting[chosen]` first. That's the one with the least shortfall, and
+// then the one that saves the most wood. A tie goes to the tightest offcut.
 pub fn Supply.best_for(self, waiting: [Length], chosen: Size) -> Forecast? {
   require chosen < waiting.size
   proved require @is_valid()
@@ -62,7 +68,7 @@ pub fn Supply.best_for(self, waiting: [Length], chosen: Size) -> Forecast? {
 
   forecasts =
     @sources_for(waiting[chosen]).map(source => play_out(copy self, waiting, chosen, source))
-  forecasts.min_by(f => (-(f.first_short else waiting.size), f.short_count, f.worth_used))
+  forecasts.min_by(forecast => (forecast.shortfall(), forecast.worth_used))
 }
 
 fn play_out(take supply: Supply, waiting: [Length], chosen: Size, source: Source) -> Forecast {

@@ -2,23 +2,23 @@
 // none to repair when a customer arrives or a split turns up.
 
 import ./board { LineId, Material }
-import ./forecast { Saw, Source, Supply }
+import ./forecast { Forecast, Saw, Source, Supply }
 import ./queue { Queue, Want }
-import ./span { Distance, Length }
+import ./span { Distance, Length, Span }
 import ./stock { Run }
 
 // How many waiting pieces of a material are looked at when its wood is chosen. This bounds the time
 // that a call takes, and not the queue.
 const pieces_in_view = 256
 
-pub data Choice { want: Want, run: Run, is_wood_short: Bool }
+pub data Choice { want: Want, run: Run, forecast: Forecast }
 
 // Returns none if there's no wood for any order whose turn it may be.
 pub fn choose(saw: Saw, queue: Queue, runs: [Run], stop: Length?) -> Choice? {
   claim if result is some(Choice { want, run, .. }) {
     queue.may_serve(want.line)
       and queue.was_ordered(want.line, run.wood.material, want.length)
-      and runs.has(run)
+      and lies_in(run, runs)
       and want.length <= run.span.length()
   }
 
@@ -38,11 +38,44 @@ pub fn choose(saw: Saw, queue: Queue, runs: [Run], stop: Length?) -> Choice? {
   // When wood is short, a piece that went ahead might take what an earlier or longer one needs.
   for shortcut in [keeping_stop(queue, wants, stop), least_shared(wants, first.line.order)] {
     want = shortcut else continue
-    choice = find_wood(saw, want, wants, runs) else continue
-    if want == first or not choice.is_wood_short { return choice }
+    if want == first { break }
+    choice = find_wood(saw, want, wants, a_blade_apart(runs, want.material, saw.kerf)) else continue
+    if choice.forecast.short_count == 0 { return choice }
   }
 
-  find_wood(saw, first, wants, runs)
+  spaced = a_blade_apart(runs, first.material, saw.kerf)
+  careful = find_wood(saw, first, wants, spaced) else return find_wood(saw, first, wants, runs)
+  if careful.forecast.short_count == 0 { return careful }
+
+  // The wood that was left for the blade may be just what somebody lacks.
+  tight = try find_wood(saw, first, wants, runs)
+  if tight.forecast.shortfall() < careful.forecast.shortfall() { tight } else { careful }
+}
+
+// A forecast takes it that cutting one run leaves the others alone, but the blade reaches across a
+// flaw that's narrower than itself. So this returns a material's runs, each starting at least a
+// blade past the one before.
+fn a_blade_apart(runs: [Run], material: Material, kerf: Distance) -> List<Run> {
+  claim every run in result { lies_in(run, runs) }
+
+  var spaced = List<Run>()
+  for at, run in runs {
+    if run.wood.material != material { continue }
+    var start = run.span.start
+    if runs.get(at - 1) is some(before) and before.wood.tag == run.wood.tag {
+      start = max(start, before.span.end + min(kerf, run.span.end - before.span.end))
+    }
+
+    spaced.push(Run { ..run, span: Span { start, end: run.span.end } })
+  }
+
+  spaced
+}
+
+pub spec fn lies_in(run: Run, runs: [Run]) -> Bool {
+  any whole in runs {
+    whole.wood == run.wood and whole.span.start <= run.span.start and run.span.end <= whole.span.end
+  }
 }
 
 pub spec fn has_wood(runs: [Run], material: Material, length: Int) -> Bool {
@@ -103,7 +136,7 @@ fn find_wood(saw: Saw, want: Want, wants: [Want], runs: [Run]) -> Choice? {
   // A run that starts at the labeled end needs no trim.
   alike = candidates.filter(run => Source.of(run) == forecast.source)
   run = try alike.min_by(run => run.span.start)
-  Choice { want, run, is_wood_short: forecast.short_count > 0 }
+  Choice { want, run, forecast }
 }
 
 // Returns a material's wants in order, each repeated for every piece that it's owed.

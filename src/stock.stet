@@ -169,7 +169,7 @@ pub fn Stock.is_clear(self, tag: Tag, span: Span) -> Bool {
   @has_board(tag.board) and @boards[tag.board - 1].is_clear(tag.part, span)
 }
 
-// Returns all of the wood that pieces can be cut from.
+// Returns all of the wood that pieces can be cut from. One label's runs are together, and in order.
 pub fn Stock.runs(self) -> List<Run> {
   claim every run in result {
     @label(run.wood.tag) == run.wood
