@@ -96,6 +96,7 @@ pub type Yard {
   }
   // A call stays open, even if it's revised, until one is finished.
   claim every pub method except [finish] { (old @open_calls).is_prefix_of(@open_calls) }
+  claim every pub method except [next] { @last_call == old @last_call }
   // A board's material and original length never change, and a flaw is never forgotten.
   claim every method {
     @stock.boards.size >= old @stock.boards.size and every at, board in old @stock.boards {
@@ -188,7 +189,7 @@ export fn Yard.new(settings: Settings) -> Yard fails Problem {
   }
 
   claim if succeeds {
-    result.queue.orders.is_empty() and result.stock.boards.is_empty()
+    result.queue.orders.is_empty() and result.stock.boards.is_empty() and result.stop is none
   }
 
   kerf = Distance.of(settings.kerf) else fail :bad_settings
@@ -295,6 +296,15 @@ export fn Yard.next(edit self) -> Next {
 
   claim if result is :needs_wood(want) { @queue.is_waiting_for(want.line) }
 
+  // **A new cut keeps the stop only if it's sure to be at that length already.**
+  claim if @last_call == old @last_call {
+    @stop == old @stop and @open_calls == old @open_calls
+  } else if result is :call(call) and call.action is :cut(piece) {
+    @stop == piece.length and call.moves_stop != (old self).is_stop_surely_at(piece.length)
+  } else {
+    @stop is none or (old self).is_stop_surely_at(@stop)
+  }
+
   if @open_calls.last() is some(call) and @is_still_right(call) { return :call(call) }
 
   if planner.choose(@saw, @queue, @stock.runs(), @sure_stop()) is some(choice) {
@@ -325,6 +335,11 @@ export fn Yard.finish(edit self, number: Int) -> Outcome fails Problem {
     every call in old @open_calls {
       if call.number == number { was_carried_out(call, @saw.kerf, result, old @stock, @stock) }
     }
+  }
+
+  // If this call was revised, the stop may or may not have been set for a newer one.
+  claim if succeeds and number != @last_call {
+    @stop is none or (old self).is_stop_surely_at(@stop)
   }
 
   // The labels agree with the records, and only the front can be a customer's.
@@ -528,6 +543,10 @@ export fn Yard.restore(saved: [u8]) -> Yard fails Problem {
           call.wood == was.open_calls[at].wood and call.action == was.open_calls[at].action
         }
     }
+  }
+
+  claim if succeeds {
+    every call in result.open_calls { call.moves_stop == (call.action is :cut(_)) }
   }
 
   proof maps_go_by_entries()

@@ -58,6 +58,11 @@ spec fn Yard.owed_and_held(self, line: LineId) -> Int {
   @queue.owed(line) + @stock.pieces_held(line)
 }
 
+// A call set the stop to this length and was finished, and no call since has asked to move it.
+spec fn Yard.is_stop_surely_at(self, length: Length?) -> Bool {
+  @stop == length and every call in @open_calls { not call.moves_stop }
+}
+
 // Who should get the front of this call's wood, if it were finished now.
 spec fn Yard.buyer(self, call: Call) -> LineId? {
   match call.action {
