@@ -106,6 +106,10 @@ pub type Yard {
         and every flaw in board.flaws { @stock.boards[at].flaws.has(flaw) }
     }
   }
+  // No wood appears unless it's taken in.
+  claim every pub method except [add_board, add_offcut] {
+    @stock.boards.size == old @stock.boards.size
+  }
   // No flaw is made up, which would be a way to waste good wood.
   claim every method except [report_flaw] {
     every at, board in @stock.boards {
@@ -294,7 +298,7 @@ export fn Yard.next(edit self) -> Next {
     every line: LineId { not @queue.is_waiting_for(line) }
   }
 
-  claim if result is :needs_wood(want) { @queue.is_waiting_for(want.line) }
+  claim if result is :needs_wood(want) { @queue.is_owed(want) }
 
   // **A new cut keeps the stop only if it's sure to be at that length already.**
   claim if @last_call == old @last_call {
@@ -473,6 +477,8 @@ export fn Yard.shortages(self) -> List<Want> {
     (any want in result { want.line == line })
       == (@queue.is_waiting_for(line) and not @has_wood_for(line))
   }
+
+  claim every want in result { @queue.is_owed(want) }
 
   reach = Reach.of(@stock.runs())
   @queue.wants().filter(want => not reach.covers(want))

@@ -72,6 +72,13 @@ pub spec fn Queue.is_waiting_for(self, id: LineId) -> Bool {
   @owed(id) > 0 and not @orders[id.order - 1].is_canceled
 }
 
+// The want is for a line that's waiting, and says just what that line still lacks.
+pub spec fn Queue.is_owed(self, want: Want) -> Bool {
+  @is_waiting_for(want.line)
+    and @was_ordered(want.line, want.material, want.length)
+    and want.count == @owed(want.line)
+}
+
 // These are just the lines that are waiting, each with what it ordered.
 pub spec fn Queue.are_all_wants(self, wants: [Want]) -> Bool {
   (every want in wants {
