@@ -61,6 +61,8 @@ dist/c/saw.h has the details.
 - Lengths are whole numbers, in any one unit.
 - A label goes on the end of the wood that's toward the stop, and **every distance is measured from
   the labeled end.** A cut gives both halves new labels, and the old tag is then refused.
+- **Save after `next`, and before you show its call.** `next` changes the yard, so an older save
+  doesn't have that call, and may give its number to a different cut.
 - A bad number or an unknown id comes back as a `saw_Problem`. Running out of memory aborts.
 - Free a yard, an order or a list with its `saw_drop_…`. Use a yard from one thread at a time.
 

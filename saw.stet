@@ -34,7 +34,7 @@ pub data Line { material: Material, length: Int, count: Int }
 
 pub type Next =
   | call(Call)
-  // Nothing can be cut until there's wood for this line, or its order is canceled.
+  // There's no wood for any order whose turn it may be. This is the line to find wood for first.
   | needs_wood(Want)
   // No order is waiting.
   | idle
@@ -525,7 +525,8 @@ export fn Yard.ledger(self, board: Int) -> Ledger fails Problem {
 }
 
 // Returns the whole yard as bytes for you to store, so that the labels on the rack still mean
-// something after a restart.
+// something after a restart. Save after `next`, and before you show its call. An older save doesn't
+// have that call, and may give its number to a different cut.
 export fn Yard.save(self) -> List<u8> {
   claim holds(result, self)
 
