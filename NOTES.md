@@ -7,6 +7,16 @@
 - **May an order that has no wood be overtaken past the limit?** SPEC.md makes no exception, so it
   may not. Once it reaches the limit, later orders wait until the counter adds wood or cancels it.
 - **How long should records be kept?** A piece may come back at any time, so none is dropped.
+  Every call slows with them: an order takes about 2.5 ms once there have been 15,000.
+- **Should a discard that's reported late be undone?** If an order for the offcut came after the
+  call, its label still says scrap, and that order may then wait for wood. We take it that the wood
+  is already in the bin. The other way is to label it for the rack, and have the sawyer fish it out.
+- **Can the sawyer do a revised call and its replacement before either is reported?** We take it
+  that they can't, so the second report is refused, and that wood stays in the records uncut. The
+  other way is to keep calls on other wood open, and risk a mistyped number booking a cut.
+- **Must `restore` withstand a save that's edited on purpose?** It's built to catch damage. With the
+  checksum made right, it accepts a wrong count of pieces owed, and a counter at its limit, which
+  aborts a later call. The other way is a new save format with the counts ordered, or a signature.
 
 ## Rules that must always hold
 1. Every board adds up: its pieces, blade losses, scrap and remainder are exactly its original
@@ -17,8 +27,9 @@
    stays mine until a flaw is reported in it.
 5. The saw never stands idle while there's wood for an order whose turn it is.
 6. A report that's refused changes nothing, and a cut that's reported twice counts once.
-7. The sawyer is never told to scrap wood that's worth racking.
+7. The sawyer is never called to scrap wood that's worth racking.
 8. A restart loses nothing but the stop's position, even if an earlier release made the save.
+9. The sawyer is told to set the stop whenever it may not be at the piece's length.
 
 ## Other rules that a user would notice
 - A remainder is racked if it has a clear stretch of `min_offcut`, or one that a waiting order could
@@ -36,7 +47,8 @@
 - A revised call can still be finished, until another is finished or its wood is scrapped, since
   the blade may already have been in the wood. Its piece then goes to the customer only if it's
   still clear, owed and in turn. Finishing a revised discard still scraps its wood.
-- If a call that moved the stop is revised, or a yard is restored, the next cut sets the stop again.
+- If a call that moved the stop is revised, the next cut sets the stop again. After a restart, an
+  open cut sets it, and so does the first new one, since the open one may have been made already.
 - A later line goes ahead for the stop's sake only if all of its pieces can, and there looks to be
   enough of its material for everyone in view.
 - An order's lengths are cut longest first, except that those which later orders share come last.

@@ -86,7 +86,8 @@ rack. Records of used boards and old orders are never dropped, so time and memor
 
 These are proved of each report, and so hold for every sequence of them:
 - A board's pieces, blade losses, scrap and remainder add up exactly to its original length, and
-  no two of its parts overlap. The ledger has each length in its own column.
+  no two of its parts overlap. The ledger has each length in its own column. No wood appears unless
+  it's taken in.
 - A cut loses one blade's width, just where the call said, or less where the blade overhangs an end.
   No other wood changes, and each label says what the records do.
 - No piece that's recorded as a customer's includes a reported flaw. A flaw is recorded where it was
@@ -100,18 +101,23 @@ These are proved of each report, and so hold for every sequence of them:
   done scraps its wood even if an order for it has come since the call.
 - `next` calls for work on a piece whenever there's wood for an order whose turn it may be, unless a
   discard is already on the screen. A cut that's still right when it's finished gives its piece to
-  that customer. `shortages` lists just the waiting lines that have no wood.
+  that customer. `shortages` lists just the waiting lines that have no wood, and what each lacks.
+- A cut is called with the stop left alone only if a finished call set it to that length, and there
+  has been no restart and no call to move it since.
 - A report that's refused changes nothing, and a cut that's reported twice counts once.
 - Restoring what the same build saved gives back the same settings, wood, orders and open calls.
 
 The proofs are about the records. They stop at the C interface, and assume that the sawyer does what
-was called, that the program keeps the latest save, and that memory doesn't run out.
+was called, that nobody else moves the stop while the counter is running, that the program restores
+the yard as it last was, and that memory doesn't run out.
 
 These are only tested, by examples, by random days against a model that really cuts its wood up, and
 from C:
-- The choice of wood and of order, including the seasons' figures, and that a trim is followed by
-  the cut that it was for.
-- The stop is where a call says that it is, and a call stands until a report makes it wrong.
+- The choice of wood and of order, including the seasons' figures.
+- An order that's passed for the stop's sake still gets its pieces, unless more flaws turn up.
+- In the seasons, a trim is followed by the cut that it was for. That isn't always so beside a flaw
+  that's narrower than the blade.
+- A call stands until a report makes it wrong.
 - `needs_wood` names the line that's holding up the saw.
 - A tag is refused for good once its wood is cut.
 - A save from the first release, kept in [tests/saves](tests/saves), still restores and carries on.
