@@ -1,28 +1,14 @@
 # Notes
 
 ## Open questions
-- **What counts as being overtaken once?** Here it's each piece that goes to a later order while
-  this one waits. That's the strictest reading: the limit then also bounds how many later orders
-  start or finish first.
-- **May an order that has no wood be overtaken past the limit?** SPEC.md makes no exception, so it
-  may not. Once it reaches the limit, later orders wait until the counter adds wood or cancels it.
-- **How long should records be kept?** A piece may come back at any time, so none is dropped.
-  Every call slows with them: an order takes about 2.5 ms once there have been 15,000.
-- **Should a discard that's reported late be undone?** If an order for the offcut came after the
-  call, its label still says scrap, and that order may then wait for wood. We take it that the wood
-  is already in the bin. The other way is to label it for the rack, and have the sawyer fish it out.
-- **Can the sawyer do a revised call and its replacement before either is reported?** We take it
-  that they can't, so the second report is refused, and that wood stays in the records uncut. The
-  other way is to keep calls on other wood open, and risk a mistyped number booking a cut.
-- **Must `restore` withstand a save that's edited on purpose?** It's built to catch damage. With the
-  checksum made right, it accepts a wrong count of pieces owed, and a counter at its limit, which
-  aborts a later call. The other way is a new save format with the counts ordered, or a signature.
+None.
 
 ## Rules that must always hold
 1. Every board adds up: its pieces, blade losses, scrap and remainder are exactly its original
    length, and no wood is counted twice.
 2. No customer's piece includes a reported flaw, even one that's reported after the cut.
-3. My order is overtaken by later ones no more than the set number of times.
+3. While any line of my order waits, each piece that goes to a later order counts against it, and
+   the count never passes the limit. That's so even if there's no wood for it.
 4. I get the material and the lengths that I ordered, and no more pieces than I ordered. A piece
    stays mine until a flaw is reported in it.
 5. The saw never stands idle while there's wood for an order whose turn it is.
@@ -30,11 +16,19 @@
 7. The sawyer is never called to scrap wood that's worth racking.
 8. A restart loses nothing but the stop's position, even if an earlier release made the save.
 9. The sawyer is told to set the stop whenever it may not be at the piece's length.
+10. A line is on back order just while it's owed pieces, its customer agrees to wait, and no wood on
+    the rack would give even one. It isn't waiting then, so the saw never asks for wood for it.
+11. Where no customer has agreed to wait, back orders make no difference to the calls.
+12. If I buy the boards that I'm told to, on README.md's terms, every piece of that material gets
+    cut, and with one board fewer it wouldn't. Asking changes nothing.
+13. A trim is only ever called for a flaw, with its mark at most a blade's width past it.
 
 ## Other rules that a user would notice
-- A remainder is racked if it has a clear stretch of `min_offcut`, or one that a waiting order could
-  use. Otherwise it's scrap. A whole board with no flaw is always kept, however short.
-- A short offcut that's no longer wanted gets a `discard` call, once there's nothing to cut.
+- A remainder is racked if it has a clear stretch of `min_offcut`, or one that a waiting line or a
+  back order could use. Otherwise it's scrap. A whole board with no flaw is always kept, however
+  short.
+- A short offcut that's no longer wanted gets a `discard` call, once there's nothing to cut. If
+  that's reported done, the wood is scrap, even if an order for it has come since the call.
 - A board with a flaw can't be sold whole, so it's used up like an offcut.
 - Wood is never turned end for end. A flaw ahead of the piece is trimmed off, and what comes off is
   racked or scrapped like any remainder. A trim doesn't move the stop, or count as overtaking. If the
@@ -46,7 +40,8 @@
 - A call stands while wood and orders arrive, even if there's now a better one.
 - A revised call can still be finished, until another is finished or its wood is scrapped, since
   the blade may already have been in the wood. Its piece then goes to the customer only if it's
-  still clear, owed and in turn. Finishing a revised discard still scraps its wood.
+  still clear, owed and in turn. If the sawyer does both it and its replacement, the second report
+  is refused, and that wood stays uncut in the records.
 - If a call that moved the stop is revised, the next cut sets the stop again. After a restart, an
   open cut sets it, and so does the first new one, since the open one may have been made already.
 - A later line goes ahead for the stop's sake only if all of its pieces can, and there looks to be
@@ -55,3 +50,15 @@
 - An order whose piece is taken back keeps its place and its count of overtakes. If it was canceled,
   it stays canceled.
 - A yard's settings are fixed when it's made.
+- No record is ever dropped, since a piece may come back at any time.
+- `restore` catches damage, and not a save that's edited on purpose and given a right checksum.
+- An agreement to wait lasts until it's withdrawn, even if a piece comes back later. Recording or
+  withdrawing one twice is harmless, and both are refused for an unknown, complete or canceled
+  order. New orders, and those in older saves, start without one.
+- An order with no waiting line holds nobody up, and later orders' pieces don't count against it.
+  That's judged as things stood just before the call was reported finished.
+- When wood comes, or the agreement is withdrawn, the order waits again in its old place, with its
+  old count. A call that's then out of turn is revised.
+- An order isn't complete until its back orders are cut, and can be canceled until then.
+- Asking what to buy is refused for a length below 1, then if over 2,000 pieces are owed in all
+  materials, and then if no number of such boards would do. Canceled orders are owed nothing here.
