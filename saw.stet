@@ -253,14 +253,14 @@ export fn Yard.place_order(edit self, lines: [Line]) -> Int fails Problem {
 // Drops what an order is still owed. Pieces that were already cut stay the customer's.
 export fn Yard.cancel_order(edit self, number: Int) fails Problem {
   claim if fails { identical(self, old self) }
-  claim succeeds == ((old @queue.orders).get(number - 1) is some(order) and waits(order))
+  claim succeeds == ((old @queue.orders).get(number - 1) is some(order) and is_unfilled(order))
   claim if succeeds {
     every at, order in old @queue.orders {
       @queue.orders[at].is_canceled == (order.is_canceled or at + 1 == number)
     }
   }
 
-  if not @order(number).is_waiting() { fail :not_waiting }
+  if not @order(number).is_open() { fail :not_waiting }
   @queue.cancel(number)
 }
 
@@ -295,7 +295,7 @@ export fn Yard.next(edit self) -> Next {
   }
 
   claim if result is :idle {
-    every line: LineId { not @queue.is_waiting_for(line) }
+    every line: LineId { not @queue.is_owed_to(line) }
   }
 
   claim if result is :needs_wood(want) { @queue.is_owed(want) }
@@ -389,7 +389,8 @@ export fn Yard.finish(edit self, number: Int) -> Outcome fails Problem {
 
   claim if succeeds {
     result.completes_order
-      == (result.front?.place is some(:customer(line)) and not waits(@queue.orders[line.order - 1]))
+      == (result.front?.place is some(:customer(line))
+        and not is_unfilled(@queue.orders[line.order - 1]))
   }
 
   call = @open_calls.first_where(open => open.number == number) else fail :closed_call
@@ -475,7 +476,7 @@ export fn Yard.report_flaw(edit self, tag: Tag, start: Int, end: Int) -> Label f
 export fn Yard.shortages(self) -> List<Want> {
   claim every line: LineId {
     (any want in result { want.line == line })
-      == (@queue.is_waiting_for(line) and not @has_wood_for(line))
+      == (@queue.is_owed_to(line) and not @has_wood_for(line))
   }
 
   claim every want in result { @queue.is_owed(want) }
@@ -624,7 +625,7 @@ fn Yard.offer(edit self, tag: Tag, line: LineId) -> Bool {
   if not @may_give(wood, Span { start: 0, end: wood.length }, line) { return false }
   @stock.give(tag, line)
   @queue.serve(line)
-  not @queue.orders[line.order - 1].is_waiting()
+  not @queue.orders[line.order - 1].is_open()
 }
 
 // Scraps wood that isn't a customer's and isn't worth racking. Returns its label either way.

@@ -17,9 +17,10 @@ pub data Order {
   is_canceled: Bool = false,
 }
 
-pub fn Order.is_waiting(self) -> Bool { not @is_canceled and @lines.any(line => line.owed > 0) }
+// Returns whether it's neither complete nor canceled.
+pub fn Order.is_open(self) -> Bool { not @is_canceled and @lines.any(line => line.owed > 0) }
 
-// Pieces that an order is waiting for.
+// Pieces that an order is owed.
 pub data Want { line: LineId, material: Material, length: Length, count: Count }
 
 // Orders are numbered from 1 as they arrive. One that's complete keeps its place, since a flaw in
@@ -68,24 +69,24 @@ pub spec fn Queue.owed(self, id: LineId) -> Int {
   order.lines.get(id.index)?.owed else 0
 }
 
-pub spec fn Queue.is_waiting_for(self, id: LineId) -> Bool {
+pub spec fn Queue.is_owed_to(self, id: LineId) -> Bool {
   @owed(id) > 0 and not @orders[id.order - 1].is_canceled
 }
 
-// The want is for a line that's waiting, and says just what that line still lacks.
+// The want is for a line that's owed pieces, and says just what that line still lacks.
 pub spec fn Queue.is_owed(self, want: Want) -> Bool {
-  @is_waiting_for(want.line)
+  @is_owed_to(want.line)
     and @was_ordered(want.line, want.material, want.length)
     and want.count == @owed(want.line)
 }
 
-// These are just the lines that are waiting, each with what it ordered.
+// These are just the lines that are owed pieces, each with what it ordered.
 pub spec fn Queue.are_all_wants(self, wants: [Want]) -> Bool {
   (every want in wants {
-    @is_waiting_for(want.line) and @was_ordered(want.line, want.material, want.length)
+    @is_owed_to(want.line) and @was_ordered(want.line, want.material, want.length)
   })
     and every id: LineId {
-      if @is_waiting_for(id) {
+      if @is_owed_to(id) {
         any want in wants { want.line == id }
       }
     }
@@ -120,7 +121,7 @@ pub fn Queue.wants(self) -> List<Want> {
     if order.is_canceled { continue }
     for index, line in order.lines {
       invariant every done: LineId {
-        if @is_waiting_for(done)
+        if @is_owed_to(done)
             and (done.order <= at or (done.order == at + 1 and done.index < index)) {
           any want in wants { want.line == done }
         }
@@ -141,7 +142,7 @@ pub fn Queue.may_serve(self, id: LineId, count: Count = 1) -> Bool {
   if not @has_line(id) or @orders[id.order - 1].is_canceled { return false }
 
   @line(id).owed >= count and @orders[..id.order - 1].all(earlier => {
-    count <= @max_overtakes - earlier.times_overtaken or not earlier.is_waiting()
+    count <= @max_overtakes - earlier.times_overtaken or not earlier.is_open()
   })
 }
 
@@ -151,12 +152,12 @@ pub fn Queue.serve(edit self, id: LineId) {
   claim @line(id).owed == (old self).line(id).owed - 1
   claim every other: LineId { other == id or @owed(other) == (old self).owed(other) }
   claim every at, order in old @orders {
-    is_overtaken = at + 1 < id.order and order.is_waiting()
+    is_overtaken = at + 1 < id.order and order.is_open()
     @orders[at].times_overtaken == order.times_overtaken + if is_overtaken { 1 } else { 0 }
   }
 
   for edit earlier in @orders[..id.order - 1] {
-    if earlier.is_waiting() { earlier.times_overtaken += 1 }
+    if earlier.is_open() { earlier.times_overtaken += 1 }
   }
 
   @orders[id.order - 1].lines[id.index].owed -= 1

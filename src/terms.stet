@@ -2,14 +2,14 @@
 // or one slip would change both.
 part of saw
 
-spec fn waits(order: Order) -> Bool {
+spec fn is_unfilled(order: Order) -> Bool {
   not order.is_canceled and any line in order.lines { line.owed > 0 }
 }
 
 // The line is waiting, and no earlier order that's waiting has reached the limit.
 spec fn Yard.is_in_turn(self, line: LineId) -> Bool {
-  @queue.is_waiting_for(line) and every earlier in @queue.orders[..line.order - 1] {
-    not waits(earlier) or earlier.times_overtaken < @queue.max_overtakes
+  @queue.is_owed_to(line) and every earlier in @queue.orders[..line.order - 1] {
+    not is_unfilled(earlier) or earlier.times_overtaken < @queue.max_overtakes
   }
 }
 
@@ -28,7 +28,7 @@ spec fn Yard.is_due(self, piece: Piece, wood: Label, from_label: Int) -> Bool {
 }
 
 spec fn Yard.would_do_for(self, tag: Tag, line: LineId) -> Bool {
-  @queue.is_waiting_for(line)
+  @queue.is_owed_to(line)
     and @stock.has_clear(tag, @queue.orders[line.order - 1].lines[line.index].length)
     and @stock.boards[tag.board - 1].material
       == @queue.orders[line.order - 1].lines[line.index].material
@@ -106,7 +106,7 @@ spec fn was_served(line: LineId, was: Queue, now: Queue) -> Bool {
     and now.line(line).owed == was.line(line).owed - 1
     and now.orders.size == was.orders.size
     and every at, order in was.orders {
-      is_overtaken = at + 1 < line.order and waits(order)
+      is_overtaken = at + 1 < line.order and is_unfilled(order)
       now.orders[at].times_overtaken == order.times_overtaken + Int(is_overtaken)
     }
 }
