@@ -180,6 +180,12 @@ pub type Yard {
   claim every pub method except [cancel_order] {
     every at, order in old @queue.orders { @queue.orders[at].is_canceled == order.is_canceled }
   }
+  // A new order starts without an agreement to wait, and one lasts until it's withdrawn.
+  claim every pub method except [set_agrees_to_wait] {
+    every at, order in @queue.orders {
+      order.agrees_to_wait == ((old @queue.orders).get(at)?.agrees_to_wait else false)
+    }
+  }
 
 Yard is Bytes { is_saved = true }
 
@@ -262,6 +268,23 @@ export fn Yard.cancel_order(edit self, number: Int) fails Problem {
 
   if not @order(number).is_open() { fail :not_waiting }
   @queue.cancel(number)
+}
+
+// Records that an order's customer agrees to wait for wood, or withdraws that. It's harmless to
+// repeat either.
+export fn Yard.set_agrees_to_wait(edit self, number: Int, agrees: Bool) fails Problem {
+  claim if fails { identical(self, old self) }
+  claim succeeds == ((old @queue.orders).get(number - 1) is some(order) and is_unfilled(order))
+  claim identical(@stock, old @stock)
+  claim if succeeds {
+    every at, order in old @queue.orders {
+      @queue.orders[at].agrees_to_wait
+        == if at + 1 == number { agrees } else { order.agrees_to_wait }
+    }
+  }
+
+  if not @order(number).is_open() { fail :not_waiting }
+  @queue.set_agrees_to_wait(number, agrees)
 }
 
 // Says what the sawyer should do now. Ask after every report. The sawyer may already be at work on
@@ -485,7 +508,8 @@ export fn Yard.shortages(self) -> List<Want> {
   @queue.wants().filter(want => not reach.covers(want))
 }
 
-// Returns what an order is still owed, and how often it has been overtaken.
+// Returns what an order is still owed, how often it has been overtaken, and whether its customer
+// agrees to wait.
 export fn Yard.order(self, number: Int) -> Order fails Problem {
   claim succeeds == (1 <= number <= @queue.orders.size)
   claim if succeeds { result == @queue.orders[number - 1] }

@@ -407,3 +407,24 @@ test "a save that's cut short or damaged is refused" {
     expect Yard.restore(damaged) fails :bad_save
   }
 }
+
+test "an agreement to wait is recorded and withdrawn, and repeating either is harmless" {
+  var yard = yard_with([])
+  for _ in 0..2 { _ = yard.place_order([pieces(600)]) }
+  before = yard.save()
+  for _ in 0..2 { yard.set_agrees_to_wait(1, true) }
+  expect yard.order(1).agrees_to_wait and not yard.order(2).agrees_to_wait
+  expect Yard.restore(yard.save()).order(1).agrees_to_wait
+  for _ in 0..2 { yard.set_agrees_to_wait(1, false) }
+  expect yard.save() == before
+}
+
+test "an agreement can't be changed for an unknown, complete or canceled order" {
+  var yard = yard_with([600])
+  for _ in 0..2 { _ = yard.place_order([pieces(600)]) }
+  _ = yard.work()
+  yard.cancel_order(2)
+  agrees = each(true, false)
+  expect yard.set_agrees_to_wait(each(1, 2), agrees) fails :not_waiting
+  expect yard.set_agrees_to_wait(each(0, 3, Int.min_value()), agrees) fails :unknown_order
+}

@@ -15,6 +15,8 @@ pub data Order {
   // How many pieces have gone to later orders while this one waited.
   times_overtaken: Count = 0,
   is_canceled: Bool = false,
+  // Whether the customer agrees to wait for wood that's out of stock.
+  agrees_to_wait: Bool = false,
 }
 
 // Returns whether it's neither complete nor canceled.
@@ -106,6 +108,12 @@ pub fn Queue.cancel(edit self, number: Int) {
   proved require @has_order(number)
 
   @orders[number - 1].is_canceled = true
+}
+
+pub fn Queue.set_agrees_to_wait(edit self, number: Int, agrees: Bool) {
+  proved require @has_order(number)
+
+  @orders[number - 1].agrees_to_wait = agrees
 }
 
 // Returns all that's owed, with the oldest order first, and each order's longest pieces first.

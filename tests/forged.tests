@@ -20,7 +20,14 @@ data RawYard is Bytes {
 
 data RawSaw { kerf: Int, min_offcut: Int }
 data RawQueue { max_overtakes: Int, orders: List<RawOrder> }
-data RawOrder { lines: List<RawLine>, times_overtaken: Int, is_canceled: Bool }
+
+data RawOrder {
+  lines: List<RawLine>,
+  times_overtaken: Int,
+  is_canceled: Bool,
+  agrees_to_wait: Bool,
+}
+
 data RawLine { material: Int, length: Int, owed: Int }
 data RawStock { boards: List<RawBoard> }
 

@@ -41,6 +41,7 @@ test "the first release's save has the same orders" {
   expect yard.order(2) == Order { lines: owed(pine, 600, 0) }
   expect yard.order(3) == Order { lines: owed(pine, 150, 1), is_canceled: true }
   expect yard.order(5) == Order { lines: owed(pine, 1200, 2) }
+  for number in 1..=5 { expect not yard.order(number).agrees_to_wait }
 }
 
 test "the first release's save carries on with its call, its flaw and its settings" {
