@@ -13,8 +13,9 @@ import crc
 import ./src/board { Ledger, LineId, Material }
 import ./src/call { Action, Call, Piece }
 import ./src/forecast { Saw }
-import ./src/planner { Reach }
+import ./src/planner
 import ./src/queue { Count, Order, OwedLine, Queue, Want }
+import ./src/reach { Reach }
 import ./src/span { Distance, Length, Span }
 import ./src/stock { Label, Stock, Tag }
 
@@ -36,7 +37,7 @@ pub type Next =
   | call(Call)
   // There's no wood for any order whose turn it may be. This is the line to find wood for first.
   | needs_wood(Want)
-  // No order is waiting.
+  // No line is waiting, though some may be on back order.
   | idle
 
 // What a finished call left on the bench. Put each label on the end that's toward the stop.
@@ -271,7 +272,7 @@ export fn Yard.cancel_order(edit self, number: Int) fails Problem {
 }
 
 // Records that an order's customer agrees to wait for wood, or withdraws that. It's harmless to
-// repeat either.
+// repeat either. While they agree, each of their lines that has no wood is on back order.
 export fn Yard.set_agrees_to_wait(edit self, number: Int, agrees: Bool) fails Problem {
   claim if fails { identical(self, old self) }
   claim succeeds == ((old @queue.orders).get(number - 1) is some(order) and is_unfilled(order))
@@ -295,7 +296,7 @@ export fn Yard.next(edit self) -> Next {
 
   // A piece is only called for if it's owed, it may be its turn, and the wood is racked and clear.
   claim if result is :call(call) and call.goal() is some((line, span)) {
-    @is_on_rack(call.wood) and @may_give(call.wood, span, line)
+    @is_on_rack(call.wood) and @may_give(call.wood, span, line, @reach_ahead_of(line))
   }
 
   // **No call asks for a piece that includes a flaw,** or that isn't due. This doesn't rely on the
@@ -318,10 +319,11 @@ export fn Yard.next(edit self) -> Next {
   }
 
   claim if result is :idle {
-    every line: LineId { not @queue.is_owed_to(line) }
+    every line: LineId { not @is_waiting(line) }
   }
 
-  claim if result is :needs_wood(want) { @queue.is_owed(want) }
+  // The saw never asks for wood for a back order.
+  claim if result is :needs_wood(want) { @queue.is_owed(want) and @is_waiting(want.line) }
 
   // **A new cut keeps the stop only if it's sure to be at that length already.**
   claim if @last_call == old @last_call {
@@ -345,8 +347,10 @@ export fn Yard.next(edit self) -> Next {
     return :call(@open_call(useless, :discard))
   }
 
-  holding_up = wants.first_where(want => @queue.is_at_limit(want.line.order))
-  if (holding_up else wants.first()) is some(want) { :needs_wood(want) } else { :idle }
+  // A customer who agrees to wait has no wood by now, or is behind somebody who doesn't agree.
+  pressing = wants.filter(want => not @queue.agrees_to_wait(want.line.order))
+  holding_up = pressing.first_where(want => @queue.is_at_limit(want.line.order))
+  if (holding_up else pressing.first()) is some(want) { :needs_wood(want) } else { :idle }
 }
 
 // Reports that a call was carried out, and returns where the wood goes. That may be a call that has
@@ -404,7 +408,7 @@ export fn Yard.finish(edit self, number: Int) -> Outcome fails Problem {
 
   claim if succeeds {
     if result.front is some(label) and label.place is :customer(line) {
-      (old @stock).owner(label.tag) is none and was_served(line, old @queue, @queue)
+      (old @stock).owner(label.tag) is none and was_served(line, old self, @queue)
     } else {
       identical(@queue, old @queue)
     }
@@ -421,6 +425,8 @@ export fn Yard.finish(edit self, number: Int) -> Outcome fails Problem {
   if number != @last_call { @stop = @sure_stop() }
   @open_calls.clear()
 
+  // The cut changes the rack, so who is waiting is judged first.
+  reach = if call.goal() is some((line, _)) { @reach_ahead_of(line) } else { Reach.of([]) }
   (front, rest) = match call.blade(@saw.kerf) {
     some(blade) => @stock.cut(call.wood.tag, blade)
     none => (some(call.wood.tag), none)
@@ -429,7 +435,7 @@ export fn Yard.finish(edit self, number: Int) -> Outcome fails Problem {
   var completes_order = false
   match call.action {
     :cut(piece) | :hand_over(piece) => {
-      if front is some(tag) { completes_order = @offer(tag, piece.line) }
+      if front is some(tag) { completes_order = @offer(tag, piece.line, reach) }
     }
     :discard => @stock.scrap(call.wood.tag)
     :trim(_) => {}
@@ -498,14 +504,26 @@ export fn Yard.report_flaw(edit self, tag: Tag, start: Int, end: Int) -> Label f
 // counter can act before they hold up the saw.
 export fn Yard.shortages(self) -> List<Want> {
   claim every line: LineId {
-    (any want in result { want.line == line })
-      == (@queue.is_owed_to(line) and not @has_wood_for(line))
+    (any want in result { want.line == line }) == (@is_waiting(line) and not @has_wood_for(line))
   }
 
   claim every want in result { @queue.is_owed(want) }
 
-  reach = Reach.of(@stock.runs())
-  @queue.wants().filter(want => not reach.covers(want))
+  @wants_without_wood().filter(want => not @queue.agrees_to_wait(want.line.order))
+}
+
+// Returns the lines that are on back order, by order number and then line.
+export fn Yard.back_orders(self) -> List<Want> {
+  // **A line is on back order just while its customer agrees and the rack has no wood for it.**
+  claim every line: LineId {
+    (any want in result { want.line == line }) == @is_on_back_order(line)
+  }
+
+  claim every want in result { @queue.is_owed(want) }
+
+  @wants_without_wood()
+    .filter(want => @queue.agrees_to_wait(want.line.order))
+    .sorted_by(want => (want.line.order, want.line.index))
 }
 
 // Returns what an order is still owed, how often it has been overtaken, and whether its customer
@@ -616,39 +634,59 @@ fn Yard.is_on_rack(self, wood: Label) -> Bool {
 fn Yard.is_still_right(self, call: Call) -> Bool {
   if not @is_on_rack(call.wood) { return false }
   match call.goal() {
-    some((line, span)) => @may_give(call.wood, span, line)
+    some((line, span)) => @may_give(call.wood, span, line, @reach_ahead_of(line))
     none => not @is_worth_racking(call.wood, @queue.wants())
   }
 }
 
+fn Yard.wants_without_wood(self) -> List<Want> {
+  claim every line: LineId {
+    (any want in result { want.line == line })
+      == (@queue.is_owed_to(line) and not @has_wood_for(line))
+  }
+
+  claim every want in result { @queue.is_owed(want) }
+
+  reach = Reach.of(@stock.runs())
+  @queue.wants().filter(want => not reach.covers(want.material, want.length))
+}
+
+// Returns the reach by which to judge the orders ahead of this line. It only matters to a customer
+// who agrees to wait, so the rack isn't searched unless there is one.
+fn Yard.reach_ahead_of(self, line: LineId) -> Reach {
+  claim @is_judged_by(line, result)
+
+  is_needed = @queue.has_line(line)
+    and @queue.orders[..line.order - 1].any(order => order.agrees_to_wait and order.is_open())
+  if is_needed { Reach.of(@stock.runs()) } else { Reach.of([]) }
+}
+
 // Returns whether this span of wood is what the line ordered, and it may be that order's turn.
-fn Yard.may_give(self, wood: Label, span: Span, line: LineId) -> Bool {
-  @queue.may_serve(line)
+fn Yard.may_give(self, wood: Label, span: Span, line: LineId, reach: Reach) -> Bool {
+  @queue.may_serve(line, reach)
     and @queue.line(line).material == wood.material
     and @queue.line(line).length == span.length()
     and @stock.is_clear(wood.tag, span)
 }
 
 // Gives the wood to the line if it may have it. Returns whether that completed the order.
-fn Yard.offer(edit self, tag: Tag, line: LineId) -> Bool {
+fn Yard.offer(edit self, tag: Tag, line: LineId, reach: Reach) -> Bool {
   proved require @stock.part_at(tag)?.place == :rack
   claim if (old @stock).label(tag) is some(found) {
-    @stock.owner(tag)
-      == if (old self).is_due(Piece { line, length: found.length }, found, 0) {
-        some(line)
-      } else {
-        none
-      }
+    is_due = (old @queue).may_serve(line, reach)
+      and (old @queue).was_ordered(line, found.material, found.length)
+      and misses_flaws(old @stock, tag, 0, found.length)
+    @stock.owner(tag) == if is_due { some(line) } else { none }
   }
 
   claim identical(self, old self)
-    or (@stock.label(tag)?.place == :customer(line) and was_served(line, old @queue, @queue))
+    or (@stock.label(tag)?.place == :customer(line) and @queue.has_served(line, reach, old @queue))
   claim @stock.only_moved(tag, old @stock)
 
   wood = @stock.label(tag) else panic("the wood on the bench has a label")
-  if not @may_give(wood, Span { start: 0, end: wood.length }, line) { return false }
+  if not @may_give(wood, Span { start: 0, end: wood.length }, line, reach) { return false }
   @stock.give(tag, line)
-  @queue.serve(line)
+  @queue.serve(line, reach)
   not @queue.orders[line.order - 1].is_open()
 }
 

@@ -4,6 +4,7 @@
 import ./board { LineId, Material }
 import ./forecast { Forecast, Saw, Source, Supply }
 import ./queue { Queue, Want }
+import ./reach { Reach, has_wood }
 import ./span { Distance, Length, Span }
 import ./stock { Run }
 
@@ -15,8 +16,10 @@ pub data Choice { want: Want, run: Run, forecast: Forecast }
 
 // Returns none if there's no wood for any order whose turn it may be.
 pub fn choose(saw: Saw, queue: Queue, runs: [Run], stop: Length?) -> Choice? {
+  spec rack = Reach.of(runs)
+
   claim if result is some(Choice { want, run, .. }) {
-    queue.may_serve(want.line)
+    queue.may_serve(want.line, rack)
       and queue.was_ordered(want.line, run.wood.material, want.length)
       and lies_in(run, runs)
       and want.length <= run.span.length()
@@ -24,19 +27,19 @@ pub fn choose(saw: Saw, queue: Queue, runs: [Run], stop: Length?) -> Choice? {
 
   claim if result is none {
     every line: LineId {
-      if queue.may_serve(line) {
+      if queue.may_serve(line, rack) {
         not has_wood(runs, queue.line(line).material, queue.line(line).length)
       }
     }
   }
 
   reach = Reach.of(runs)
-  wants = queue.wants().filter(want => reach.covers(want))
+  wants = queue.wants().filter(want => reach.covers(want.material, want.length))
   first = try wants.first()
-  if not queue.may_serve(first.line) { return none }
+  if not queue.may_serve(first.line, reach) { return none }
 
   // When wood is short, a piece that went ahead might take what an earlier or longer one needs.
-  for shortcut in [keeping_stop(queue, wants, stop), least_shared(wants, first.line.order)] {
+  for shortcut in [keeping_stop(queue, reach, wants, stop), least_shared(wants, first.line.order)] {
     want = shortcut else continue
     if want == first { break }
     choice = find_wood(saw, want, wants, a_blade_apart(runs, want.material, saw.kerf)) else continue
@@ -78,21 +81,15 @@ pub spec fn lies_in(run: Run, runs: [Run]) -> Bool {
   }
 }
 
-pub spec fn has_wood(runs: [Run], material: Material, length: Int) -> Bool {
-  any run in runs {
-    run.wood.material == material and length <= run.span.end - run.span.start
-  }
-}
-
 // Returns the earliest want that can be cut with the stop where it is. It has to be allowed all of
 // its pieces now, or the stop would come back to this length anyway.
-fn keeping_stop(queue: Queue, wants: [Want], stop: Length?) -> Want? {
+fn keeping_stop(queue: Queue, reach: Reach, wants: [Want], stop: Length?) -> Want? {
   claim if result is some(found) {
-    wants.has(found) and queue.may_serve(found.line, found.count)
+    wants.has(found) and queue.may_serve(found.line, reach, found.count)
   }
 
   want = try wants.first_where(want => want.length == stop)
-  if queue.may_serve(want.line, want.count) { want } else { none }
+  if queue.may_serve(want.line, reach, want.count) { want } else { none }
 }
 
 // Returns the want of this order whose length is needed again latest, or never. The order then ends
@@ -153,32 +150,4 @@ fn next_pieces(material: Material, wants: [Want]) -> List<Want> {
   }
 
   pieces
-}
-
-// The longest piece that the rack could give of each material.
-pub type Reach { longest: Map<Material, Distance> }
-
-pub fn Reach.of(runs: [Run]) -> Reach {
-  claim every want: Want {
-    result.covers(want) == has_wood(runs, want.material, want.length)
-  }
-
-  var longest = Map<Material, Distance>()
-  for at, run in runs {
-    invariant every material: Material {
-      every needed: Length {
-        (longest.get(material) is some(most) and most >= needed)
-          == has_wood(runs[..at], material, needed)
-      }
-    }
-
-    edit length = longest.get_or_insert(run.wood.material, 0)
-    length = max(length, run.span.length())
-  }
-
-  Reach { longest }
-}
-
-pub fn Reach.covers(self, want: Want) -> Bool {
-  @longest.get(want.material) is some(length) and length >= want.length
 }

@@ -3,6 +3,7 @@
 import bytes { Bytes }
 
 import ./board { LineId, Material }
+import ./reach { Reach }
 import ./span { Length }
 
 pub type Count = Int where it >= 0
@@ -21,6 +22,13 @@ pub data Order {
 
 // Returns whether it's neither complete nor canceled.
 pub fn Order.is_open(self) -> Bool { not @is_canceled and @lines.any(line => line.owed > 0) }
+
+// Returns whether it's open, and not just for lines that are on back order.
+pub fn Order.is_waiting(self, reach: Reach) -> Bool {
+  not @is_canceled and @lines.any(line => {
+    line.owed > 0 and (not @agrees_to_wait or reach.covers(line.material, line.length))
+  })
+}
 
 // Pieces that an order is owed.
 pub data Want { line: LineId, material: Material, length: Length, count: Count }
@@ -94,8 +102,25 @@ pub spec fn Queue.are_all_wants(self, wants: [Want]) -> Bool {
     }
 }
 
+// The line is owed one piece fewer, and just the earlier orders that waited are overtaken once
+// more.
+pub spec fn Queue.has_served(self, id: LineId, reach: Reach, was: Queue) -> Bool {
+  was.has_line(id)
+    and @has_line(id)
+    and @line(id).owed == was.line(id).owed - 1
+    and @orders.size == was.orders.size
+    and every at, order in was.orders {
+      is_overtaken = at + 1 < id.order and order.is_waiting(reach)
+      @orders[at].times_overtaken == order.times_overtaken + Int(is_overtaken)
+    }
+}
+
 pub fn Queue.is_at_limit(self, number: Int) -> Bool {
   @has_order(number) and @orders[number - 1].times_overtaken == @max_overtakes
+}
+
+pub fn Queue.agrees_to_wait(self, number: Int) -> Bool {
+  @has_order(number) and @orders[number - 1].agrees_to_wait
 }
 
 // Puts an order at the back, and returns its number.
@@ -146,26 +171,22 @@ pub fn Queue.wants(self) -> List<Want> {
 
 // Returns whether this line is owed `count` pieces, and can have them now without any earlier order
 // being overtaken too often.
-pub fn Queue.may_serve(self, id: LineId, count: Count = 1) -> Bool {
+pub fn Queue.may_serve(self, id: LineId, reach: Reach, count: Count = 1) -> Bool {
   if not @has_line(id) or @orders[id.order - 1].is_canceled { return false }
 
   @line(id).owed >= count and @orders[..id.order - 1].all(earlier => {
-    count <= @max_overtakes - earlier.times_overtaken or not earlier.is_open()
+    count <= @max_overtakes - earlier.times_overtaken or not earlier.is_waiting(reach)
   })
 }
 
-// Records that a line got one of its pieces.
-pub fn Queue.serve(edit self, id: LineId) {
-  proved require @may_serve(id)
-  claim @line(id).owed == (old self).line(id).owed - 1
+// Records that a line got one of its pieces. `reach` is that of the rack before the piece was cut.
+pub fn Queue.serve(edit self, id: LineId, reach: Reach) {
+  proved require @may_serve(id, reach)
+  claim @has_served(id, reach, old self)
   claim every other: LineId { other == id or @owed(other) == (old self).owed(other) }
-  claim every at, order in old @orders {
-    is_overtaken = at + 1 < id.order and order.is_open()
-    @orders[at].times_overtaken == order.times_overtaken + if is_overtaken { 1 } else { 0 }
-  }
 
   for edit earlier in @orders[..id.order - 1] {
-    if earlier.is_open() { earlier.times_overtaken += 1 }
+    if earlier.is_waiting(reach) { earlier.times_overtaken += 1 }
   }
 
   @orders[id.order - 1].lines[id.index].owed -= 1

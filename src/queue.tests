@@ -2,6 +2,8 @@ fn owed(length: Length, count: Count) -> OwedLine { OwedLine { material: 1, leng
 
 fn first_line(order: Int) -> LineId { LineId { order, index: 0 } }
 
+fn no_wood() -> Reach { Reach.of([]) }
+
 test "wants come by arrival, and then longest first" {
   var queue = Queue.new(2)
   for lines in [[owed(300, 1), owed(500, 1)], [owed(900, 1), owed(100, 1)]] { _ = queue.add(lines) }
@@ -11,22 +13,24 @@ test "wants come by arrival, and then longest first" {
 test "an order at its limit holds later ones back until it's served or canceled" {
   var queue = Queue.new(2)
   for count in [1, 1, 5] { _ = queue.add([owed(600, count)]) }
-  expect queue.may_serve(first_line(3), 2) and not queue.may_serve(first_line(3), 3)
+  expect queue.may_serve(first_line(3), no_wood(), 2)
+    and not queue.may_serve(first_line(3), no_wood(), 3)
 
-  queue.serve(first_line(3))
-  queue.serve(first_line(2))
+  queue.serve(first_line(3), no_wood())
+  queue.serve(first_line(2), no_wood())
   expect queue.orders.map(order => order.times_overtaken) == [2, 1, 0]
-  expect queue.may_serve(first_line(1)) and not queue.may_serve(first_line(3))
+  expect queue.may_serve(first_line(1), no_wood()) and not queue.may_serve(first_line(3), no_wood())
 
-  if each(true, false) { queue.serve(first_line(1)) } else { queue.cancel(1) }
-  expect queue.may_serve(first_line(3), 4) and not queue.may_serve(first_line(1))
+  if each(true, false) { queue.serve(first_line(1), no_wood()) } else { queue.cancel(1) }
+  expect queue.may_serve(first_line(3), no_wood(), 4)
+    and not queue.may_serve(first_line(1), no_wood())
 }
 
 test "an order that waits again keeps its place and its count" {
   var queue = Queue.new(1)
   for count in [1, 5] { _ = queue.add([owed(600, count)]) }
-  for order in [2, 1, 2] { queue.serve(first_line(order)) }
+  for order in [2, 1, 2] { queue.serve(first_line(order), no_wood()) }
   queue.owe_again(first_line(1))
   expect queue.orders[0].times_overtaken == 1
-  expect queue.may_serve(first_line(1)) and not queue.may_serve(first_line(2))
+  expect queue.may_serve(first_line(1), no_wood()) and not queue.may_serve(first_line(2), no_wood())
 }

@@ -6,10 +6,32 @@ spec fn is_unfilled(order: Order) -> Bool {
   not order.is_canceled and any line in order.lines { line.owed > 0 }
 }
 
-// The line is waiting, and no earlier order that's waiting has reached the limit.
+spec fn Yard.is_on_back_order(self, line: LineId) -> Bool {
+  @queue.is_owed_to(line)
+    and @queue.orders[line.order - 1].agrees_to_wait
+    and not @has_wood_for(line)
+}
+
+spec fn Yard.is_waiting(self, line: LineId) -> Bool {
+  @queue.is_owed_to(line) and not @is_on_back_order(line)
+}
+
+spec fn Yard.has_waiting_line(self, order: Int) -> Bool {
+  opaque
+  any line: LineId { line.order == order and @is_waiting(line) }
+}
+
+// The line is owed pieces, and no earlier order that has a waiting line has reached the limit.
 spec fn Yard.is_in_turn(self, line: LineId) -> Bool {
-  @queue.is_owed_to(line) and every earlier in @queue.orders[..line.order - 1] {
-    not is_unfilled(earlier) or earlier.times_overtaken < @queue.max_overtakes
+  @queue.is_owed_to(line) and every at, earlier in @queue.orders[..line.order - 1] {
+    not @has_waiting_line(at + 1) or earlier.times_overtaken < @queue.max_overtakes
+  }
+}
+
+// This reach tells rightly which of the orders ahead of the line are waiting.
+spec fn Yard.is_judged_by(self, line: LineId, reach: Reach) -> Bool {
+  every at, order in @queue.orders {
+    if at + 1 < line.order { order.is_waiting(reach) == @has_waiting_line(at + 1) }
   }
 }
 
@@ -41,7 +63,7 @@ spec fn Yard.has_wood_for(self, line: LineId) -> Bool {
 }
 
 // The wood is a whole board, or has a clear stretch that's long enough to rack, or one that would
-// do for a waiting order.
+// do for a line that's owed pieces.
 spec fn Yard.is_useful(self, tag: Tag) -> Bool {
   opaque
   @stock.is_as_milled(tag)
@@ -98,15 +120,15 @@ spec fn was_carried_out(call: Call, kerf: Int, outcome: Outcome, was: Stock, now
   }
 }
 
-// The line is owed one piece fewer, each earlier order that was waiting is overtaken once more, and
-// no other order is.
-spec fn was_served(line: LineId, was: Queue, now: Queue) -> Bool {
-  was.has_line(line)
+// The line is owed one piece fewer, each earlier order that had a waiting line is overtaken once
+// more, and no other order is.
+spec fn was_served(line: LineId, was: Yard, now: Queue) -> Bool {
+  was.queue.has_line(line)
     and now.has_line(line)
-    and now.line(line).owed == was.line(line).owed - 1
-    and now.orders.size == was.orders.size
-    and every at, order in was.orders {
-      is_overtaken = at + 1 < line.order and is_unfilled(order)
+    and now.line(line).owed == was.queue.line(line).owed - 1
+    and now.orders.size == was.queue.orders.size
+    and every at, order in was.queue.orders {
+      is_overtaken = at + 1 < line.order and was.has_waiting_line(at + 1)
       now.orders[at].times_overtaken == order.times_overtaken + Int(is_overtaken)
     }
 }

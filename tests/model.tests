@@ -5,11 +5,18 @@ import random
 import /saw { Line, Outcome, Settings, Yard }
 import /src/board { Ledger, LineId, Place }
 import /src/call { Call }
+import /src/queue { Want }
 import /src/stock { Label, Tag }
 
 type Cell = clear | flawed
 data Stick { material: Int, cells: List<Cell>, place: Place, is_whole: Bool = false }
-data Customer { lines: List<Line>, has_left: Bool = false, times_overtaken: Int = 0 }
+
+data Customer {
+  lines: List<Line>,
+  has_left: Bool = false,
+  agrees_to_wait: Bool = false,
+  times_overtaken: Int = 0,
+}
 
 type Model {
   settings: Settings,
@@ -33,7 +40,7 @@ fn Model.owed(self, id: LineId) -> Int {
   @line(id).count - @sticks.count((_, stick) => stick.place == :customer(id))
 }
 
-fn Model.waiting_lines(self) -> List<LineId> {
+fn Model.owed_lines(self) -> List<LineId> {
   var ids = List<LineId>()
   for order, customer in @customers {
     for index in 0..customer.lines.size {
@@ -43,6 +50,14 @@ fn Model.waiting_lines(self) -> List<LineId> {
   }
 
   ids
+}
+
+fn Model.is_on_back_order(self, id: LineId) -> Bool {
+  @customers[id.order].agrees_to_wait and not @has_wood_for(id)
+}
+
+fn Model.waiting_lines(self) -> List<LineId> {
+  @owed_lines().filter(id => not @is_on_back_order(id))
 }
 
 fn Model.line(self, id: LineId) -> Line { @customers[id.order].lines[id.index] }
@@ -69,7 +84,7 @@ fn Model.has_wood_for(self, id: LineId) -> Bool {
 fn Model.is_useful(self, stick: Stick) -> Bool {
   stick.is_whole
     or stick.has_clear(@settings.min_offcut)
-    or @waiting_lines().any(id => stick.would_do_for(@line(id)))
+    or @owed_lines().any(id => stick.would_do_for(@line(id)))
 }
 
 // Checks where a label has just sent wood that isn't a customer's.
@@ -102,10 +117,18 @@ fn Model.arrive(edit self) {
 }
 
 fn Model.leave(edit self) {
-  waiting = @waiting_lines()
-  id = @rng.choice(waiting) else return
+  owed = @owed_lines()
+  id = @rng.choice(owed) else return
   @yard.cancel_order(id.order)
   @customers[id.order].has_left = true
+}
+
+fn Model.change_mind(edit self) {
+  owed = @owed_lines()
+  id = @rng.choice(owed) else return
+  agrees = @rng.below(4) != 0
+  @yard.set_agrees_to_wait(id.order, agrees)
+  @customers[id.order].agrees_to_wait = agrees
 }
 
 fn Model.find_flaw(edit self, tag: Tag) {
@@ -210,7 +233,7 @@ fn Model.carry_out(edit self) {
   }
 
   expect outcome.front?.place == :customer(served)
-  expect outcome.completes_order == @waiting_lines().all(id => id.order != served.order)
+  expect outcome.completes_order == @owed_lines().all(id => id.order != served.order)
   for order in 1..served.order {
     if waiting.has(order) { @customers[order].times_overtaken += 1 }
   }
@@ -277,6 +300,7 @@ fn Model.check_rules(self) {
   for order, customer in @customers {
     expect customer.times_overtaken <= @settings.max_overtakes
     expect @yard.order(order).times_overtaken == customer.times_overtaken
+    expect @yard.order(order).agrees_to_wait == customer.agrees_to_wait
     for index, line in @yard.order(order).lines {
       expect line.owed == @owed(LineId { order, index })
     }
@@ -287,6 +311,12 @@ fn Model.check_rules(self) {
   expect Set.of(@yard.rack().map(label => label.tag)) == Set.of(racked)
   short = @waiting_lines().filter(id => not @has_wood_for(id))
   expect Set.of(@yard.shortages().map(want => want.line)) == Set.of(short)
+
+  back_orders = @owed_lines().filter(id => @is_on_back_order(id)).map(id => {
+    Want { line: id, material: @line(id).material, length: @line(id).length, count: @owed(id) }
+  })
+
+  expect @yard.back_orders() == back_orders
 }
 
 fn Model.step(edit self) {
@@ -316,6 +346,21 @@ test "the rules hold all day" (seed: u32, kerf: Few, fussiness: Few, max_overtak
   var model = Model { settings, yard: Yard.new(settings), rng: random.new(seed) }
   for _ in 0..120 {
     model.step()
+    model.check_rules()
+  }
+}
+
+test "they hold when customers agree to wait" (
+  seed: u32,
+  kerf: Few,
+  fussiness: Few,
+  max_overtakes: Few,
+) {
+  set_time_limit(120s)
+  settings = Settings { kerf, min_offcut: 1 + 3 * fussiness, max_overtakes }
+  var model = Model { settings, yard: Yard.new(settings), rng: random.new(seed) }
+  for _ in 0..120 {
+    if model.rng.below(5) == 0 { model.change_mind() } else { model.step() }
     model.check_rules()
   }
 }
