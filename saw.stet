@@ -309,6 +309,12 @@ export fn Yard.next(edit self) -> Next {
     }
   }
 
+  // **A trim is only called for a flaw,** with its mark at most a blade's width past it. A call
+  // that isn't new is one that was made earlier, and a flaw is never forgotten.
+  claim if @last_call != old @last_call and result is :call(call) and call.action is :trim(trim) {
+    @stock.is_past_flaw(call.wood.tag, trim.mark, @saw.kerf)
+  }
+
   // **No call discards good wood.**
   claim if result is :call(call) and call.action is :discard { not @is_useful(call.wood.tag) }
 

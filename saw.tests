@@ -299,6 +299,20 @@ test "a trim at a crack that's narrower than the blade spares the side that's ne
   expect yard.next() == :idle
 }
 
+fn mark_past_crack(width: Int) -> Int {
+  var yard = yard_with([2400])
+  _ = yard.report_flaw(tag(1), 100, 100 + width)
+  _ = yard.place_order([pieces(2000)])
+  :trim(trim) = yard.call().action else panic("expected a trim")
+  trim.mark
+}
+
+test mark_past_crack {
+  1 => 103
+  3 => 103
+  4 => 104
+}
+
 test "of two equal runs, the one that needs no trim is used" {
   var yard = yard_with([1000, 1000])
   (near, far) = each((1, 2), (2, 1))

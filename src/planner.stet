@@ -6,7 +6,7 @@ import ./forecast { Forecast, Saw, Source, Supply }
 import ./queue { Queue, Want }
 import ./reach { Reach, has_wood }
 import ./span { Distance, Length, Span }
-import ./stock { Run }
+import ./stock { Run, are_in_order }
 
 // How many waiting pieces of a material are looked at when its wood is chosen. This bounds the time
 // that a call takes, and not the queue.
@@ -16,12 +16,13 @@ pub data Choice { want: Want, run: Run, forecast: Forecast }
 
 // Returns none if there's no wood for any order whose turn it may be.
 pub fn choose(saw: Saw, queue: Queue, runs: [Run], stop: Length?) -> Choice? {
+  proved require are_in_order(runs)
   spec rack = Reach.of(runs)
 
   claim if result is some(Choice { want, run, .. }) {
     queue.may_serve(want.line, rack)
       and queue.was_ordered(want.line, run.wood.material, want.length)
-      and lies_in(run, runs)
+      and lies_in(run, runs, saw.kerf)
       and want.length <= run.span.length()
   }
 
@@ -59,7 +60,8 @@ pub fn choose(saw: Saw, queue: Queue, runs: [Run], stop: Length?) -> Choice? {
 // flaw that's narrower than itself. So this returns a material's runs, each starting at least a
 // blade past the one before.
 fn a_blade_apart(runs: [Run], material: Material, kerf: Distance) -> List<Run> {
-  claim every run in result { lies_in(run, runs) }
+  proved require are_in_order(runs)
+  claim every run in result { lies_in(run, runs, kerf) }
 
   var spaced = List<Run>()
   for at, run in runs {
@@ -75,9 +77,12 @@ fn a_blade_apart(runs: [Run], material: Material, kerf: Distance) -> List<Run> {
   spaced
 }
 
-pub spec fn lies_in(run: Run, runs: [Run]) -> Bool {
+// It's one of the runs, less at most a blade's width at a start that needs a trim anyway.
+pub spec fn lies_in(run: Run, runs: [Run], kerf: Int) -> Bool {
   any whole in runs {
-    whole.wood == run.wood and whole.span.start <= run.span.start and run.span.end <= whole.span.end
+    whole.wood == run.wood
+      and whole.span.end == run.span.end
+      and 0 <= run.span.start - whole.span.start <= if whole.span.start == 0 { 0 } else { kerf }
   }
 }
 

@@ -41,6 +41,13 @@ pub spec fn Stock.has_clear(self, tag: Tag, length: Int) -> Bool {
   @part_at(tag) is some(part) and part.span.has_clear(@boards[tag.board - 1].flaws, length)
 }
 
+// A flaw in this wood ends at the mark, or at most `slack` before it.
+pub spec fn Stock.is_past_flaw(self, tag: Tag, mark: Int, slack: Int) -> Bool {
+  @part_at(tag) is some(part) and any flaw in @boards[tag.board - 1].flaws {
+    part.span.start < flaw.end and 0 <= part.span.start + mark - flaw.end <= slack
+  }
+}
+
 // It came from the mill, and has been neither cut nor found flawed.
 pub spec fn Stock.is_as_milled(self, tag: Tag) -> Bool {
   @part_at(Tag { ..tag, part: 1 }) is not none
@@ -177,6 +184,11 @@ pub fn Stock.runs(self) -> List<Run> {
       and @is_clear(run.wood.tag, run.span)
   }
 
+  claim every run in result {
+    run.span.start == 0 or @is_past_flaw(run.wood.tag, run.span.start, 0)
+  }
+
+  claim are_in_order(result)
   claim every tag: Tag {
     if @part_at(tag)?.place == :rack { @is_covered_by(tag, result) }
   }
@@ -204,6 +216,15 @@ pub fn Stock.runs(self) -> List<Run> {
   }
 
   runs
+}
+
+// Where one label's runs are together, each ends before the next one starts.
+pub spec fn are_in_order(runs: [Run]) -> Bool {
+  every at, run in runs {
+    if at > 0 and runs[at - 1].wood.tag == run.wood.tag {
+      0 < runs[at - 1].span.end <= run.span.start
+    }
+  }
 }
 
 // Any clear length in this wood would fit in one of the runs.

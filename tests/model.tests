@@ -168,6 +168,12 @@ fn Model.refresh_screen(edit self) -> Call? {
   could_cut = waiting.any(id => @is_in_turn(id) and @has_wood_for(id))
   if next is :call(call) {
     expect @is_right(call) and (call.action == :discard) != could_cut
+    if call.action is :trim(trim) {
+      // A flaw ends at the mark, or at most a blade's width before it.
+      ahead = @sticks[call.wood.tag].cells[..trim.mark]
+      expect ahead.last_items(@settings.kerf + 1).has(:flawed)
+    }
+
     @on_screen = call
     return call
   }
