@@ -5,7 +5,7 @@
 // which is why the exports take plain numbers, and refuse bad ones with a Problem.
 must only panic explicitly
 
-part src/terms
+part src/buying, src/terms
 
 import bytes { Bytes }
 import crc
@@ -63,6 +63,8 @@ pub table Problem | description: Str {
   not_waiting     | "that order is already complete or canceled"
   closed_call     | "that call is not open"
   bad_save        | "that is not a saved yard, or it has been damaged"
+  board_too_short | "that board is too short, so pieces would go short however many were bought"
+  too_many_pieces | "what to buy can't be worked out while over 2,000 pieces are owed"
 }
 
 // Returns a message for the screen. There's nothing to free.

@@ -1,0 +1,160 @@
+// Checks what to buy by really buying it, through the same calls that a counter makes.
+import random
+
+import /saw { Line, Settings, Yard }
+
+const pine = 1
+const oak = 2
+
+fn yard_with(boards: [Int]) -> Yard {
+  var yard = Yard.new(Settings { kerf: 3, min_offcut: 300, max_overtakes: 3 })
+  for length in boards { _ = yard.add_board(pine, length) }
+  yard
+}
+
+fn pieces(length: Int, count: Int = 1) -> Line { Line { material: pine, length, count } }
+
+// Keeps to the terms, and returns whether every piece of pine was cut.
+fn is_filled(take yard: Yard, length: Int, count: Int) -> Bool {
+  var orders = 0
+  loop {
+    yard.set_agrees_to_wait(orders + 1, true) catch e {
+      if e == :unknown_order { break }
+    }
+
+    orders += 1
+  }
+
+  for _ in 0..count { _ = yard.add_board(pine, length) }
+  while yard.next() is :call(call) { _ = yard.finish(call.number) }
+  for number in 1..=orders {
+    order = yard.order(number)
+    is_owed = order.lines.any(line => line.material == pine and line.owed > 0)
+    if is_owed and not order.is_canceled { return false }
+  }
+
+  true
+}
+
+test "what to buy depends on the board, and asking changes nothing" {
+  var yard = yard_with([2400])
+  yard.set_agrees_to_wait(yard.place_order([pieces(1000, 10)]), true)
+  before = yard.save()
+  expect yard.boards_to_buy(pine, 2400) == 4 and yard.boards_to_buy(pine, 4800) == 2
+  expect yard.boards_to_buy(pine, 900) fails :board_too_short
+  expect yard.save() == before
+}
+
+test "the blade is allowed for, and a customer who hasn't agreed is counted" {
+  var yard = yard_with([])
+  _ = yard.place_order([pieces(1200, 2)])
+  expect yard.boards_to_buy(pine, 2400) == 2 and yard.boards_to_buy(pine, 2403) == 1
+  expect yard.boards_to_buy(oak, 2400) == 0
+  expect yard.boards_to_buy(each(pine, oak), each(0, -1, Int.min_value())) fails :bad_length
+  expect not yard.order(1).agrees_to_wait
+}
+
+test "asking is refused while over 2,000 pieces are owed, and a canceled order is owed none" {
+  var yard = yard_with([])
+  _ = yard.place_order([pieces(1200, 2)])
+  _ = yard.place_order([Line { material: oak, length: 500, count: 1998 }])
+  expect yard.boards_to_buy(pine, 2400) == 2
+  yard.cancel_order(2)
+
+  line = Line { material: each(pine, oak), length: 500, count: each(1999, Int.max_value()) }
+  _ = yard.place_order([line])
+  expect yard.boards_to_buy(pine, 2400) fails :too_many_pieces
+  yard.cancel_order(3)
+  expect yard.boards_to_buy(pine, 2400) == 2 and yard.boards_to_buy(pine, 2403) == 1
+}
+
+test "a short board will do if it frees the long one on the rack" {
+  var yard = yard_with([4800])
+  for length in [2000, 4800] { _ = yard.place_order([pieces(length)]) }
+  expect yard.boards_to_buy(pine, 2400) == 1 and is_filled(yard, 2400, 1)
+  _ = yard.add_board(pine, 2400)
+  expect yard.boards_to_buy(pine, 2400) == 0 and is_filled(yard, 2400, 0)
+}
+
+test "a call that's on the screen stands, so it can make the board too short" {
+  var yard = yard_with([4800])
+  for length in [2000, 4800] { _ = yard.place_order([pieces(length)]) }
+  _ = yard.next()
+  expect yard.boards_to_buy(pine, 2400) fails :board_too_short
+  expect yard.boards_to_buy(pine, 4800) == 1
+}
+
+test "the largest numbers work" {
+  most = Int.max_value()
+  var yard = Yard.new(Settings { kerf: most, min_offcut: most, max_overtakes: most })
+  _ = yard.add_board(pine, most)
+  _ = yard.place_order([pieces(most, 2), pieces(1, 2)])
+  expect yard.boards_to_buy(pine, most) == 3
+  expect yard.boards_to_buy(pine, most - 1) fails :board_too_short
+}
+
+// A yard partway through its day, with flaws, two materials, used wood and calls that are open.
+fn drawn_yard(edit rng: random.Rng) -> Yard {
+  settings = Settings {
+    kerf: rng.below(4),
+    min_offcut: 1 + rng.below(12),
+    max_overtakes: rng.below(4),
+  }
+
+  var yard = Yard.new(settings), orders = 0
+  for _ in 0..8 + rng.below(24) {
+    material = if rng.below(4) == 0 { oak } else { pine }
+    match rng.below(15) {
+      0..=1 => _ = yard.add_board(material, 10 + rng.below(50))
+      2..=3 => _ = yard.add_offcut(material, 10 + rng.below(50))
+      4..=7 => {
+        lines = List.filled_by(1 + rng.below(2), _ => {
+          Line { material, length: 3 + 4 * rng.below(7), count: 1 + rng.below(2) }
+        })
+
+        orders = yard.place_order(lines)
+      }
+      8..=9 => {
+        rack = yard.rack()
+        wood = rng.choice(rack) else continue
+        start = rng.below(wood.length)
+        _ = yard.report_flaw(wood.tag, start, start + 1)
+      }
+      10 => yard.cancel_order(1 + rng.below(orders + 1)) catch _ {}
+      11 => yard.set_agrees_to_wait(1 + rng.below(orders + 1), true) catch _ {}
+      12 => _ = yard.next()
+      else => if yard.next() is :call(call) { _ = yard.finish(call.number) }
+    }
+  }
+
+  yard
+}
+
+// Returns the answer, or none if the board is too short, once it has tried that out.
+fn checked_answer(yard: Yard, length: Int) -> Int? {
+  count = yard.boards_to_buy(pine, length) catch :board_too_short {
+    for bought in 0..=40 { expect not is_filled(yard, length, bought) }
+    return none
+  }
+
+  expect is_filled(yard, length, count)
+  if count > 0 {
+    expect not is_filled(yard, length, count - 1) and not is_filled(yard, length, 0)
+  }
+
+  count
+}
+
+test "in drawn yards, that many boards fill the lines, and one fewer doesn't" {
+  set_time_limit(120s)
+  var answers = List<Int?>()
+  for seed in 0..600 {
+    var rng = random.new(seed)
+    yard = drawn_yard(edit rng)
+    answers.push(checked_answer(yard, 12 + rng.below(36)))
+  }
+
+  expect answers.count(answer => answer is none) > 30
+  expect answers.count(answer => answer == 0) > 30
+  expect answers.count(answer => answer is some(count) and count > 2) > 100
+}
