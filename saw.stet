@@ -12,6 +12,7 @@ import crc
 
 import ./src/board { Ledger, LineId, Material }
 import ./src/call { Action, Call, Piece }
+import ./src/estimate
 import ./src/forecast { Saw }
 import ./src/planner
 import ./src/queue { Count, Order, OwedLine, Queue, Want }

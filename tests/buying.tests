@@ -84,6 +84,26 @@ test "a call that's on the screen stands, so it can make the board too short" {
   expect yard.boards_to_buy(pine, 4800) == 1
 }
 
+test "a board isn't too short if just one count of them does" {
+  var yard = yard_with([1300, 3300, 2900])
+  _ = yard.add_offcut(pine, 4500)
+  _ = yard.add_board(pine, 4500)
+  for (length, count) in [
+    (1400, 2),
+    (1700, 2),
+    (1400, 1),
+    (3800, 1),
+    (1700, 1),
+    (3400, 1),
+    (1900, 1),
+  ] {
+    _ = yard.place_order([pieces(length, count)])
+  }
+
+  for count in 0..12 { expect is_filled(yard, 2600, count) == (count == 3) }
+  expect yard.boards_to_buy(pine, 2600) == 3
+}
+
 test "the largest numbers work" {
   most = Int.max_value()
   var yard = Yard.new(Settings { kerf: most, min_offcut: most, max_overtakes: most })

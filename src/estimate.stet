@@ -1,0 +1,34 @@
+// Says how many boards it would take at the very least, however cleverly they were cut.
+
+import ./queue { Want }
+import ./span { Distance, Length }
+import ./stock { Run }
+
+// Returns none if no number of these boards would do. The wants and the runs are of one material.
+pub fn fewest_boards(wants: [Want], runs: [Run], board: Length, kerf: Distance) -> Int? {
+  var fewest = 0
+  for shortest in Set.of(wants.map(want => want.length)) {
+    for unit in [1, i128(shortest) + kerf] {
+      ruler = Ruler { shortest, unit, kerf }
+      var lacking = wants.sum(want => want.count * ruler.measure(want.length))
+      for run in runs {
+        if lacking <= 0 { break }
+        lacking -= ruler.measure(run.span.length())
+      }
+
+      if lacking <= 0 { continue }
+      if board < shortest { return none }
+      fewest = max(fewest, Int((lacking - 1) / ruler.measure(board) + 1))
+    }
+  }
+
+  fewest
+}
+
+// Measures wood in whole units, with a blade's width added, and ignores what's under `shortest`.
+// Pieces lie a blade apart, so those from one run never measure more than the run did.
+data Ruler { shortest: Length, unit: i128, kerf: Distance } where 1 <= unit <= i128(shortest) + kerf
+
+fn Ruler.measure(self, length: Distance) -> i128 {
+  if length < @shortest { 0 } else { (i128(length) + @kerf) / @unit }
+}

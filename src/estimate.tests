@@ -1,0 +1,26 @@
+import ./board { LineId }
+import ./span { Span }
+import ./stock { Label, Tag }
+
+fn with_blade_of_3(pieces: [Length], rack: [Length], board: Length) -> Int? {
+  line = LineId { order: 1, index: 0 }
+  wants = pieces.map(length => Want { line, material: 1, length, count: 1 })
+  runs = rack.map(length => {
+    wood = Label { tag: Tag { board: 1, part: 1 }, material: 1, length, place: :rack }
+    Run { wood, span: Span { start: 0, end: length }, is_whole_board: true }
+  })
+
+  fewest_boards(wants, runs, board, 3)
+}
+
+test with_blade_of_3 {
+  [], [], 2400                           => 0
+  [1200, 1200], [], 2402                 => 2
+  [1200, 1200], [], 2403                 => 1
+  [1300, 1300, 1300], [1299, 1299], 2400 => 3
+  [1300, 1300, 700, 700, 500], [], 2000  => 3
+  [2000, 4800], [4800], 2400             => 1
+  [2000, 2797], [4800], 1000             => 0
+  [2000, 2798], [4800], 1000             => none
+  [3000, 3000], [5000, 2999], 2999       => none
+}
