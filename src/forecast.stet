@@ -1,8 +1,6 @@
 // Chooses the wood for a piece by looking ahead. It tries each likely length of wood, plays out the
 // other waiting pieces of that material, and sees which leaves the rack worth the most.
 
-import sorted { SortedMap }
-
 import ./span { Distance, Length }
 import ./stock { Run }
 
@@ -32,24 +30,48 @@ pub fn Forecast.shortfall(self) -> (Int, Size) {
   (-(@first_short else Int.max_value()), @short_count)
 }
 
-// How many clear runs there are of each length, in one material.
-pub type Supply { saw: Saw, offcuts: SortedMap<Distance, Size>, boards: SortedMap<Distance, Size> }
+// How many clear runs there are of one length. It stays in its list once they're used up.
+data Lot { length: Distance, count: Size }
 
-pub spec fn Supply.is_valid(self) -> Bool { @offcuts.is_valid() and @boards.is_valid() }
+// The clear runs of one material. They're listed longest first, so that adding a short remainder
+// moves few of them.
+pub type Supply { saw: Saw, offcuts: List<Lot>, boards: List<Lot> }
 
 pub spec fn Supply.has(self, source: Source) -> Bool {
-  if source.is_whole_board { @boards.has(source.length) } else { @offcuts.has(source.length) }
+  has_length(if source.is_whole_board { @boards } else { @offcuts }, source.length)
+}
+
+spec fn has_length(lots: [Lot], length: Int) -> Bool {
+  any lot in lots { lot.length == length }
 }
 
 pub fn Supply.new(saw: Saw, runs: [Run]) -> Supply {
-  claim result.is_valid()
   claim every source: Source {
     result.has(source) == any run in runs { Source.of(run) == source }
   }
 
-  var supply = Supply { saw, offcuts: SortedMap.new(), boards: SortedMap.new() }
-  for run in runs { supply.add(Source.of(run)) }
-  supply
+  Supply { saw, offcuts: lots_of(runs, false), boards: lots_of(runs, true) }
+}
+
+fn lots_of(runs: [Run], is_whole_board: Bool) -> List<Lot> {
+  claim every length: Distance {
+    has_length(result, length)
+      == any run in runs { Source.of(run) == Source { is_whole_board, length } }
+  }
+
+  var lengths = List<Distance>()
+  for run in runs {
+    if run.is_whole_board == is_whole_board { lengths.push(run.span.length()) }
+  }
+
+  lengths.sort_by_int(length => -length)
+  var lots = List<Lot>()
+  for length in lengths {
+    if lots.last()?.length != length { lots.push(Lot { length, count: 0 }) }
+    lots[lots.size - 1].count += 1
+  }
+
+  lots
 }
 
 pub fn Source.of(run: Run) -> Source {
@@ -60,7 +82,6 @@ pub fn Source.of(run: Run) -> Source {
 // then the one that saves the most wood. A tie goes to the tightest offcut.
 pub fn Supply.best_for(self, waiting: [Length], chosen: Size) -> Forecast? {
   require chosen < waiting.size
-  proved require @is_valid()
   claim if result is some(best) { @has(best.source) and best.source.length >= waiting[chosen] }
   claim if result is none {
     every source: Source { not @has(source) or source.length < waiting[chosen] }
@@ -90,7 +111,6 @@ fn play_out(take supply: Supply, waiting: [Length], chosen: Size, source: Source
 }
 
 fn Supply.sources_for(self, piece: Length) -> List<Source> {
-  proved require @is_valid()
   claim every source in result { @has(source) and source.length >= piece }
   claim if result.is_empty() {
     every source: Source { not @has(source) or source.length < piece }
@@ -104,9 +124,9 @@ fn Supply.sources_for(self, piece: Length) -> List<Source> {
       }
     }
 
-    for tried, entry in @counts(is_whole_board).iter().at_least(piece) {
-      if tried == lengths_to_try { break }
-      sources.push(Source { is_whole_board, length: entry.key })
+    fitting = @lots(is_whole_board).filter(lot => lot.length >= piece)
+    for lot in reverse fitting.last_items(lengths_to_try) {
+      sources.push(Source { is_whole_board, length: lot.length })
     }
   }
 
@@ -115,8 +135,9 @@ fn Supply.sources_for(self, piece: Length) -> List<Source> {
 
 fn Supply.tightest(self, piece: Length) -> Source? {
   for is_whole_board in [false, true] {
-    if @counts(is_whole_board).iter().at_least(piece).first() is some(entry) {
-      return Source { is_whole_board, length: entry.key }
+    lots = @lots(is_whole_board)
+    if lots[..position(lots, piece - 1)].last_where(lot => lot.count > 0) is some(lot) {
+      return Source { is_whole_board, length: lot.length }
     }
   }
 
@@ -130,7 +151,7 @@ fn Supply.cut(edit self, source: Source, piece: Length) -> F64 {
   if spare <= @saw.kerf { return @worth(source) }
 
   rest = Source { is_whole_board: false, length: spare - @saw.kerf }
-  @add(rest)
+  @add_offcut(rest.length)
   @worth(source) - @worth(rest)
 }
 
@@ -140,21 +161,24 @@ fn Supply.worth(self, source: Source) -> F64 {
   offcut_discount * F64(max(source.length - @saw.min_offcut, 0))
 }
 
-fn Supply.add(edit self, source: Source) {
-  claim if (old self).is_valid() {
-    @is_valid()
-      and every other: Source { @has(other) == (other == source or (old self).has(other)) }
-  }
-
-  @counts(source.is_whole_board).get_or_insert(source.length, 0) += 1
+fn Supply.add_offcut(edit self, length: Distance) {
+  at = position(@offcuts, length)
+  if @offcuts.get(at)?.length != length { @offcuts.insert(at, Lot { length, count: 0 }) }
+  @offcuts[at].count += 1
 }
 
 fn Supply.remove(edit self, source: Source) {
-  edit counts = @counts(source.is_whole_board)
-  edit count = counts.get(source.length) else panic("a source comes from its own supply")
-  if count > 1 { count -= 1 } else { _ = counts.remove(source.length) }
+  edit lots = @lots(source.is_whole_board)
+  at = position(lots, source.length)
+  if at == lots.size or lots[at].count == 0 { panic("a source comes from its own supply") }
+  lots[at].count -= 1
 }
 
-fn Supply.counts(self, is_whole_board: Bool) -> edit SortedMap<Distance, Size> {
+fn Supply.lots(self, is_whole_board: Bool) -> edit List<Lot> {
   if is_whole_board { @boards } else { @offcuts }
+}
+
+// Returns where the lots of at most this length begin.
+fn position(lots: [Lot], length: Distance) -> Size {
+  lots.partition_point(lot => lot.length > length)
 }
