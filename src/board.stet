@@ -155,6 +155,22 @@ pub fn Board.send(edit self, number: Int, place: Place) {
   @parts[number].place = place
 }
 
+pub spec fn Board.has_no_pieces(self) -> Bool {
+  every _, part in @parts { part.place is not :customer(_) }
+}
+
+// Returns a copy in which the customers' pieces are scrap.
+pub fn Board.without_pieces(self) -> Board {
+  claim result.has_no_pieces()
+
+  var board = copy self
+  for number, part in @parts {
+    if part.place is :customer(_) { board.send(number, :scrap) }
+  }
+
+  board
+}
+
 // Records a flaw in a part. If that part was a customer's piece, it goes back on the rack.
 pub fn Board.add_flaw(edit self, number: Int, flaw: Span) {
   proved require @has_span(number, flaw)

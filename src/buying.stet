@@ -17,28 +17,40 @@ export fn Yard.boards_to_buy(self, material: Material, length: Int) -> Int fails
   wants = @queue.wants()
   if wants.sum(want => i128(want.count)) > most_pieces_to_rehearse { fail :too_many_pieces }
 
+  fewest = @fewest_boards(material, board) else fail :board_too_short
+  if @rehearse(material, board, fewest).is_filled { return fewest }
+
   // With a board for each piece that would fit on one, the saw can't tell that there are more.
   plenty =
     wants.filter(want => want.material == material and want.length <= board).sum(want => want.count)
-  fewest = @fewest_boards(material, board) else fail :board_too_short
-  if @is_enough(material, board, fewest) { return fewest }
-  if @is_enough(material, board, plenty) { return @just_enough(material, board, fewest, plenty) }
+  ample = @rehearse(material, board, plenty)
+  if ample.is_filled {
+    return @just_enough(material, board, fewest, plenty, ample.boards_opened)
+  }
 
   // More boards can lead the saw to spoil long wood on the rack, so a smaller count may still do.
   for count in fewest + 1..plenty {
-    if @is_enough(material, board, count) { return count }
+    if @rehearse(material, board, count).is_filled { return count }
   }
 
   fail :board_too_short
 }
 
-// Returns a count between these two that's enough, where one fewer isn't. It's usually just above
-// the lower one, so the search starts there, in steps that double.
-fn Yard.just_enough(self, material: Material, board: Length, low: Int, high: Int) -> Int {
-  var short = low, enough = high, step = 1
+// Given a count that's too low and one that's enough, returns one that's enough where one fewer
+// isn't. That's usually at the guess or beside it.
+fn Yard.just_enough(
+  self,
+  material: Material,
+  board: Length,
+  low: Int,
+  high: Int,
+  guess: Int,
+) -> Int {
+  var short = low, enough = high
   while short + 1 < enough {
-    step = min(2 * step, (enough - short) / 2)
-    if @is_enough(material, board, short + step) { enough = short + step } else { short += step }
+    count = [guess, guess - 1, guess + 1].first_where(near => short < near < enough)
+      else (short + enough) / 2
+    if @rehearse(material, board, count).is_filled { enough = count } else { short = count }
   }
 
   enough
@@ -46,23 +58,59 @@ fn Yard.just_enough(self, material: Material, board: Length, low: Int, high: Int
 
 fn Yard.fewest_boards(self, material: Material, board: Length) -> Int? {
   wants = @queue.wants().filter(want => want.material == material)
-  runs = @stock.runs().filter(run => run.wood.material == material)
-  estimate.fewest_boards(wants, runs, board, @saw.kerf)
+  clear = @stock.runs()
+    .filter_map(run => if run.wood.material == material { run.span.length() } else { none })
+  estimate.fewest_boards(wants, clear, board, @saw.kerf)
 }
 
-// Returns whether the saw's calls would cut every piece of the material, with this many new boards.
-fn Yard.is_enough(self, material: Material, board: Length, count: Int) -> Bool {
+// What came of buying some boards, and then carrying out the saw's calls.
+data Rehearsal { is_filled: Bool, boards_opened: Int }
+
+fn Yard.rehearse(self, material: Material, board: Length, count: Int) -> Rehearsal {
   var yard = copy self
   for number in 1..=yard.queue.orders.size { yard.queue.set_agrees_to_wait(number, true) }
   for _ in 0..count { _ = yard.stock.add(material, board, :new) }
 
-  var calls = 0
-  while yard.queue.wants().any(want => want.material == material) {
-    :call(call) = yard.next() else return false
+  var calls = 0, boards_opened = 0
+  while yard.owes_any(material) {
+    :call(call) = yard.next() else break
+    if call.wood.material == material
+        and call.wood.length == board
+        and yard.stock.is_whole_board(call.wood.tag) {
+      boards_opened += 1
+    }
+
     _ = yard.finish(call.number) catch _ { panic("the newest call can be finished") }
-    if calls % calls_per_estimate == 0 and yard.fewest_boards(material, board) != 0 { return false }
+    if calls == 0 { yard = yard.without_history() }
+    if calls % calls_per_estimate == 0 and yard.fewest_boards(material, board) != 0 { break }
     calls += 1
   }
 
-  true
+  Rehearsal { is_filled: not yard.owes_any(material), boards_opened }
+}
+
+fn Yard.owes_any(self, material: Material) -> Bool {
+  @queue.wants().any(want => want.material == material)
+}
+
+// Returns a yard that would cut the same pieces from the same wood, and sooner, since it has only
+// the open orders and the boards that they could use. Those get new numbers, so no call may be
+// open.
+fn Yard.without_history(self) -> Yard {
+  proved require @open_calls.is_empty()
+
+  var shortest = Map<Material, Length>()
+  for want in @queue.wants() {
+    edit length = shortest.get_or_insert(want.material, want.length)
+    length = min(length, want.length)
+  }
+
+  var usable = Set<Int>()
+  for run in @stock.runs() {
+    if shortest.get(run.wood.material) is some(length) and length <= run.span.length() {
+      usable.add(run.wood.tag.board)
+    }
+  }
+
+  Yard { saw: @saw, queue: @queue.only_open(), stock: @stock.only_racks_of(usable), stop: @stop }
 }

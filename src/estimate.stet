@@ -2,10 +2,10 @@
 
 import ./queue { Want }
 import ./span { Distance, Length }
-import ./stock { Run }
 
-// Returns none if no number of these boards would do. The wants and the runs are of one material.
-pub fn fewest_boards(wants: [Want], runs: [Run], board: Length, kerf: Distance) -> Int? {
+// Returns none if no number of these boards would do. The wants are of one material, and `runs` has
+// the length of each of its clear runs on the rack.
+pub fn fewest_boards(wants: [Want], runs: [Distance], board: Length, kerf: Distance) -> Int? {
   var fewest = 0
   for shortest in Set.of(wants.map(want => want.length)) {
     for unit in [1, i128(shortest) + kerf] {
@@ -13,7 +13,7 @@ pub fn fewest_boards(wants: [Want], runs: [Run], board: Length, kerf: Distance) 
       var lacking = wants.sum(want => want.count * ruler.measure(want.length))
       for run in runs {
         if lacking <= 0 { break }
-        lacking -= ruler.measure(run.span.length())
+        lacking -= ruler.measure(run)
       }
 
       if lacking <= 0 { continue }

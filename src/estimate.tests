@@ -1,16 +1,9 @@
 import ./board { LineId }
-import ./span { Span }
-import ./stock { Label, Tag }
 
-fn with_blade_of_3(pieces: [Length], rack: [Length], board: Length) -> Int? {
+fn with_blade_of_3(pieces: [Length], rack: [Distance], board: Length) -> Int? {
   line = LineId { order: 1, index: 0 }
   wants = pieces.map(length => Want { line, material: 1, length, count: 1 })
-  runs = rack.map(length => {
-    wood = Label { tag: Tag { board: 1, part: 1 }, material: 1, length, place: :rack }
-    Run { wood, span: Span { start: 0, end: length }, is_whole_board: true }
-  })
-
-  fewest_boards(wants, runs, board, 3)
+  fewest_boards(wants, rack, board, 3)
 }
 
 test with_blade_of_3 {

@@ -141,6 +141,11 @@ pub fn Queue.set_agrees_to_wait(edit self, number: Int, agrees: Bool) {
   @orders[number - 1].agrees_to_wait = agrees
 }
 
+// Returns a queue of just the open orders, which are numbered afresh.
+pub fn Queue.only_open(self) -> Queue {
+  Queue { max_overtakes: @max_overtakes, orders: @orders.filter(order => order.is_open()) }
+}
+
 // Returns all that's owed, with the oldest order first, and each order's longest pieces first.
 pub fn Queue.wants(self) -> List<Want> {
   claim @are_all_wants(result)

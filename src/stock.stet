@@ -168,6 +168,19 @@ pub fn Stock.rack(self) -> List<Label> {
   rack
 }
 
+// Returns a stock of just these boards, which are numbered afresh. Their customers' pieces are
+// booked as scrap, so that it can go with a different queue.
+pub fn Stock.only_racks_of(self, numbers: Set<Int>) -> Stock {
+  claim every board in result.boards { board.has_no_pieces() }
+
+  var boards = List<Board>()
+  for at, board in @boards {
+    if numbers.has(at + 1) { boards.push(board.without_pieces()) }
+  }
+
+  Stock { boards }
+}
+
 pub fn Stock.is_whole_board(self, tag: Tag) -> Bool {
   @has_board(tag.board) and @boards[tag.board - 1].is_whole()
 }
