@@ -13,7 +13,7 @@ import crc
 import ./src/board { Ledger, LineId, Material }
 import ./src/call { Action, Call, Piece }
 import ./src/estimate
-import ./src/forecast { Saw }
+import ./src/forecast { Saw, Watch }
 import ./src/planner
 import ./src/queue { Count, Order, OwedLine, Queue, Want }
 import ./src/reach { Reach }
@@ -343,13 +343,8 @@ export fn Yard.next(edit self) -> Next {
     @stop is none or (old self).is_stop_surely_at(@stop)
   }
 
-  if @open_calls.last() is some(call) and @is_still_right(call) { return :call(call) }
-
-  if planner.choose(@saw, @queue, @stock.runs(), @sure_stop()) is some(choice) {
-    piece = Piece { line: choice.want.line, length: choice.want.length }
-    action = Action.toward(piece, choice.run.wood, choice.run.span.start)
-    return :call(@open_call(choice.run.wood, action))
-  }
+  var no_watch: Watch? = none
+  if @standing_or_chosen_call(edit no_watch) is some(call) { return :call(call) }
 
   wants = @queue.wants()
   if @stock.rack().first_where(wood => not @is_worth_racking(wood, wants)) is some(useless) {
@@ -616,6 +611,15 @@ export fn Yard.restore(saved: [u8]) -> Yard fails Problem {
   yard.stop = none
   for edit call in yard.open_calls { call.moves_stop = call.action is :cut(_) }
   yard
+}
+
+// Returns the call on the screen if it's still right, or else opens one for the next piece.
+inline fn Yard.standing_or_chosen_call(edit self, edit watch: Watch?) -> Call? {
+  if @open_calls.last() is some(call) and @is_still_right(call) { return call }
+
+  choice = try planner.choose(@saw, @queue, @stock.runs(), @sure_stop(), edit watch)
+  piece = Piece { line: choice.want.line, length: choice.want.length }
+  @open_call(choice.run.wood, Action.toward(piece, choice.run.wood, choice.run.span.start))
 }
 
 fn Yard.open_call(edit self, wood: Label, action: Action) -> Call {

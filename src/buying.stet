@@ -29,7 +29,8 @@ export fn Yard.boards_to_buy(self, material: Material, length: Int) -> Int fails
   }
 
   // More boards can lead the saw to spoil long wood on the rack, so a smaller count may still do.
-  for count in fewest + 1..plenty {
+  // Any count that leaves one of the spare boards would go just as `plenty` did.
+  for count in fewest + 1..=plenty - ample.boards_spare {
     if @rehearse(material, board, count).is_filled { return count }
   }
 
@@ -64,7 +65,12 @@ fn Yard.fewest_boards(self, material: Material, board: Length) -> Int? {
 }
 
 // What came of buying some boards, and then carrying out the saw's calls.
-data Rehearsal { is_filled: Bool, boards_opened: Int }
+data Rehearsal {
+  is_filled: Bool,
+  boards_opened: Int,
+  // How many of the boards weren't wanted by any cut, even one that was only considered.
+  boards_spare: Size,
+}
 
 fn Yard.rehearse(self, material: Material, board: Length, count: Int) -> Rehearsal {
   var yard = copy self
@@ -72,8 +78,9 @@ fn Yard.rehearse(self, material: Material, board: Length, count: Int) -> Rehears
   for _ in 0..count { _ = yard.stock.add(material, board, :new) }
 
   var calls = 0, boards_opened = 0
+  var watch: Watch? = Watch { material, length: board, fewest_left: count }
   while yard.owes_any(material) {
-    :call(call) = yard.next() else break
+    call = yard.standing_or_chosen_call(edit watch) else break
     if call.wood.material == material
         and call.wood.length == board
         and yard.stock.is_whole_board(call.wood.tag) {
@@ -86,7 +93,11 @@ fn Yard.rehearse(self, material: Material, board: Length, count: Int) -> Rehears
     calls += 1
   }
 
-  Rehearsal { is_filled: not yard.owes_any(material), boards_opened }
+  Rehearsal {
+    is_filled: not yard.owes_any(material),
+    boards_opened,
+    boards_spare: watch?.fewest_left else 0,
+  }
 }
 
 fn Yard.owes_any(self, material: Material) -> Bool {

@@ -1,6 +1,7 @@
 // Chooses the wood for a piece by looking ahead. It tries each likely length of wood, plays out the
 // other waiting pieces of that material, and sees which leaves the rack worth the most.
 
+import ./board { Material }
 import ./span { Distance, Length }
 import ./stock { Run }
 
@@ -30,12 +31,16 @@ pub fn Forecast.shortfall(self) -> (Int, Size) {
   (-(@first_short else Int.max_value()), @short_count)
 }
 
+// How close the forecasts have come to running out of one kind of whole board. So long as one is
+// always left, how many there are makes no difference to any choice.
+pub data Watch { material: Material, length: Length, fewest_left: Size }
+
 // How many clear runs there are of one length. It stays in its list once they're used up.
 data Lot { length: Distance, count: Size }
 
 // The clear runs of one material. They're listed longest first, so that adding a short remainder
 // moves few of them.
-pub type Supply { saw: Saw, offcuts: List<Lot>, boards: List<Lot> }
+pub type Supply { saw: Saw, material: Material, offcuts: List<Lot>, boards: List<Lot> }
 
 pub spec fn Supply.has(self, source: Source) -> Bool {
   has_length(if source.is_whole_board { @boards } else { @offcuts }, source.length)
@@ -45,12 +50,12 @@ spec fn has_length(lots: [Lot], length: Int) -> Bool {
   any lot in lots { lot.length == length }
 }
 
-pub fn Supply.new(saw: Saw, runs: [Run]) -> Supply {
+pub fn Supply.new(saw: Saw, material: Material, runs: [Run]) -> Supply {
   claim every source: Source {
     result.has(source) == any run in runs { Source.of(run) == source }
   }
 
-  Supply { saw, offcuts: lots_of(runs, false), boards: lots_of(runs, true) }
+  Supply { saw, material, offcuts: lots_of(runs, false), boards: lots_of(runs, true) }
 }
 
 fn lots_of(runs: [Run], is_whole_board: Bool) -> List<Lot> {
@@ -80,19 +85,25 @@ pub fn Source.of(run: Run) -> Source {
 
 // Returns the best way to cut `waiting[chosen]` first. That's the one with the least shortfall, and
 // then the one that saves the most wood. A tie goes to the tightest offcut.
-pub fn Supply.best_for(self, waiting: [Length], chosen: Size) -> Forecast? {
+pub fn Supply.best_for(self, waiting: [Length], chosen: Size, edit watch: Watch?) -> Forecast? {
   require chosen < waiting.size
   claim if result is some(best) { @has(best.source) and best.source.length >= waiting[chosen] }
   claim if result is none {
     every source: Source { not @has(source) or source.length < waiting[chosen] }
   }
 
-  forecasts =
-    @sources_for(waiting[chosen]).map(source => play_out(copy self, waiting, chosen, source))
+  forecasts = @sources_for(waiting[chosen])
+    .map(source => play_out(copy self, waiting, chosen, source, edit watch))
   forecasts.min_by(forecast => (forecast.shortfall(), forecast.worth_used))
 }
 
-fn play_out(take supply: Supply, waiting: [Length], chosen: Size, source: Source) -> Forecast {
+fn play_out(
+  take supply: Supply,
+  waiting: [Length],
+  chosen: Size,
+  source: Source,
+  edit watch: Watch?,
+) -> Forecast {
   require chosen < waiting.size
   claim result.source == source
 
@@ -105,6 +116,11 @@ fn play_out(take supply: Supply, waiting: [Length], chosen: Size, source: Source
       forecast.first_short = forecast.first_short else at
       forecast.short_count += 1
     }
+  }
+
+  if edit watch is some(seen) and seen.material == supply.material {
+    left = supply.boards.first_where(lot => lot.length == seen.length)?.count else 0
+    seen.fewest_left = min(seen.fewest_left, left)
   }
 
   forecast

@@ -2,7 +2,7 @@
 // none to repair when a customer arrives or a split turns up.
 
 import ./board { LineId, Material }
-import ./forecast { Forecast, Saw, Source, Supply }
+import ./forecast { Forecast, Saw, Source, Supply, Watch }
 import ./queue { Queue, Want }
 import ./reach { Reach, has_wood }
 import ./span { Distance, Length, Span }
@@ -15,7 +15,7 @@ const pieces_in_view = 256
 pub data Choice { want: Want, run: Run, forecast: Forecast }
 
 // Returns none if there's no wood for any order whose turn it may be.
-pub fn choose(saw: Saw, queue: Queue, runs: [Run], stop: Length?) -> Choice? {
+pub fn choose(saw: Saw, queue: Queue, runs: [Run], stop: Length?, edit watch: Watch?) -> Choice? {
   proved require are_in_order(runs)
   spec rack = Reach.of(runs)
 
@@ -43,16 +43,18 @@ pub fn choose(saw: Saw, queue: Queue, runs: [Run], stop: Length?) -> Choice? {
   for shortcut in [keeping_stop(queue, reach, wants, stop), least_shared(wants, first.line.order)] {
     want = shortcut else continue
     if want == first { break }
-    choice = find_wood(saw, want, wants, a_blade_apart(runs, want.material, saw.kerf)) else continue
+    choice = find_wood(saw, want, wants, a_blade_apart(runs, want.material, saw.kerf), edit watch)
+      else continue
     if choice.forecast.short_count == 0 { return choice }
   }
 
   spaced = a_blade_apart(runs, first.material, saw.kerf)
-  careful = find_wood(saw, first, wants, spaced) else return find_wood(saw, first, wants, runs)
+  careful = find_wood(saw, first, wants, spaced, edit watch)
+    else return find_wood(saw, first, wants, runs, edit watch)
   if careful.forecast.short_count == 0 { return careful }
 
   // The wood that was left for the blade may be just what somebody lacks.
-  tight = try find_wood(saw, first, wants, runs)
+  tight = try find_wood(saw, first, wants, runs, edit watch)
   if tight.forecast.shortfall() < careful.forecast.shortfall() { tight } else { careful }
 }
 
@@ -111,7 +113,7 @@ fn least_shared(wants: [Want], order: Int) -> Want? {
   own.max_by(want => (next_use.get(want.length) else wants.size, want.length))
 }
 
-fn find_wood(saw: Saw, want: Want, wants: [Want], runs: [Run]) -> Choice? {
+fn find_wood(saw: Saw, want: Want, wants: [Want], runs: [Run], edit watch: Watch?) -> Choice? {
   claim if result is some(choice) {
     choice.want == want
       and runs.has(choice.run)
@@ -128,12 +130,12 @@ fn find_wood(saw: Saw, want: Want, wants: [Want], runs: [Run]) -> Choice? {
   waiting = next_pieces(want.material, wants)
   chosen = try waiting.find(want)
   candidates = runs.filter(run => run.wood.material == want.material)
-  supply = Supply.new(saw, candidates)
+  supply = Supply.new(saw, want.material, candidates)
   prove every run in runs {
     if run.wood.material == want.material { candidates.has(run) and supply.has(Source.of(run)) }
   }
 
-  forecast = try supply.best_for(waiting.map(piece => piece.length), chosen)
+  forecast = try supply.best_for(waiting.map(piece => piece.length), chosen, edit watch)
 
   // A run that starts at the labeled end needs no trim.
   alike = candidates.filter(run => Source.of(run) == forecast.source)
