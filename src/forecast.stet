@@ -107,11 +107,15 @@ fn play_out(
   require chosen < waiting.size
   claim result.source == source
 
-  var forecast = Forecast { source, worth_used: supply.cut(source, waiting[chosen]) }
+  shortest = waiting.min() else waiting[chosen]
+  _ = supply.take_tightest(source.length, source.is_whole_board)
+    else panic("a source comes from its own supply")
+  var forecast = Forecast { source, worth_used: supply.cut(source, waiting[chosen], shortest) }
   for at, length in waiting {
     if at == chosen { continue }
-    if supply.tightest(length) is some(tightest) {
-      forecast.worth_used += supply.cut(tightest, length)
+    if (supply.take_tightest(length, false) else supply.take_tightest(length, true))
+        is some(tightest) {
+      forecast.worth_used += supply.cut(tightest, length, shortest)
     } else {
       forecast.first_short = forecast.first_short else at
       forecast.short_count += 1
@@ -149,25 +153,24 @@ fn Supply.sources_for(self, piece: Length) -> List<Source> {
   sources
 }
 
-fn Supply.tightest(self, piece: Length) -> Source? {
-  for is_whole_board in [false, true] {
-    lots = @lots(is_whole_board)
-    if lots[..position(lots, piece - 1)].last_where(lot => lot.count > 0) is some(lot) {
-      return Source { is_whole_board, length: lot.length }
-    }
-  }
-
-  none
+// Removes the shortest whole board, or the shortest offcut, that has at least this length.
+fn Supply.take_tightest(edit self, length: Distance, is_whole_board: Bool) -> Source? {
+  edit lots = @lots(is_whole_board)
+  at = try lots[..lots.partition_point(lot => lot.length >= length)].find_last_where(
+    lot => lot.count > 0
+  )
+  lots[at].count -= 1
+  Source { is_whole_board, length: lots[at].length }
 }
 
-// Takes a piece from the source, and returns how much less the rack is worth for it.
-fn Supply.cut(edit self, source: Source, piece: Length) -> F64 {
-  @remove(source)
+// Cuts a piece from a source that has been taken, and returns how much less the rack is worth for
+// it. The rest is only put back if the shortest waiting piece could use it.
+fn Supply.cut(edit self, source: Source, piece: Length, shortest: Length) -> F64 {
   spare = source.length - piece
   if spare <= @saw.kerf { return @worth(source) }
 
   rest = Source { is_whole_board: false, length: spare - @saw.kerf }
-  @add_offcut(rest.length)
+  if rest.length >= shortest { @add_offcut(rest.length) }
   @worth(source) - @worth(rest)
 }
 
@@ -178,23 +181,11 @@ fn Supply.worth(self, source: Source) -> F64 {
 }
 
 fn Supply.add_offcut(edit self, length: Distance) {
-  at = position(@offcuts, length)
+  at = @offcuts.partition_point(lot => lot.length > length)
   if @offcuts.get(at)?.length != length { @offcuts.insert(at, Lot { length, count: 0 }) }
   @offcuts[at].count += 1
 }
 
-fn Supply.remove(edit self, source: Source) {
-  edit lots = @lots(source.is_whole_board)
-  at = position(lots, source.length)
-  if at == lots.size or lots[at].count == 0 { panic("a source comes from its own supply") }
-  lots[at].count -= 1
-}
-
 fn Supply.lots(self, is_whole_board: Bool) -> edit List<Lot> {
   if is_whole_board { @boards } else { @offcuts }
-}
-
-// Returns where the lots of at most this length begin.
-fn position(lots: [Lot], length: Distance) -> Size {
-  lots.partition_point(lot => lot.length > length)
 }
