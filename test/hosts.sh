@@ -13,8 +13,10 @@ compile api_test
 dist/api_test
 
 compile counter
-dist/counter < hosts/c/morning.txt > dist/morning.out
-diff hosts/c/morning.expected dist/morning.out
+for day in morning afternoon; do
+  dist/counter < "hosts/c/$day.txt" > "dist/$day.out"
+  diff "hosts/c/$day.expected" "dist/$day.out"
+done
 
 compile large_test
 dist/large_test 10000 1000

@@ -14,7 +14,10 @@ static const char usage[] =
     "  board MATERIAL LENGTH            offcut MATERIAL LENGTH\n"
     "  order MATERIAL LENGTH COUNT ...  cancel ORDER\n"
     "  done CALL                        flaw BOARD PART START END\n"
-    "  rack                             ledger BOARD\n";
+    "  rack                             ledger BOARD\n"
+    "  agree ORDER                      withdraw ORDER\n"
+    "  show ORDER                       backorders\n"
+    "  buy MATERIAL LENGTH              boards MATERIAL LENGTH COUNT\n";
 
 static const char blanks[] = " \t\r\n";
 
@@ -101,6 +104,66 @@ static void cancel_order(saw_Yard *yard, int64_t order) {
   else show_problem(result.failed);
 }
 
+static void set_agrees_to_wait(saw_Yard *yard, int64_t order, bool agrees) {
+  saw_NothingOrProblem result = saw_Yard_set_agrees_to_wait(yard, order, agrees);
+  if (result.kind == saw_NothingOrProblem_failed) show_problem(result.failed);
+  else printf("  Order %" PRId64 " %s wait for wood\n", order, agrees ? "will" : "won't");
+}
+
+static void show_owed(int64_t count, int64_t length, int64_t material) {
+  printf("%" PRId64 " x %" PRId64 " mm of material %" PRId64 "\n", count, length, material);
+}
+
+static void show_order(const saw_Yard *yard, int64_t number) {
+  saw_OrderOrProblem result = saw_Yard_order(yard, number);
+  if (result.kind == saw_OrderOrProblem_failed) {
+    show_problem(result.failed);
+    return;
+  }
+  saw_Order *order = &result.ok;
+  printf("  Order %" PRId64 "%s %s wait for wood, and has a count of %" PRId64 "\n", number,
+         order->is_canceled ? " (canceled)" : "", order->agrees_to_wait ? "will" : "won't",
+         order->times_overtaken);
+  for (size_t i = 0; i < order->lines.size; i++) {
+    saw_OwedLine line = order->lines.data[i];
+    printf("  Not cut: ");
+    show_owed(line.owed, line.length, line.material);
+  }
+  saw_drop_Order(order);
+}
+
+static void show_back_orders(const saw_Yard *yard) {
+  saw_WantList wants = saw_Yard_back_orders(yard);
+  if (wants.size == 0) puts("  Nothing is on back order");
+  for (size_t i = 0; i < wants.size; i++) {
+    saw_Want want = wants.data[i];
+    printf("  On back order for order %" PRId64 ": ", want.line.order);
+    show_owed(want.count, want.length, want.material);
+  }
+  saw_drop_WantList(&wants);
+}
+
+static void show_what_to_buy(const saw_Yard *yard, int64_t material, int64_t length) {
+  saw_IntOrProblem boards = saw_Yard_boards_to_buy(yard, material, length);
+  if (boards.kind == saw_IntOrProblem_failed) {
+    show_problem(boards.failed);
+    return;
+  }
+  printf("  Buy ");
+  show_owed(boards.ok, length, material);
+  puts("  That's if every customer agrees to wait, any boards come in with one boards command,\n"
+       "  and from then on only finished calls are reported");
+}
+
+// A delivery is one command, since what to buy assumes that no call is asked for partway through.
+static void add_boards(saw_Yard *yard, int64_t material, int64_t length, int64_t count) {
+  for (int64_t i = 0; i < count; i++) {
+    saw_LabelOrProblem result = saw_Yard_add_board(yard, material, length);
+    print_label_or_problem(result);
+    if (result.kind == saw_LabelOrProblem_failed) return;
+  }
+}
+
 static void finish(saw_Yard *yard, int64_t call) {
   saw_OutcomeOrProblem result = saw_Yard_finish(yard, call);
   if (result.kind == saw_OutcomeOrProblem_failed) {
@@ -149,6 +212,12 @@ static bool run(saw_Yard *yard, Command command) {
   else if (is(command, "offcut", 2)) print_label_or_problem(saw_Yard_add_offcut(yard, n[0], n[1]));
   else if (line_count > 0 && is(command, "order", 3 * line_count)) place_order(yard, n, line_count);
   else if (is(command, "cancel", 1)) cancel_order(yard, n[0]);
+  else if (is(command, "agree", 1)) set_agrees_to_wait(yard, n[0], true);
+  else if (is(command, "withdraw", 1)) set_agrees_to_wait(yard, n[0], false);
+  else if (is(command, "show", 1)) show_order(yard, n[0]);
+  else if (is(command, "backorders", 0)) show_back_orders(yard);
+  else if (is(command, "buy", 2)) show_what_to_buy(yard, n[0], n[1]);
+  else if (is(command, "boards", 3) && n[2] >= 0) add_boards(yard, n[0], n[1], n[2]);
   else if (is(command, "done", 1)) finish(yard, n[0]);
   else if (is(command, "rack", 0)) show_rack(yard);
   else if (is(command, "ledger", 1)) show_ledger(yard, n[0]);

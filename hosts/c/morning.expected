@@ -39,3 +39,6 @@ The commands take whole numbers:
   order MATERIAL LENGTH COUNT ...  cancel ORDER
   done CALL                        flaw BOARD PART START END
   rack                             ledger BOARD
+  agree ORDER                      withdraw ORDER
+  show ORDER                       backorders
+  buy MATERIAL LENGTH              boards MATERIAL LENGTH COUNT
