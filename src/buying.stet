@@ -4,10 +4,6 @@ part of saw
 // What to buy can only be asked while at most this many pieces are owed, in all materials.
 const most_pieces_to_rehearse = 2000
 
-// A rehearsal ends early once the wood that's left can't be enough. Checking that takes as long as
-// several calls.
-const calls_per_estimate = 8
-
 // Returns how many new boards of this length to buy, so that every piece that's owed in this
 // material gets cut, whether it's waiting or on back order. With one fewer, some piece wouldn't be.
 // Zero means that the rack is enough. That's if every customer agrees to wait, the boards are all
@@ -18,36 +14,29 @@ export fn Yard.boards_to_buy(self, material: Material, length: Int) -> Int fails
   if wants.sum(want => i128(want.count)) > most_pieces_to_rehearse { fail :too_many_pieces }
 
   fewest = @fewest_boards(material, board) else fail :board_too_short
-  if @rehearse(material, board, fewest).is_filled { return fewest }
+  if @rehearse(material, board, 0).is_filled { return 0 }
 
   // With a board for each piece that would fit on one, the saw can't tell that there are more.
   plenty =
     wants.filter(want => want.material == material and want.length <= board).sum(want => want.count)
   ample = @rehearse(material, board, plenty)
   if ample.is_filled {
-    return @just_enough(material, board, fewest, plenty, ample.boards_opened)
+    return @just_enough(material, board, plenty, ample.boards_opened)
   }
 
   // More boards can lead the saw to spoil long wood on the rack, so a smaller count may still do.
   // Any count that leaves one of the spare boards would go just as `plenty` did.
-  for count in fewest + 1..=plenty - ample.boards_spare {
+  for count in max(fewest, 1)..=plenty - ample.boards_spare {
     if @rehearse(material, board, count).is_filled { return count }
   }
 
   fail :board_too_short
 }
 
-// Given a count that's too low and one that's enough, returns one that's enough where one fewer
-// isn't. That's usually at the guess or beside it.
-fn Yard.just_enough(
-  self,
-  material: Material,
-  board: Length,
-  low: Int,
-  high: Int,
-  guess: Int,
-) -> Int {
-  var short = low, enough = high
+// Given that no boards are too few and `plenty` are enough, returns a count that's enough where one
+// fewer isn't. That's usually at the guess or beside it.
+fn Yard.just_enough(self, material: Material, board: Length, plenty: Size, guess: Size) -> Size {
+  var short = 0, enough = plenty
   while short + 1 < enough {
     count = [guess, guess - 1, guess + 1].first_where(near => short < near < enough)
       else (short + enough) / 2
@@ -67,7 +56,7 @@ fn Yard.fewest_boards(self, material: Material, board: Length) -> Int? {
 // What came of buying some boards, and then carrying out the saw's calls.
 data Rehearsal {
   is_filled: Bool,
-  boards_opened: Int,
+  boards_opened: Size,
   // How many of the boards weren't wanted by any cut, even one that was only considered.
   boards_spare: Size,
 }
@@ -77,7 +66,7 @@ fn Yard.rehearse(self, material: Material, board: Length, count: Int) -> Rehears
   for number in 1..=yard.queue.orders.size { yard.queue.set_agrees_to_wait(number, true) }
   for _ in 0..count { _ = yard.stock.add(material, board, :new) }
 
-  var calls = 0, boards_opened = 0
+  var calls = 0, next_estimate = 0, boards_opened = 0
   var watch: Watch? = Watch { material, length: board, fewest_left: count }
   while yard.owes_any(material) {
     call = yard.standing_or_chosen_call(edit watch) else break
@@ -89,7 +78,14 @@ fn Yard.rehearse(self, material: Material, board: Length, count: Int) -> Rehears
 
     _ = yard.finish(call.number) catch _ { panic("the newest call can be finished") }
     if calls == 0 { yard = yard.without_history() }
-    if calls % calls_per_estimate == 0 and yard.fewest_boards(material, board) != 0 { break }
+
+    // Stop once the wood that's left can't be enough. That's slow to tell, so ask less and less
+    // often.
+    if calls == next_estimate {
+      if yard.fewest_boards(material, board) != 0 { break }
+      next_estimate += 1 + calls / 4
+    }
+
     calls += 1
   }
 
