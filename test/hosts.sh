@@ -20,3 +20,7 @@ done
 
 compile large_test
 dist/large_test 10000 1000
+
+# This shares the machine with the other tests, so it's given 3 s. On an idle one, it passes with 1.
+compile buying_test
+dist/buying_test 3
