@@ -13,6 +13,9 @@ const oak = 2
 // 2. It has every kind of wood, order and call.
 const first_release: [u8] = embed "saves/2027-01-08.yard"
 
+// The release that added back orders saved this, with the same settings.
+const with_back_orders: [u8] = embed "saves/2027-01-08-back-orders.yard"
+
 fn tag(board: Int, part: Int = 1) -> Tag { Tag { board, part } }
 
 fn first_line(order: Int) -> LineId { LineId { order, index: 0 } }
@@ -76,4 +79,12 @@ test "the first release's revised calls can still be finished" {
   expect yard.finish(number).front is some(label)
     and label.length == length
     and label.place == if number == 4 { :rack } else { :scrap }
+}
+
+test "a save that has a back order carries on with it" {
+  var yard = Yard.restore(with_back_orders)
+  expect yard.order(1) == Order { lines: owed(oak, 900, 1), agrees_to_wait: true }
+  expect yard.order(2) == Order { lines: owed(pine, 600, 1) }
+  expect yard.finish(2).completes_order and yard.next() == :idle
+  expect yard.back_orders().map(want => want.line) == [first_line(1)]
 }
