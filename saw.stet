@@ -5,7 +5,7 @@
 // which is why the exports take plain numbers, and refuse bad ones with a Problem.
 must only panic explicitly
 
-part src/buying, src/terms
+part proofs/turns, src/buying, src/terms
 
 import bytes { Bytes }
 import crc
@@ -14,7 +14,7 @@ import ./src/board { Ledger, LineId, Material }
 import ./src/call { Action, Call, Piece }
 import ./src/estimate
 import ./src/forecast { Saw, Watch }
-import ./src/planner
+import ./src/planner { Choice }
 import ./src/queue { Count, Order, OwedLine, Queue, Want }
 import ./src/reach { Reach }
 import ./src/span { Distance, Length, Span }
@@ -299,7 +299,10 @@ export fn Yard.next(edit self) -> Next {
 
   // A piece is only called for if it's owed, it may be its turn, and the wood is racked and clear.
   claim if result is :call(call) and call.goal() is some((line, span)) {
-    @is_on_rack(call.wood) and @may_give(call.wood, span, line, @reach_ahead_of(line))
+    @is_on_rack(call.wood)
+      and @is_in_turn(line)
+      and @queue.was_ordered(line, call.wood.material, span.length())
+      and @stock.is_clear(call.wood.tag, span)
   }
 
   // **No call asks for a piece that includes a flaw,** or that isn't due. This doesn't rely on the
@@ -426,11 +429,12 @@ export fn Yard.finish(edit self, number: Int) -> Outcome fails Problem {
 
   call = @open_calls.first_where(open => open.number == number) else fail :closed_call
   if not @is_on_rack(call.wood) { fail :closed_call }
-  if number != @last_call { @stop = @sure_stop() }
-  @open_calls.clear()
 
   // The cut changes the rack, so who is waiting is judged first.
   reach = if call.goal() is some((line, _)) { @reach_ahead_of(line) } else { Reach.of([]) }
+  if number != @last_call { @stop = @sure_stop() }
+  @open_calls.clear()
+
   (front, rest) = match call.blade(@saw.kerf) {
     some(blade) => @stock.cut(call.wood.tag, blade)
     none => (some(call.wood.tag), none)
@@ -617,13 +621,50 @@ export fn Yard.restore(saved: [u8]) -> Yard fails Problem {
 inline fn Yard.standing_or_chosen_call(edit self, edit watch: Watch?) -> Call? {
   if @open_calls.last() is some(call) and @is_still_right(call) { return call }
 
-  choice = try planner.choose(@saw, @queue, @stock.runs(), @sure_stop(), edit watch)
+  choice = try @choose(edit watch)
   piece = Piece { line: choice.want.line, length: choice.want.length }
   @open_call(choice.run.wood, Action.toward(piece, choice.run.wood, choice.run.span.start))
 }
 
+fn Yard.choose(self, edit watch: Watch?) -> Choice? {
+  claim if result is some(Choice { want, run, .. }) {
+    @is_in_turn(want.line)
+      and @queue.was_ordered(want.line, run.wood.material, want.length)
+      and @is_on_rack(run.wood)
+      and @stock.is_clear(run.wood.tag, run.span)
+      and want.length <= run.span.length()
+  }
+
+  claim if result is some(Choice { run, .. }) and run.span.start > 0 {
+    @stock.is_past_flaw(run.wood.tag, run.span.start, @saw.kerf)
+  }
+
+  claim if result is none {
+    every line: LineId { not (@is_in_turn(line) and @has_wood_for(line)) }
+  }
+
+  claim if result is none and @queue.do_all_agree() {
+    every line: LineId { not @is_waiting(line) }
+  }
+
+  runs = @stock.runs()
+  reach = Reach.of(runs)
+  prove @has_reach(reach)
+  proof orders_wait_by_reach(self, reach)
+  prove every line: LineId { @queue.may_serve(line, reach) == @is_in_turn(line) } by {
+    turn_by_reach(self, line, reach)
+  }
+
+  planner.choose(@saw, @queue, runs, reach, @sure_stop(), edit watch)
+}
+
 fn Yard.open_call(edit self, wood: Label, action: Action) -> Call {
   proved require action.fits(wood.length)
+  claim every order: Int {
+    @has_waiting_line(order) == (old self).has_waiting_line(order)
+  }
+
+  claim every tag: Tag { @is_useful(tag) == (old self).is_useful(tag) }
 
   before = @sure_stop()
   @stop = if action is :cut(piece) { piece.length } else { before }
@@ -667,11 +708,19 @@ fn Yard.wants_without_wood(self) -> List<Want> {
 // Returns the reach by which to judge the orders ahead of this line. It only matters to a customer
 // who agrees to wait, so the rack isn't searched unless there is one.
 fn Yard.reach_ahead_of(self, line: LineId) -> Reach {
-  claim @is_judged_by(line, result)
+  claim if @queue.has_line(line) { @is_judged_by(line, result) }
+  claim @queue.may_serve(line, result) == @is_in_turn(line)
 
   is_needed = @queue.has_line(line)
     and @queue.orders[..line.order - 1].any(order => order.agrees_to_wait and order.is_open())
-  if is_needed { Reach.of(@stock.runs()) } else { Reach.of([]) }
+  reach = if is_needed { Reach.of(@stock.runs()) } else { Reach.of([]) }
+  prove if is_needed { @has_reach(reach) }
+  proof orders_wait_by_reach(self, reach)
+  prove if @queue.has_line(line) { @queue.may_serve(line, reach) == @is_in_turn(line) } by {
+    turn_by_reach(self, line, reach)
+  }
+
+  reach
 }
 
 // Returns whether this span of wood is what the line ordered, and it may be that order's turn.

@@ -113,7 +113,12 @@ pub fn Board.is_clear(self, number: Int, span: Span) -> Bool {
 
 pub fn Board.clear_runs(self, number: Int) -> List<Span> {
   proved require @parts.has(number)
-  claim every run in result { @is_clear(number, run) }
+  claim every run in result { @is_clear(number, run) and run.start < run.end }
+  claim every run in result {
+    run.start == 0 or any flaw in @flaws { flaw.end == @parts[number].span.start + run.start }
+  }
+
+  claim every at in 1..result.size { result[at - 1].end <= result[at].start }
   claim every length: Length {
     @parts[number].span.has_clear(@flaws, length)
       == any run in result { length <= run.end - run.start }
@@ -165,6 +170,10 @@ pub fn Board.without_pieces(self) -> Board {
 
   var board = copy self
   for number, part in @parts {
+    invariant every other, now in board.parts {
+      now.place is not :customer(_) or (_rest.has(other) and @parts.get(other) == now)
+    }
+
     if part.place is :customer(_) { board.send(number, :scrap) }
   }
 

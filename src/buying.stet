@@ -9,16 +9,31 @@ const most_pieces_to_rehearse = 2000
 // Zero means that the rack is enough. That's if every customer agrees to wait, the boards are all
 // taken in before the next call is asked for, and from then on only finished calls are reported.
 export fn Yard.boards_to_buy(self, material: Material, length: Int) -> Int fails Problem {
+  claim (fails :bad_length) == (length < 1)
+
+  // **The saw's calls fill the lines with that many boards, and not with one fewer.**
+  claim if succeeds {
+    result >= 0 and @rehearse(material, length, result).is_filled
+  }
+
+  claim if succeeds and result > 0 {
+    not @rehearse(material, length, result - 1).is_filled
+      and not @rehearse(material, length, 0).is_filled
+  }
+
   board = checked_length(length)
-  wants = @queue.wants()
-  if wants.sum(want => i128(want.count)) > most_pieces_to_rehearse { fail :too_many_pieces }
+
+  // With a board for each piece that would fit on one, the saw can't tell that there are more.
+  var owed = 0, plenty = 0
+  for want in @queue.wants() {
+    if want.count > most_pieces_to_rehearse - owed { fail :too_many_pieces }
+    owed += want.count
+    if want.material == material and want.length <= board { plenty += want.count }
+  }
 
   fewest = @fewest_boards(material, board) else fail :board_too_short
   if @rehearse(material, board, 0).is_filled { return 0 }
 
-  // With a board for each piece that would fit on one, the saw can't tell that there are more.
-  plenty =
-    wants.filter(want => want.material == material and want.length <= board).sum(want => want.count)
   ample = @rehearse(material, board, plenty)
   if ample.is_filled {
     return @just_enough(material, board, plenty, ample.boards_opened)
@@ -27,7 +42,9 @@ export fn Yard.boards_to_buy(self, material: Material, length: Int) -> Int fails
   // More boards can lead the saw to spoil long wood on the rack, so a smaller count may still do.
   // Any count that leaves one of the spare boards would go just as `plenty` did.
   for count in max(fewest, 1)..=plenty - ample.boards_spare {
-    if @rehearse(material, board, count).is_filled { return count }
+    if @rehearse(material, board, count).is_filled {
+      return @just_enough(material, board, count, count)
+    }
   }
 
   fail :board_too_short
@@ -35,10 +52,16 @@ export fn Yard.boards_to_buy(self, material: Material, length: Int) -> Int fails
 
 // Given that no boards are too few and `plenty` are enough, returns a count that's enough where one
 // fewer isn't. That's usually at the guess or beside it.
-fn Yard.just_enough(self, material: Material, board: Length, plenty: Size, guess: Size) -> Size {
+fn Yard.just_enough(self, material: Material, board: Length, plenty: Size, guess: Count) -> Size {
+  proved require not @rehearse(material, board, 0).is_filled
+  proved require @rehearse(material, board, plenty).is_filled
+  claim result >= 1 and @rehearse(material, board, result).is_filled
+  claim not @rehearse(material, board, result - 1).is_filled
+
+  near = min(guess, plenty)
   var short = 0, enough = plenty
   while short + 1 < enough {
-    count = [guess, guess - 1, guess + 1].first_where(near => short < near < enough)
+    count = [near, near - 1, near + 1].first_where(close => short < close < enough)
       else (short + enough) / 2
     if @rehearse(material, board, count).is_filled { enough = count } else { short = count }
   }
@@ -47,26 +70,31 @@ fn Yard.just_enough(self, material: Material, board: Length, plenty: Size, guess
 }
 
 fn Yard.fewest_boards(self, material: Material, board: Length) -> Int? {
-  wants = @queue.wants().filter(want => want.material == material)
+  var pieces = List<Length>()
+  for want in @queue.wants() {
+    if want.material != material { continue }
+    for _ in 0..want.count { pieces.push(want.length) }
+  }
+
   clear = @stock.runs()
     .filter_map(run => if run.wood.material == material { run.span.length() } else { none })
-  estimate.fewest_boards(wants, clear, board, @saw.kerf)
+  estimate.fewest_boards(pieces, clear, board, @saw.kerf)
 }
 
 // What came of buying some boards, and then carrying out the saw's calls.
 data Rehearsal {
   is_filled: Bool,
-  boards_opened: Size,
+  boards_opened: Count,
   // How many of the boards weren't wanted by any cut, even one that was only considered.
   boards_spare: Size,
 }
 
-fn Yard.rehearse(self, material: Material, board: Length, count: Int) -> Rehearsal {
+fn Yard.rehearse(self, material: Material, board: Length, count: Size) -> Rehearsal {
   var yard = copy self
   for number in 1..=yard.queue.orders.size { yard.queue.set_agrees_to_wait(number, true) }
   for _ in 0..count { _ = yard.stock.add(material, board, :new) }
 
-  var calls = 0, next_estimate = 0, boards_opened = 0
+  var calls = 0, last_estimate = 0, boards_opened = 0
   var watch: Watch? = Watch { material, length: board, fewest_left: count }
   while yard.owes_any(material) {
     call = yard.standing_or_chosen_call(edit watch) else break
@@ -81,9 +109,9 @@ fn Yard.rehearse(self, material: Material, board: Length, count: Int) -> Rehears
 
     // Stop once the wood that's left can't be enough. That's slow to tell, so ask less and less
     // often.
-    if calls == next_estimate {
+    if calls - last_estimate >= calls / 5 {
       if yard.fewest_boards(material, board) != 0 { break }
-      next_estimate += 1 + calls / 4
+      last_estimate = calls
     }
 
     calls += 1

@@ -1,16 +1,15 @@
 // Says how many boards it would take at the very least, however cleverly they were cut.
 
-import ./queue { Want }
 import ./span { Distance, Length }
 
-// Returns none if no number of these boards would do. The wants are of one material, and `runs` has
-// the length of each of its clear runs on the rack.
-pub fn fewest_boards(wants: [Want], runs: [Distance], board: Length, kerf: Distance) -> Int? {
+// Returns none if no number of these boards would do. The pieces are of one material, and `runs`
+// has the length of each of its clear runs on the rack.
+pub fn fewest_boards(pieces: [Length], runs: [Distance], board: Length, kerf: Distance) -> Int? {
   var fewest = 0
-  for shortest in Set.of(wants.map(want => want.length)) {
+  for shortest in Set.of(pieces) {
     for unit in [1, i128(shortest) + kerf] {
       ruler = Ruler { shortest, unit, kerf }
-      var lacking = wants.sum(want => want.count * ruler.measure(want.length))
+      var lacking = pieces.sum(piece => ruler.measure(piece))
       for run in runs {
         if lacking <= 0 { break }
         lacking -= ruler.measure(run)
@@ -18,7 +17,7 @@ pub fn fewest_boards(wants: [Want], runs: [Distance], board: Length, kerf: Dista
 
       if lacking <= 0 { continue }
       if board < shortest { return none }
-      fewest = max(fewest, Int((lacking - 1) / ruler.measure(board) + 1))
+      fewest = max(fewest, try Int.of((lacking - 1) / ruler.measure(board) + 1))
     }
   }
 

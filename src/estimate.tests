@@ -1,9 +1,5 @@
-import ./board { LineId }
-
 fn with_blade_of_3(pieces: [Length], rack: [Distance], board: Length) -> Int? {
-  line = LineId { order: 1, index: 0 }
-  wants = pieces.map(length => Want { line, material: 1, length, count: 1 })
-  fewest_boards(wants, rack, board, 3)
+  fewest_boards(pieces, rack, board, 3)
 }
 
 test with_blade_of_3 {
@@ -16,4 +12,9 @@ test with_blade_of_3 {
   [2000, 2797], [4800], 1000             => 0
   [2000, 2798], [4800], 1000             => none
   [3000, 3000], [5000, 2999], 2999       => none
+}
+
+test "a count of boards that's too large for an Int wouldn't do" {
+  most = Int.max_value()
+  expect fewest_boards([1, most, most], [], 1, 0) is none
 }

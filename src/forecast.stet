@@ -65,13 +65,21 @@ fn lots_of(runs: [Run], is_whole_board: Bool) -> List<Lot> {
   }
 
   var lengths = List<Distance>()
-  for run in runs {
+  for at, run in runs {
+    invariant every length: Distance {
+      lengths.has(length)
+        == any done in runs[..at] { Source.of(done) == Source { is_whole_board, length } }
+    }
+
     if run.is_whole_board == is_whole_board { lengths.push(run.span.length()) }
   }
 
   lengths.sort_by_int(length => -length)
   var lots = List<Lot>()
-  for length in lengths {
+  for at, length in lengths {
+    invariant every done: Distance { has_length(lots, done) == lengths[..at].has(done) }
+    invariant every lot in lots { lot.count <= at }
+
     if lots.last()?.length != length { lots.push(Lot { length, count: 0 }) }
     lots[lots.size - 1].count += 1
   }
@@ -92,8 +100,11 @@ pub fn Supply.best_for(self, waiting: [Length], chosen: Size, edit watch: Watch?
     every source: Source { not @has(source) or source.length < waiting[chosen] }
   }
 
-  forecasts = @sources_for(waiting[chosen])
-    .map(source => play_out(copy self, waiting, chosen, source, edit watch))
+  var forecasts = List<Forecast>()
+  for source in @sources_for(waiting[chosen]) {
+    forecasts.push(play_out(copy self, waiting, chosen, source, edit watch))
+  }
+
   forecasts.min_by(forecast => (forecast.shortfall(), forecast.worth_used))
 }
 

@@ -15,12 +15,18 @@ const pieces_in_view = 256
 pub data Choice { want: Want, run: Run, forecast: Forecast }
 
 // Returns none if there's no wood for any order whose turn it may be.
-pub fn choose(saw: Saw, queue: Queue, runs: [Run], stop: Length?, edit watch: Watch?) -> Choice? {
-  proved require are_in_order(runs)
-  spec rack = Reach.of(runs)
+pub fn choose(
+  saw: Saw,
+  queue: Queue,
+  runs: [Run],
+  reach: Reach,
+  stop: Length?,
+  edit watch: Watch?,
+) -> Choice? {
+  proved require are_in_order(runs) and reach.is_of(runs)
 
   claim if result is some(Choice { want, run, .. }) {
-    queue.may_serve(want.line, rack)
+    queue.may_serve(want.line, reach)
       and queue.was_ordered(want.line, run.wood.material, want.length)
       and lies_in(run, runs, saw.kerf)
       and want.length <= run.span.length()
@@ -28,15 +34,32 @@ pub fn choose(saw: Saw, queue: Queue, runs: [Run], stop: Length?, edit watch: Wa
 
   claim if result is none {
     every line: LineId {
-      if queue.may_serve(line, rack) {
+      if queue.may_serve(line, reach) {
         not has_wood(runs, queue.line(line).material, queue.line(line).length)
       }
     }
   }
 
-  reach = Reach.of(runs)
+  // Only a customer who doesn't agree to wait can hold up a line that has wood.
+  claim if result is none and queue.do_all_agree() {
+    every line: LineId {
+      if queue.is_owed_to(line) {
+        not has_wood(runs, queue.line(line).material, queue.line(line).length)
+      }
+    }
+  }
+
   wants = queue.wants().filter(want => reach.covers(want.material, want.length))
   first = try wants.first()
+  prove every at, order in queue.orders[..first.line.order - 1] {
+    every index, line in order.lines {
+      if line.owed > 0 and not order.is_canceled {
+        queue.is_owed_to(LineId { order: at + 1, index })
+          and not reach.covers(line.material, line.length)
+      }
+    }
+  }
+
   if not queue.may_serve(first.line, reach) { return none }
 
   // When wood is short, a piece that went ahead might take what an earlier or longer one needs.

@@ -83,6 +83,12 @@ pub spec fn Queue.is_owed_to(self, id: LineId) -> Bool {
   @owed(id) > 0 and not @orders[id.order - 1].is_canceled
 }
 
+pub spec fn Queue.do_all_agree(self) -> Bool {
+  every id: LineId {
+    if @is_owed_to(id) { @orders[id.order - 1].agrees_to_wait }
+  }
+}
+
 // The want is for a line that's owed pieces, and says just what that line still lacks.
 pub spec fn Queue.is_owed(self, want: Want) -> Bool {
   @is_owed_to(want.line)

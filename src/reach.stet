@@ -13,12 +13,16 @@ pub spec fn has_wood(runs: [Run], material: Material, length: Int) -> Bool {
 // The longest piece that the rack could give of each material.
 pub type Reach { longest: Map<Material, Distance> }
 
-pub fn Reach.of(runs: [Run]) -> Reach {
-  claim every material: Material {
+pub spec fn Reach.is_of(self, runs: [Run]) -> Bool {
+  every material: Material {
     every length: Length {
-      result.covers(material, length) == has_wood(runs, material, length)
+      @covers(material, length) == has_wood(runs, material, length)
     }
   }
+}
+
+pub fn Reach.of(runs: [Run]) -> Reach {
+  claim result.is_of(runs)
 
   var longest = Map<Material, Distance>()
   for at, run in runs {

@@ -32,6 +32,12 @@ pub fn Span.clear_runs(self, flaws: [Span]) -> List<Span> {
     every flaw in flaws { run.avoids(flaw) }
   }
 
+  claim every run in result {
+    run.start == @start or any flaw in flaws { flaw.end == run.start }
+  }
+
+  claim every at in 1..result.size { result[at - 1].end <= result[at].start }
+
   // No clear wood is overlooked.
   claim every length: Length {
     @has_clear(flaws, length) == any run in result { length <= run.end - run.start }
@@ -40,6 +46,8 @@ pub fn Span.clear_runs(self, flaws: [Span]) -> List<Span> {
   in_order = flaws.sorted_by(flaw => flaw.start)
   var runs = List<Span>(), start = @start
   for at, flaw in in_order {
+    invariant start == @start or any passed in flaws { passed.end == start }
+    invariant every run in runs { run.end <= start }
     invariant every passed in in_order[..at] { passed.end <= start }
     invariant every from: Int {
       every to: Int {

@@ -43,6 +43,7 @@ pub spec fn Stock.has_clear(self, tag: Tag, length: Int) -> Bool {
 
 // A flaw in this wood ends at the mark, or at most `slack` before it.
 pub spec fn Stock.is_past_flaw(self, tag: Tag, mark: Int, slack: Int) -> Bool {
+  opaque
   @part_at(tag) is some(part) and any flaw in @boards[tag.board - 1].flaws {
     part.span.start < flaw.end and 0 <= part.span.start + mark - flaw.end <= slack
   }
@@ -143,6 +144,10 @@ pub fn Stock.label(self, tag: Tag) -> Label? {
 
 pub fn Stock.rack(self) -> List<Label> {
   claim every wood in result { @label(wood.tag) == wood and wood.place is :rack }
+  claim every later, wood in result {
+    every earlier in result[..later] { earlier.tag != wood.tag }
+  }
+
   claim every tag: Tag {
     if @part_at(tag)?.place == :rack {
       any wood in result { wood.tag == tag }
@@ -157,6 +162,10 @@ pub fn Stock.rack(self) -> List<Label> {
             and (done.board <= at or (done.board == at + 1 and not _rest.has(done.part))) {
           any wood in rack { wood.tag == done }
         }
+      }
+
+      invariant every wood in rack {
+        wood.tag.board <= at or (wood.tag.board == at + 1 and not _rest.has(wood.tag.part))
       }
 
       if part.place is not :rack { continue }
@@ -216,12 +225,19 @@ pub fn Stock.runs(self) -> List<Run> {
   rack = @rack()
   for at, wood in rack {
     invariant every done in rack[..at] { @is_covered_by(done.tag, runs) }
+    invariant runs.is_empty() or rack[..at].has(runs[runs.size - 1].wood)
 
     is_whole_board = @is_whole_board(wood.tag)
     spans = @clear_spans(wood.tag)
     for index, span in spans {
       invariant every done in spans[..index] {
         any run in runs { run.wood == wood and run.span == done }
+      }
+
+      invariant if index == 0 {
+        runs.is_empty() or rack[..at].has(runs[runs.size - 1].wood)
+      } else {
+        runs.last() is some(last) and last.wood == wood and last.span == spans[index - 1]
       }
 
       runs.push(Run { wood, span, is_whole_board })
@@ -260,6 +276,7 @@ pub fn Stock.longest_clear(self, tag: Tag) -> Distance {
 
 fn Stock.clear_spans(self, tag: Tag) -> List<Span> {
   proved require @label(tag) is not none
+  claim every span in result { span.start == 0 or @is_past_flaw(tag, span.start, 0) }
 
   @boards[tag.board - 1].clear_runs(tag.part)
 }

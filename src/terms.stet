@@ -18,13 +18,23 @@ spec fn Yard.is_waiting(self, line: LineId) -> Bool {
 
 spec fn Yard.has_waiting_line(self, order: Int) -> Bool {
   opaque
-  any line: LineId { line.order == order and @is_waiting(line) }
+  @queue.orders.get(order - 1) is some(found)
+    and any index in 0..found.lines.size { @is_waiting(LineId { order, index }) }
 }
 
 // The line is owed pieces, and no earlier order that has a waiting line has reached the limit.
 spec fn Yard.is_in_turn(self, line: LineId) -> Bool {
   @queue.is_owed_to(line) and every at, earlier in @queue.orders[..line.order - 1] {
     not @has_waiting_line(at + 1) or earlier.times_overtaken < @queue.max_overtakes
+  }
+}
+
+// This reach says rightly whether there's wood for each line that's owed pieces.
+spec fn Yard.has_reach(self, reach: Reach) -> Bool {
+  every line: LineId {
+    if @queue.is_owed_to(line) {
+      reach.covers(@queue.line(line).material, @queue.line(line).length) == @has_wood_for(line)
+    }
   }
 }
 
