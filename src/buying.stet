@@ -23,7 +23,7 @@ export fn Yard.boards_to_buy(self, material: Material, length: Int) -> Int fails
 
   board = checked_length(length)
 
-  // With a board for each piece that would fit on one, the saw can't tell that there are more.
+  // `plenty` is a board for each piece that would fit on one. The saw can't tell that from more.
   var owed = 0, plenty = 0
   for want in @queue.wants() {
     if want.count > most_pieces_to_rehearse - owed { fail :too_many_pieces }
@@ -50,8 +50,8 @@ export fn Yard.boards_to_buy(self, material: Material, length: Int) -> Int fails
   fail :board_too_short
 }
 
-// Given that no boards are too few and `plenty` are enough, returns a count that's enough where one
-// fewer isn't. That's usually at the guess or beside it.
+// Given that the rack alone isn't enough and `plenty` of boards are, returns a count that's enough
+// where one fewer isn't. That's usually at the guess or beside it.
 fn Yard.just_enough(self, material: Material, board: Length, plenty: Size, guess: Count) -> Size {
   proved require not @rehearse(material, board, 0).is_filled
   proved require @rehearse(material, board, plenty).is_filled
