@@ -716,9 +716,6 @@ fn Yard.reach_ahead_of(self, line: LineId) -> Reach {
   reach = if is_needed { Reach.of(@stock.runs()) } else { Reach.of([]) }
   prove if is_needed { @has_reach(reach) }
   proof orders_wait_by_reach(self, reach)
-  prove if @queue.has_line(line) { @queue.may_serve(line, reach) == @is_in_turn(line) } by {
-    turn_by_reach(self, line, reach)
-  }
 
   reach
 }

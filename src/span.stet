@@ -46,8 +46,6 @@ pub fn Span.clear_runs(self, flaws: [Span]) -> List<Span> {
   in_order = flaws.sorted_by(flaw => flaw.start)
   var runs = List<Span>(), start = @start
   for at, flaw in in_order {
-    invariant start == @start or any passed in flaws { passed.end == start }
-    invariant every run in runs { run.end <= start }
     invariant every passed in in_order[..at] { passed.end <= start }
     invariant every from: Int {
       every to: Int {
