@@ -1,7 +1,12 @@
 # Notes
 
 ## Open questions
-None.
+- **Which gives way when "too short" can't be settled within a second?** The second does. The rack
+  may have wood for the pieces that are longer than the board, and the saw's calls spoil it anyway.
+  Each count of boards then has to be rehearsed, since in about 1 drawn yard in 6,000 a few boards
+  work where plenty don't. One of 3,600 large yards took 4 s, and with 2,000 pieces owed it could
+  take minutes. The other way is to refuse as soon as plenty of boards fail, and be wrong that
+  rarely.
 
 ## Rules that must always hold
 1. Every board adds up: its pieces, blade losses, scrap and remainder are exactly its original

@@ -3,7 +3,7 @@
 A library for a lumberyard counter's C program. The program keeps the screen and the label printer,
 and reports wood, orders, finished cuts and flaws. The library looks across the waiting orders,
 picks a board or a saved offcut, calls one cut at a time, and says which remainders to rack or
-scrap. When a split turns up, it revises the call.
+scrap. When a split turns up, it revises the call. It also keeps back orders, and says what to buy.
 
 ## Try it
 
@@ -14,7 +14,8 @@ dist/counter < hosts/c/morning.txt
 ```
 
 [counter.c](hosts/c/counter.c) is a small caller that reads typed commands, and
-[morning.expected](hosts/c/morning.expected) is what it prints for that morning. To ship the
+[morning.expected](hosts/c/morning.expected) is what it prints for that morning.
+[afternoon.txt](hosts/c/afternoon.txt) has a back order and a purchase. To ship the
 library, write `release` in place of `build`.
 
 ## Call it from C
@@ -51,10 +52,12 @@ int main(void) {
 | `new` | Takes the blade's width, the shortest offcut worth racking, and the limit on overtaking |
 | `add_board`, `add_offcut` | Takes in wood, and gives its label |
 | `place_order`, `cancel_order` | Adds to the queue, or drops what an order is still owed |
+| `set_agrees_to_wait` | Records that an order's customer agrees to wait for wood, or withdraws that |
 | `next` | Gives a call (`cut`, `trim`, `hand_over` or `discard`), or `needs_wood` or `idle`. Ask after every report |
 | `finish` | Reports a call done, and gives the labels: customer, rack or scrap |
 | `report_flaw` | Reports a flaw in any labeled wood. A customer's piece is taken back and cut again |
-| `order`, `shortages`, `rack`, `label`, `ledger` | Reads the state |
+| `order`, `shortages`, `back_orders`, `rack`, `label`, `ledger` | Reads the state |
+| `boards_to_buy` | Says how many new boards of a material and length it takes to cut all that's owed |
 | `save`, `restore` | Turns the yard into bytes for you to store, and back |
 
 dist/c/saw.h has the details.
@@ -65,6 +68,37 @@ dist/c/saw.h has the details.
   doesn't have that call, and may give its number to a different cut.
 - A bad number or an unknown id comes back as a `saw_Problem`. Running out of memory aborts.
 - Free a yard, an order or a list with its `saw_drop_…`. Use a yard from one thread at a time.
+
+## Back orders
+
+An order with no wood holds up the saw once it reaches the limit on overtaking, unless its customer
+agrees to wait. Each of its lines is then on back order whenever no wood on the rack would give even
+one piece. Such a line isn't waiting: it isn't a shortage, and the saw never asks for wood for it.
+An order with no waiting line holds nobody up, and later orders' pieces don't count against it. When
+wood comes, or the agreement is withdrawn, it waits again in its old place, with its old count.
+
+## What to buy
+
+`boards_to_buy` says how many new boards it takes to cut every piece that's owed in one material,
+waiting or on back order. Zero means that the rack is enough. The saw's own calls fill those lines
+with that many boards, and not with one fewer, **on these terms:**
+1. Every customer agrees to wait.
+2. The boards are all taken in before the next call is asked for. So don't call `next` between them.
+3. From then on, only finished calls are reported.
+
+Any other report after you ask, or a restart, can change the answer, so ask again. So can a call
+that's asked for in the meantime. The small caller asks for one after every command, so there,
+record the agreements first, then ask with `buy`, and take the delivery in with one `boards`
+command.
+
+It refuses a length below 1 (`bad_length`), asking while over 2,000 pieces are owed in all materials
+(`too_many_pieces`), and a board of which no number would do (`board_too_short`). The count is for
+the saw's own calls, and a cleverer plan might need fewer. Very rarely, extra boards lead the saw to
+spoil a long length on the rack, so take in just the count that it gives.
+
+It rehearses the calls on a copy of the yard. With 1,000 boards racked and 200 pieces owed, 3,599 of
+3,600 drawn yards were answered within a second, and most within 0.1 s. The other took 4 s, for the
+reason at the top of NOTES.md. With 2,000 pieces owed it takes seconds, and can take half a minute.
 
 ## How it chooses
 
@@ -92,16 +126,24 @@ These are proved of each report, and so hold for every sequence of them:
   No other wood changes, and each label says what the records do.
 - No piece that's recorded as a customer's includes a reported flaw. A flaw is recorded where it was
   reported, and is never forgotten or made up. No call asks for a piece that includes one.
-- While an order waits, at most `max_overtakes` pieces go to later orders. Wood becomes a customer's
-  only when a call is finished, one piece at a time, and each is counted.
+- A trim is only called for a flaw in that wood, with its mark at most a blade's width past it.
+- While any line of an order waits, each piece to a later order counts against it, never past
+  `max_overtakes`. No other piece does. That's judged as things stood just before the call was
+  reported finished. Wood becomes a customer's only when a call is finished, one piece at a time.
+- `back_orders` lists just the lines that are owed pieces, whose customer agrees to wait and for
+  which the rack has no wood, and what each lacks. The saw never asks for wood for one. An agreement
+  changes only when that's reported, and a new order has none.
 - A customer's piece has the material and the length that they ordered, and stays theirs until a
   flaw is reported in it. What a line holds and what it's owed add up to the count that was ordered.
 - Wood is racked if it's a whole board, or has a clear stretch of `min_offcut` or one that a waiting
-  order could use. Only other wood is scrapped, or called to be discarded. A discard that's reported
-  done scraps its wood even if an order for it has come since the call.
+  line or a back order could use. Only other wood is scrapped, or called to be discarded. A discard
+  that's reported done scraps its wood even if an order for it has come since the call.
 - `next` calls for work on a piece whenever there's wood for an order whose turn it may be, unless a
   discard is already on the screen. A cut that's still right when it's finished gives its piece to
   that customer. `shortages` lists just the waiting lines that have no wood, and what each lacks.
+- What to buy is a count with which a rehearsal of the calls cut every piece, where a rehearsal with
+  one fewer, or with none, didn't. Asking can't change the yard. That a rehearsal goes as the real
+  calls do is only tested.
 - A cut is called with the stop left alone only if a finished call set it to that length, and there
   has been no restart and no call to move it since.
 - A report that's refused changes nothing, and a cut that's reported twice counts once.
@@ -114,18 +156,23 @@ the yard as it last was, and that memory doesn't run out.
 These are only tested, by examples, by random days against a model that really cuts its wood up, and
 from C:
 - The choice of wood and of order, including the seasons' figures.
+- Buying what `boards_to_buy` says fills the lines, and one board fewer doesn't. A board is too
+  short only if no count would do, and asking is refused from 2,001 pieces.
+- Where nobody agrees to wait, the calls are those that the tests from before back orders expect.
+- Back orders are listed by order number and then line.
 - An order that's passed for the stop's sake still gets its pieces, unless more flaws turn up.
 - In the seasons, a trim is followed by the cut that it was for. That isn't always so beside a flaw
   that's narrower than the blade.
 - A call stands until a report makes it wrong.
 - `needs_wood` names the line that's holding up the saw.
 - A tag is refused for good once its wood is cut.
-- A save from the first release, kept in [tests/saves](tests/saves), still restores and carries on.
+- The saves kept in [tests/saves](tests/saves), from the first release on, restore and carry on. A
+  release from before back orders refuses a newer save.
 - A damaged save is refused, and so is one with a right checksum that fails the checks below.
 
 At run time, `restore` checks a checksum, and that each board adds up with no overlap, each
 customer's piece is clear and as ordered, no order is past the limit, and no recorded tag or open
 call has a number that's still to be given out. It can't check how many pieces an order is owed,
-since the count that was ordered isn't saved. Four internal assumptions, each a `panic` in the
-source, are also checked, as are three counters for overflow. Any of those would abort the program
+since the count that was ordered isn't saved. Five internal assumptions, each a `panic` in the
+source, are also checked, as are five counters for overflow. Any of those would abort the program
 if it broke, and a save that's forged with a counter at its limit could break one.
