@@ -1,19 +1,20 @@
 # Notes
 
 ## Open questions
-- **Which gives way when "too short" can't be settled within a second?** The second does. The rack
-  may have wood for the pieces that are longer than the board, and the saw's calls spoil it anyway.
-  Each count of boards then has to be rehearsed, since in about 1 drawn yard in 6,000 a few boards
-  work where plenty don't. One of 3,600 large yards took 4 s, and with 2,000 pieces owed it could
-  take minutes. The other way is to refuse as soon as plenty of boards fail, and be wrong that
-  rarely.
+- **May the limit be lowered below a count that an order already has?** It may. The order keeps its
+  count, which is then above the limit, and no later order gets a piece while it waits. Rule 3 used
+  to say that the count never passes the limit, and now says that no piece takes it past. The other
+  way is to refuse the change. But that would leave the higher limit in force against that very
+  customer, and since even a complete order keeps its count and may wait again, one busy Saturday
+  would rule out Monday's limit for good.
 
 ## Rules that must always hold
 1. Every board adds up: its pieces, blade losses, scrap and remainder are exactly its original
    length, and no wood is counted twice.
 2. No customer's piece includes a reported flaw, even one that's reported after the cut.
 3. While any line of my order waits, each piece that goes to a later order counts against it, and
-   the count never passes the limit. That's so even if there's no wood for it.
+   no piece takes the count past the limit that's set when it's reported finished. That's so even if
+   there's no wood for it.
 4. I get the material and the lengths that I ordered, and no more pieces than I ordered. A piece
    stays mine until a flaw is reported in it.
 5. The saw never stands idle while there's wood for an order whose turn it is.
@@ -26,14 +27,18 @@
 11. Where no customer has agreed to wait, back orders make no difference to the calls.
 12. If I buy the boards that I'm told to, on README.md's terms, every piece of that material gets
     cut, and with one board fewer it wouldn't. Asking changes nothing.
-13. A trim is only ever called for a flaw, with its mark at most a blade's width past it.
+13. A trim is only ever called for a flaw, with its mark at most a blade's width past it. That's the
+    blade that's set now, even for a call that was first made with another.
+14. Changing the settings loses no order and no label, and alters no board's ledger.
+15. A yard whose settings are never changed gives the same calls as before they could be.
 
 ## Other rules that a user would notice
 - A remainder is racked if it has a clear stretch of `min_offcut`, or one that a waiting line or a
   back order could use. Otherwise it's scrap. A whole board with no flaw is always kept, however
   short.
 - A short offcut that's no longer wanted gets a `discard` call, once there's nothing to cut. If
-  that's reported done, the wood is scrap, even if an order for it has come since the call.
+  that's reported done, the wood is scrap, even if an order for it has come since the call, or
+  `min_offcut` has been lowered.
 - A board with a flaw can't be sold whole, so it's used up like an offcut.
 - Wood is never turned end for end. A flaw ahead of the piece is trimmed off, and what comes off is
   racked or scrapped like any remainder. A trim doesn't move the stop, or count as overtaking. If the
@@ -54,7 +59,12 @@
 - An order's lengths are cut longest first, except that those which later orders share come last.
 - An order whose piece is taken back keeps its place and its count of overtakes. If it was canceled,
   it stays canceled.
-- A yard's settings are fixed when it's made.
+- A change of settings gives all three, and is refused whole if a new yard would refuse them. Giving
+  the same ones again is harmless. Orders keep their places and their counts, and scrap stays scrap.
+- A cut or a trim loses the blade's width that's set when it's reported finished.
+- A call stands through a change of settings, even if there's now a better one, unless it's now out
+  of turn, discards wood that's now worth racking, or is a trim that would break rule 13. So a trim
+  that stands takes a wider blade's extra width from the labeled end's side of its mark.
 - No record is ever dropped, since a piece may come back at any time.
 - `restore` catches damage, and not a save that's edited on purpose and given a right checksum.
 - An agreement to wait lasts until it's withdrawn, even if a piece comes back later. Recording or
@@ -67,3 +77,4 @@
 - An order isn't complete until its back orders are cut, and can be canceled until then.
 - Asking what to buy is refused for a length below 1, then if over 2,000 pieces are owed in all
   materials, and then if no number of such boards would do. Canceled orders are owed nothing here.
+- The "too short" refusal is exact, even where that takes over a second, and README.md says so.
