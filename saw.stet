@@ -196,12 +196,7 @@ Yard is Bytes { is_saved = true }
 export fn Yard.new(settings: Settings) -> Yard fails Problem {
   claim succeeds
     == (settings.kerf >= 0 and settings.min_offcut >= 1 and settings.max_overtakes >= 0)
-  claim if succeeds {
-    result.saw.kerf == settings.kerf
-      and result.saw.min_offcut == settings.min_offcut
-      and result.queue.max_overtakes == settings.max_overtakes
-  }
-
+  claim if succeeds { result.has_settings(settings) }
   claim if succeeds {
     result.queue.orders.is_empty() and result.stock.boards.is_empty() and result.stop is none
   }
@@ -210,6 +205,13 @@ export fn Yard.new(settings: Settings) -> Yard fails Problem {
   min_offcut = Length.of(settings.min_offcut) else fail :bad_settings
   max_overtakes = Count.of(settings.max_overtakes) else fail :bad_settings
   Yard { saw: Saw { kerf, min_offcut }, queue: Queue.new(max_overtakes), stock: Stock.new() }
+}
+
+// Returns the settings that the yard has now.
+export fn Yard.settings(self) -> Settings {
+  claim @has_settings(result)
+
+  Settings { kerf: @saw.kerf, min_offcut: @saw.min_offcut, max_overtakes: @queue.max_overtakes }
 }
 
 // Puts a new board on the rack, and returns its label.

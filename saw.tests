@@ -582,3 +582,5 @@ test "back orders are listed by order and then line, whatever their lengths" {
     == [wanted(1, pieces(500)), wanted(1, oak_pieces(900, 2), index: 1), wanted(3, pieces(2000))]
   expect yard.next() == :needs_wood(wanted(2, pieces(700)))
 }
+
+test "a new yard's settings can be read" { expect Yard.new(usual).settings() == usual }

@@ -2,6 +2,12 @@
 // or one slip would change both.
 part of saw
 
+spec fn Yard.has_settings(self, settings: Settings) -> Bool {
+  @saw.kerf == settings.kerf
+    and @saw.min_offcut == settings.min_offcut
+    and @queue.max_overtakes == settings.max_overtakes
+}
+
 spec fn is_unfilled(order: Order) -> Bool {
   not order.is_canceled and any line in order.lines { line.owed > 0 }
 }

@@ -1,6 +1,6 @@
 // Restores bytes that an earlier build saved. Never regenerate a file in saves/: a counter may
 // still have one like it. When the format changes, add another.
-import /saw { Line, Yard }
+import /saw { Line, Settings, Yard }
 import /src/board { Ledger, LineId }
 import /src/call { Call, Piece, Trim }
 import /src/queue { Order, OwedLine }
@@ -26,6 +26,11 @@ fn racked(board: Int, material: Int, length: Int) -> Label {
 
 fn owed(material: Int, length: Int, count: Int) -> List<OwedLine> {
   [OwedLine { material, length, owed: count }]
+}
+
+test "earlier releases' saves have the settings that they were made with" {
+  yard = Yard.restore(each(first_release, with_back_orders))
+  expect yard.settings() == Settings { kerf: 3, min_offcut: 300, max_overtakes: 2 }
 }
 
 test "the first release's save has the same wood" {
