@@ -36,11 +36,15 @@ pub data Want { line: LineId, material: Material, length: Length, count: Count }
 // Orders are numbered from 1 as they arrive. One that's complete keeps its place, since a flaw in
 // one of its pieces makes it wait again.
 pub type Queue { pub readonly max_overtakes: Count, pub readonly orders: List<Order> = [] }
-  // **An order is overtaken only a set number of times.**
-  claim every order in @orders { order.times_overtaken <= @max_overtakes }
+  // **An order is overtaken only a set number of times.** A count never rises past the limit, so
+  // it's only above one that has since been lowered.
   claim every method {
-    @max_overtakes == old @max_overtakes and @orders.size >= old @orders.size
+    every at, order in @orders {
+      order.times_overtaken <= max(@max_overtakes, (old @orders).get(at)?.times_overtaken else 0)
+    }
   }
+  claim every method except [set_max_overtakes] { @max_overtakes == old @max_overtakes }
+  claim every method { @orders.size >= old @orders.size }
   // What was ordered never changes.
   claim every method {
     every at, order in old @orders {
@@ -121,8 +125,9 @@ pub spec fn Queue.has_served(self, id: LineId, reach: Reach, was: Queue) -> Bool
     }
 }
 
+// Returns whether the order may not be overtaken again.
 pub fn Queue.is_at_limit(self, number: Int) -> Bool {
-  @has_order(number) and @orders[number - 1].times_overtaken == @max_overtakes
+  @has_order(number) and @orders[number - 1].times_overtaken >= @max_overtakes
 }
 
 pub fn Queue.agrees_to_wait(self, number: Int) -> Bool {
@@ -146,6 +151,9 @@ pub fn Queue.set_agrees_to_wait(edit self, number: Int, agrees: Bool) {
 
   @orders[number - 1].agrees_to_wait = agrees
 }
+
+// Orders keep their counts, even those that are above the new limit.
+pub fn Queue.set_max_overtakes(edit self, max_overtakes: Count) { @max_overtakes = max_overtakes }
 
 // Returns a queue of just the open orders, which are numbered afresh.
 pub fn Queue.only_open(self) -> Queue {

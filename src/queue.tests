@@ -34,3 +34,16 @@ test "an order that waits again keeps its place and its count" {
   expect queue.orders[0].times_overtaken == 1
   expect queue.may_serve(first_line(1), no_wood()) and not queue.may_serve(first_line(2), no_wood())
 }
+
+test "an order that's above a lowered limit keeps its count, and holds later ones back" {
+  var queue = Queue.new(3)
+  for count in [1, 5] { _ = queue.add([owed(600, count)]) }
+  for _ in 0..2 { queue.serve(first_line(2), no_wood()) }
+  queue.set_max_overtakes(each(0, 1, 2))
+  expect queue.orders[0].times_overtaken == 2 and queue.is_at_limit(1)
+  expect queue.may_serve(first_line(1), no_wood()) and not queue.may_serve(first_line(2), no_wood())
+
+  queue.set_max_overtakes(3)
+  expect queue.may_serve(first_line(2), no_wood())
+    and not queue.may_serve(first_line(2), no_wood(), 2)
+}

@@ -115,8 +115,14 @@ test "a save is refused if a customer has what they didn't order" {
   expect is_refused(forged_board((edit board) => board.parts[2].place = nobody))
 }
 
-test "a save is refused if an order is past the limit on overtaking" {
-  expect is_refused(forged((edit yard) => yard.queue.orders[0].times_overtaken = 3))
+test "a save may have a count above the limit, which could have been lowered, but it rises no more" {
+  count = each(3, Int.max_value())
+  var yard = Yard.restore(forged((edit raw) => raw.queue.orders[0].times_overtaken = count))
+  _ = yard.report_flaw(Tag { board: 1, part: 3 }, 0, 1797)
+  _ = yard.add_board(2, 2400)
+  _ = yard.place_order([Line { material: 2, length: 600, count: 1 }])
+  expect yard.next() is :needs_wood(want) and want.line.order == 1
+  expect yard.order(1).times_overtaken == count
 }
 
 test "a save is refused if it would give a call's number out twice" {
