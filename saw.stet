@@ -124,22 +124,25 @@ pub type Yard {
       }
     }
   }
-  // Only `finish` cuts wood, and the blade's width and the shortest offcut never change.
+  // Only `finish` cuts wood.
   claim every pub method except [finish] {
     @stock.has_same_blade_losses(old @stock) and every tag: Tag {
       if (old @stock).part_at(tag) is some(part) { @stock.part_at(tag)?.span == part.span }
     }
   }
-  claim every method { @saw == old @saw }
+  // The settings change only when that's asked for.
+  claim every method except [change_settings] {
+    @saw == old @saw and @queue.max_overtakes == old @queue.max_overtakes
+  }
   // **Only a call puts the stop somewhere.** A report may come late, so it can't say where that is.
   claim every pub method except [next] { @stop is none or @stop == old @stop }
-  // The limit on overtaking never changes, and no order's count ever goes down.
+  // **No order's count ever rises past the limit,** or goes down.
   claim every method {
-    @queue.max_overtakes == old @queue.max_overtakes
-      and @queue.orders.size >= old @queue.orders.size
-      and every at, order in old @queue.orders {
-        @queue.orders[at].times_overtaken >= order.times_overtaken
-      }
+    @queue.orders.size >= old @queue.orders.size and every at, order in old @queue.orders {
+      order.times_overtaken
+        <= @queue.orders[at].times_overtaken
+        <= max(@queue.max_overtakes, order.times_overtaken)
+    }
   }
   // **Wood becomes a customer's only in `finish`,** and nothing else counts as overtaking.
   claim every pub method except [finish] {
@@ -194,17 +197,14 @@ pub type Yard {
 Yard is Bytes { is_saved = true }
 
 export fn Yard.new(settings: Settings) -> Yard fails Problem {
-  claim succeeds
-    == (settings.kerf >= 0 and settings.min_offcut >= 1 and settings.max_overtakes >= 0)
+  claim succeeds == are_sound(settings)
   claim if succeeds { result.has_settings(settings) }
   claim if succeeds {
     result.queue.orders.is_empty() and result.stock.boards.is_empty() and result.stop is none
   }
 
-  kerf = Distance.of(settings.kerf) else fail :bad_settings
-  min_offcut = Length.of(settings.min_offcut) else fail :bad_settings
-  max_overtakes = Count.of(settings.max_overtakes) else fail :bad_settings
-  Yard { saw: Saw { kerf, min_offcut }, queue: Queue.new(max_overtakes), stock: Stock.new() }
+  (saw, max_overtakes) = checked_settings(settings)
+  Yard { saw, queue: Queue.new(max_overtakes), stock: Stock.new() }
 }
 
 // Returns the settings that the yard has now.
@@ -212,6 +212,23 @@ export fn Yard.settings(self) -> Settings {
   claim @has_settings(result)
 
   Settings { kerf: @saw.kerf, min_offcut: @saw.min_offcut, max_overtakes: @queue.max_overtakes }
+}
+
+// Replaces all three settings. It's harmless to give the same ones again. A cut loses the width
+// that's set when it's reported, so report those that were made with the old blade first. Orders
+// keep their counts, and one that's at or above the new limit isn't overtaken while it waits.
+export fn Yard.change_settings(edit self, settings: Settings) fails Problem {
+  claim succeeds == are_sound(settings)
+  claim if succeeds { @has_settings(settings) }
+  claim if fails or (old self).has_settings(settings) { identical(self, old self) }
+
+  // **No order or label is lost, and no ledger is altered.**
+  claim identical(@queue.orders, old @queue.orders) and identical(@stock, old @stock)
+  claim @stop == old @stop and @open_calls == old @open_calls
+
+  (saw, max_overtakes) = checked_settings(settings)
+  @saw = saw
+  @queue.set_max_overtakes(max_overtakes)
 }
 
 // Puts a new board on the rack, and returns its label.
@@ -779,6 +796,14 @@ fn Yard.is_worth_racking(self, wood: Label, wants: [Want]) -> Bool {
   clear = @stock.longest_clear(wood.tag)
   clear >= @saw.min_offcut
     or wants.any(want => want.material == wood.material and want.length <= clear)
+}
+
+// Returns the saw, and the limit on overtaking.
+fn checked_settings(settings: Settings) -> (Saw, Count) {
+  kerf = Distance.of(settings.kerf) else fail Problem.bad_settings
+  min_offcut = Length.of(settings.min_offcut) else fail Problem.bad_settings
+  max_overtakes = Count.of(settings.max_overtakes) else fail Problem.bad_settings
+  (Saw { kerf, min_offcut }, max_overtakes)
 }
 
 fn checked_length(length: Int) -> Length { Length.of(length) else fail Problem.bad_length }

@@ -2,6 +2,10 @@
 // or one slip would change both.
 part of saw
 
+spec fn are_sound(settings: Settings) -> Bool {
+  settings.kerf >= 0 and settings.min_offcut >= 1 and settings.max_overtakes >= 0
+}
+
 spec fn Yard.has_settings(self, settings: Settings) -> Bool {
   @saw.kerf == settings.kerf
     and @saw.min_offcut == settings.min_offcut

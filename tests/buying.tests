@@ -54,6 +54,16 @@ test "the blade is allowed for, and a customer who hasn't agreed is counted" {
   expect not yard.order(1).agrees_to_wait
 }
 
+test "what to buy goes by the blade that's set now" {
+  var yard = yard_with([])
+  _ = yard.place_order([pieces(1200, 2)])
+  expect yard.boards_to_buy(pine, 2403) == 1
+  yard.change_settings(Settings { ..yard.settings(), kerf: 4 })
+  expect yard.boards_to_buy(pine, 2403) == 2
+  yard.change_settings(Settings { ..yard.settings(), kerf: 0 })
+  expect yard.boards_to_buy(pine, 2400) == 1
+}
+
 test "asking is refused while over 2,000 pieces are owed, and a canceled order is owed none" {
   var yard = yard_with([])
   _ = yard.place_order([pieces(1200, 2)])
