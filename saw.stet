@@ -334,9 +334,9 @@ export fn Yard.next(edit self) -> Next {
     }
   }
 
-  // **A trim is only called for a flaw,** with its mark at most a blade's width past it. A call
-  // that isn't new is one that was made earlier, and a flaw is never forgotten.
-  claim if @last_call != old @last_call and result is :call(call) and call.action is :trim(trim) {
+  // **A trim is only called for a flaw,** with its mark at most a blade's width past it. That's
+  // so even if the call was first made with another blade.
+  claim if result is :call(call) and call.action is :trim(trim) {
     @stock.is_past_flaw(call.wood.tag, trim.mark, @saw.kerf)
   }
 
@@ -706,6 +706,12 @@ fn Yard.is_on_rack(self, wood: Label) -> Bool {
 
 fn Yard.is_still_right(self, call: Call) -> Bool {
   if not @is_on_rack(call.wood) { return false }
+
+  // The mark may have left room for a wider blade than there is now.
+  if call.action is :trim(trim) and not @stock.has_flaw_near(call.wood.tag, trim.mark, @saw.kerf) {
+    return false
+  }
+
   match call.goal() {
     some((line, span)) => @may_give(call.wood, span, line, @reach_ahead_of(line))
     none => not @is_worth_racking(call.wood, @queue.wants())

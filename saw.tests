@@ -713,3 +713,35 @@ test "a cut that a lower limit puts out of turn is called off, and goes on the r
   expect describe(yard.finish(under_way.number)) == "rack 600, rack 2991"
   expect yard.is_held_up_at(2)
 }
+
+// The call is to trim at 103, which is 2 past the end of a crack.
+fn yard_at_trim() -> Yard {
+  var yard = yard_with([2400])
+  _ = yard.report_flaw(tag(1), 100, 101)
+  _ = yard.place_order([pieces(2000)])
+  expect describe_call(yard.call()) == "trim 1.1 at 103"
+  yard
+}
+
+fn trim_with_blade(kerf: Int) -> Text {
+  var yard = yard_at_trim()
+  yard.set_kerf(kerf)
+  call = yard.call()
+  "call {call.number}, {describe_call(call)}: {describe(yard.finish(call.number))}"
+}
+
+test trim_with_blade {
+  0   => "call 2, trim 1.1 at 101: scrap 101, rack 2299"
+  1   => "call 2, trim 1.1 at 101: scrap 100, rack 2299"
+  2   => "call 1, trim 1.1 at 103: scrap 101, rack 2297"
+  5   => "call 1, trim 1.1 at 103: scrap 98, rack 2297"
+  200 => "call 1, trim 1.1 at 103: rack 2297"
+}
+
+test "a trim that's revised for a narrower blade can still be reported, and loses that width" {
+  var yard = yard_at_trim()
+  yard.set_kerf(1)
+  if each(false, true) { yard = Yard.restore(yard.save()) }
+  expect yard.call().number == 2
+  expect describe(yard.finish(1)) == "scrap 102, rack 2297" and yard.ledger(1).blade_loss == 1
+}

@@ -111,6 +111,12 @@ pub fn Board.is_clear(self, number: Int, span: Span) -> Bool {
   @flaws.all(flaw => flaw.avoids(along_board))
 }
 
+// Returns whether a flaw in the part ends at the mark, or at most `slack` before it.
+pub fn Board.has_flaw_near(self, number: Int, mark: Length, slack: Distance) -> Bool {
+  part = @parts.get(number) else return false
+  @flaws.any(flaw => max(mark - slack, 1) <= flaw.end - part.span.start <= mark)
+}
+
 pub fn Board.clear_runs(self, number: Int) -> List<Span> {
   proved require @parts.has(number)
   claim every run in result { @is_clear(number, run) and run.start < run.end }

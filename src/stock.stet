@@ -198,6 +198,12 @@ pub fn Stock.is_clear(self, tag: Tag, span: Span) -> Bool {
   @has_board(tag.board) and @boards[tag.board - 1].is_clear(tag.part, span)
 }
 
+pub fn Stock.has_flaw_near(self, tag: Tag, mark: Length, slack: Distance) -> Bool {
+  claim result == @is_past_flaw(tag, mark, slack)
+
+  @has_board(tag.board) and @boards[tag.board - 1].has_flaw_near(tag.part, mark, slack)
+}
+
 // Returns all of the wood that pieces can be cut from. One label's runs are together, and in order.
 pub fn Stock.runs(self) -> List<Run> {
   claim every run in result {
