@@ -123,15 +123,13 @@ test "the largest numbers work" {
   expect yard.boards_to_buy(pine, most - 1) fails :board_too_short
 }
 
+fn drawn_settings(edit rng: random.Rng) -> Settings {
+  Settings { kerf: rng.below(4), min_offcut: 1 + rng.below(12), max_overtakes: rng.below(4) }
+}
+
 // A yard partway through its day, with flaws, two materials, used wood and calls that are open.
 fn drawn_yard(edit rng: random.Rng) -> Yard {
-  settings = Settings {
-    kerf: rng.below(4),
-    min_offcut: 1 + rng.below(12),
-    max_overtakes: rng.below(4),
-  }
-
-  var yard = Yard.new(settings), orders = 0
+  var yard = Yard.new(drawn_settings(edit rng)), orders = 0
   for _ in 0..8 + rng.below(24) {
     material = if rng.below(4) == 0 { oak } else { pine }
     match rng.below(15) {
@@ -187,4 +185,18 @@ test "in drawn yards, that many boards fill the lines, and one fewer doesn't" {
   expect answers.count(answer => answer is none) > 30
   expect answers.count(answer => answer == 0) > 30
   expect answers.count(answer => answer is some(count) and count > 2) > 100
+}
+
+test "that's so after a change of settings too, with a call from before it on the screen" {
+  set_time_limit(120s)
+  var answers = List<Int?>()
+  for seed in 0..400 {
+    var rng = random.new(seed)
+    var yard = drawn_yard(edit rng)
+    _ = yard.next()
+    yard.change_settings(drawn_settings(edit rng))
+    answers.push(checked_answer(yard, 12 + rng.below(36)))
+  }
+
+  expect answers.count(answer => answer is some(count) and count > 2) > 60
 }

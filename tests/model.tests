@@ -131,6 +131,18 @@ fn Model.change_mind(edit self) {
   @customers[id.order].agrees_to_wait = agrees
 }
 
+// Each setting is drawn afresh or left as it was. The wood and the customers aren't touched.
+fn Model.change_settings(edit self) {
+  if @rng.below(2) == 0 { @settings.kerf = @rng.below(5) }
+  if @rng.below(2) == 0 { @settings.min_offcut = 1 + @rng.below(12) }
+  if @rng.below(2) == 0 { @settings.max_overtakes = @rng.below(4) }
+  @yard.change_settings(@settings)
+  for tag, stick in @sticks {
+    expect @yard.label(tag)
+      == Label { tag, material: stick.material, length: stick.cells.size, place: stick.place }
+  }
+}
+
 fn Model.find_flaw(edit self, tag: Tag) {
   start = @rng.below(@sticks[tag].cells.size)
   end = min(start + 1 + @rng.below(4), @sticks[tag].cells.size)
@@ -168,12 +180,6 @@ fn Model.refresh_screen(edit self) -> Call? {
   could_cut = waiting.any(id => @is_in_turn(id) and @has_wood_for(id))
   if next is :call(call) {
     expect @is_right(call) and (call.action == :discard) != could_cut
-    if call.action is :trim(trim) {
-      // A flaw ends at the mark, or at most a blade's width before it.
-      ahead = @sticks[call.wood.tag].cells[..trim.mark]
-      expect ahead.last_items(@settings.kerf + 1).has(:flawed)
-    }
-
     @on_screen = call
     return call
   }
@@ -183,7 +189,7 @@ fn Model.refresh_screen(edit self) -> Call? {
   for id in waiting.filter(id => @has_wood_for(id)) {
     expect next is :needs_wood(want)
       and want.line.order < id.order
-      and @customers[want.line.order].times_overtaken == @settings.max_overtakes
+      and @customers[want.line.order].times_overtaken >= @settings.max_overtakes
   }
 
   if next is :needs_wood(want) {
@@ -201,6 +207,12 @@ fn Model.is_right(self, call: Call) -> Bool {
     :cut(first) | :hand_over(first) => (0, first)
     :trim(trim) => (trim.mark, trim.piece)
     :discard => return not @is_useful(stick)
+  }
+
+  // A flaw ends at a trim's mark, or at most a blade's width before it.
+  if call.action is :trim(_)
+      and not stick.cells[..start].last_items(@settings.kerf + 1).has(:flawed) {
+    return false
   }
 
   @is_in_turn(piece.line) and not stick.cells[start..start + piece.length].has(:flawed)
@@ -241,7 +253,9 @@ fn Model.carry_out(edit self) {
   expect outcome.front?.place == :customer(served)
   expect outcome.completes_order == @owed_lines().all(id => id.order != served.order)
   for order in 1..served.order {
-    if waiting.has(order) { @customers[order].times_overtaken += 1 }
+    if not waiting.has(order) { continue }
+    @customers[order].times_overtaken += 1
+    expect @customers[order].times_overtaken <= @settings.max_overtakes
   }
 }
 
@@ -286,6 +300,7 @@ fn Model.length_in(self, board: Int, is_counted: fn(Place) -> Bool) -> Int {
 }
 
 fn Model.check_rules(self) {
+  expect @yard.settings() == @settings
   for board, original in @board_lengths {
     expect @yard.ledger(board) == Ledger {
       original,
@@ -304,7 +319,6 @@ fn Model.check_rules(self) {
   }
 
   for order, customer in @customers {
-    expect customer.times_overtaken <= @settings.max_overtakes
     expect @yard.order(order).times_overtaken == customer.times_overtaken
     expect @yard.order(order).agrees_to_wait == customer.agrees_to_wait
     for index, line in @yard.order(order).lines {
@@ -367,6 +381,21 @@ test "they hold when customers agree to wait" (
   var model = Model { settings, yard: Yard.new(settings), rng: random.new(seed) }
   for _ in 0..120 {
     if model.rng.below(5) == 0 { model.change_mind() } else { model.step() }
+    model.check_rules()
+  }
+}
+
+test "they hold when the settings change during the day" (seed: u32) {
+  set_time_limit(120s)
+  settings = Settings { kerf: 3, min_offcut: 4, max_overtakes: 3 }
+  var model = Model { settings, yard: Yard.new(settings), rng: random.new(seed) }
+  for _ in 0..150 {
+    match model.rng.below(12) {
+      0 => model.change_mind()
+      1..=2 => model.change_settings()
+      else => model.step()
+    }
+
     model.check_rules()
   }
 }
