@@ -13,7 +13,7 @@ compile api_test
 dist/api_test
 
 compile counter
-for day in morning afternoon; do
+for day in morning afternoon saturday; do
   dist/counter < "hosts/c/$day.txt" > "dist/$day.out"
   diff "hosts/c/$day.expected" "dist/$day.out"
 done

@@ -91,7 +91,26 @@ static void test_a_yard_survives_a_restart(void) {
   saw_drop_Yard(&restored.ok);
 }
 
+static void test_changed_settings_survive_a_refusal_and_a_restart(void) {
+  saw_Yard yard = yard_with_board(2400);
+  saw_Settings wanted = {.kerf = 5, .min_offcut = 400, .max_overtakes = 1};
+  EXPECT(saw_Yard_change_settings(&yard, &wanted).kind == saw_NothingOrProblem_ok);
+  saw_Settings bad = {.kerf = 2, .min_offcut = 200, .max_overtakes = INT64_MIN};
+  saw_NothingOrProblem refused = saw_Yard_change_settings(&yard, &bad);
+  EXPECT(refused.kind == saw_NothingOrProblem_failed && refused.failed == saw_Problem_bad_settings);
+
+  saw_U8List saved = saw_Yard_save(&yard);
+  saw_drop_Yard(&yard);
+  saw_YardOrProblem restored = saw_Yard_restore((saw_Bytes){saved.data, saved.size});
+  saw_drop_U8List(&saved);
+  EXPECT(restored.kind == saw_YardOrProblem_ok);
+  saw_Settings now = saw_Yard_settings(&restored.ok);
+  EXPECT(now.kerf == 5 && now.min_offcut == 400 && now.max_overtakes == 1);
+  saw_drop_Yard(&restored.ok);
+}
+
 int main(void) {
+  test_changed_settings_survive_a_refusal_and_a_restart();
   test_a_yard_survives_a_restart();
   test_a_split_revises_the_call();
   test_bad_numbers_are_refused_without_a_crash();

@@ -8,7 +8,7 @@
 
 #include "saw.h"
 
-static const saw_Settings settings = {.kerf = 3, .min_offcut = 300, .max_overtakes = 3};
+static const saw_Settings first_settings = {.kerf = 3, .min_offcut = 300, .max_overtakes = 3};
 
 static const char usage[] =
     "  board MATERIAL LENGTH            offcut MATERIAL LENGTH\n"
@@ -17,7 +17,8 @@ static const char usage[] =
     "  rack                             ledger BOARD\n"
     "  agree ORDER                      withdraw ORDER\n"
     "  show ORDER                       backorders\n"
-    "  buy MATERIAL LENGTH              boards MATERIAL LENGTH COUNT\n";
+    "  buy MATERIAL LENGTH              boards MATERIAL LENGTH COUNT\n"
+    "  settings                         settings BLADE OFFCUT LIMIT\n";
 
 static const char blanks[] = " \t\r\n";
 
@@ -200,6 +201,19 @@ static void show_ledger(const saw_Yard *yard, int64_t board) {
          ledger.original, ledger.pieces, ledger.blade_loss, ledger.scrap, ledger.remainder);
 }
 
+static void show_settings(const saw_Yard *yard) {
+  saw_Settings settings = saw_Yard_settings(yard);
+  printf("  Blade %" PRId64 " mm, shortest offcut %" PRId64 " mm, limit on overtaking %" PRId64
+         "\n",
+         settings.kerf, settings.min_offcut, settings.max_overtakes);
+}
+
+static void change_settings(saw_Yard *yard, saw_Settings settings) {
+  saw_NothingOrProblem result = saw_Yard_change_settings(yard, &settings);
+  if (result.kind == saw_NothingOrProblem_ok) show_settings(yard);
+  else show_problem(result.failed);
+}
+
 static bool is(Command command, const char *verb, size_t count) {
   return strcmp(command.verb, verb) == 0 && command.count == count;
 }
@@ -221,7 +235,10 @@ static bool run(saw_Yard *yard, Command command) {
   else if (is(command, "done", 1)) finish(yard, n[0]);
   else if (is(command, "rack", 0)) show_rack(yard);
   else if (is(command, "ledger", 1)) show_ledger(yard, n[0]);
-  else if (is(command, "flaw", 4)) {
+  else if (is(command, "settings", 0)) show_settings(yard);
+  else if (is(command, "settings", 3)) {
+    change_settings(yard, (saw_Settings){.kerf = n[0], .min_offcut = n[1], .max_overtakes = n[2]});
+  } else if (is(command, "flaw", 4)) {
     saw_Tag tag = {.board = n[0], .part = n[1]};
     print_label_or_problem(saw_Yard_report_flaw(yard, &tag, n[2], n[3]));
   } else return false;
@@ -251,7 +268,7 @@ static void handle_line(saw_Yard *yard, char *line) {
 }
 
 int main(void) {
-  saw_YardOrProblem opened = saw_Yard_new(&settings);
+  saw_YardOrProblem opened = saw_Yard_new(&first_settings);
   if (opened.kind == saw_YardOrProblem_failed) {
     show_problem(opened.failed);
     return 1;

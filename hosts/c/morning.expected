@@ -42,3 +42,4 @@ The commands take whole numbers:
   agree ORDER                      withdraw ORDER
   show ORDER                       backorders
   buy MATERIAL LENGTH              boards MATERIAL LENGTH COUNT
+  settings                         settings BLADE OFFCUT LIMIT
