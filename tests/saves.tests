@@ -16,6 +16,10 @@ const first_release: [u8] = embed "saves/2027-01-08.yard"
 // The release that added back orders saved this, with the same settings.
 const with_back_orders: [u8] = embed "saves/2027-01-08-back-orders.yard"
 
+// The release that let the settings change saved this, with the limit lowered under order 1's
+// count.
+const with_lowered_limit: [u8] = embed "saves/2027-01-08-lowered-limit.yard"
+
 fn tag(board: Int, part: Int = 1) -> Tag { Tag { board, part } }
 
 fn first_line(order: Int) -> LineId { LineId { order, index: 0 } }
@@ -92,4 +96,11 @@ test "a save that has a back order carries on with it" {
   expect yard.order(2) == Order { lines: owed(pine, 600, 1) }
   expect yard.finish(2).completes_order and yard.next() == :idle
   expect yard.back_orders().map(want => want.line) == [first_line(1)]
+}
+
+test "a save that has a count above the limit carries on with it" {
+  var yard = Yard.restore(with_lowered_limit)
+  expect yard.settings() == Settings { kerf: 5, min_offcut: 400, max_overtakes: 1 }
+  expect yard.order(1) == Order { lines: owed(oak, 900, 1), times_overtaken: 3 }
+  expect yard.next() is :needs_wood(want) and want.line == first_line(1)
 }
