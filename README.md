@@ -15,8 +15,9 @@ dist/counter < hosts/c/morning.txt
 
 [counter.c](hosts/c/counter.c) is a small caller that reads typed commands, and
 [morning.expected](hosts/c/morning.expected) is what it prints for that morning.
-[afternoon.txt](hosts/c/afternoon.txt) has a back order and a purchase. To ship the
-library, write `release` in place of `build`.
+[afternoon.txt](hosts/c/afternoon.txt) has a back order and a purchase, and
+[saturday.txt](hosts/c/saturday.txt) changes the settings. To ship the library, write `release` in
+place of `build`.
 
 ## Call it from C
 
@@ -50,6 +51,7 @@ int main(void) {
 | `saw_Yard_…` | What it does |
 |-|-|
 | `new` | Takes the blade's width, the shortest offcut worth racking, and the limit on overtaking |
+| `settings`, `change_settings` | Reads those three, or replaces them all |
 | `add_board`, `add_offcut` | Takes in wood, and gives its label |
 | `place_order`, `cancel_order` | Adds to the queue, or drops what an order is still owed |
 | `set_agrees_to_wait` | Records that an order's customer agrees to wait for wood, or withdraws that |
@@ -69,6 +71,19 @@ dist/c/saw.h has the details.
 - A bad number or an unknown id comes back as a `saw_Problem`. Running out of memory aborts.
 - Free a yard, an order or a list with its `saw_drop_…`. Use a yard from one thread at a time.
 
+## Changing the settings
+
+`change_settings` takes all three, and refuses what `new` would, with `bad_settings`. Giving the
+same ones again is harmless. Ask for `next` afterward, since the call on the screen may now be
+wrong, and then save. In the small caller, `settings` reads them, and `settings 5 400 1` sets them.
+- **The blade.** A cut or a trim loses the width that's set when it's reported finished, so report
+  the old blade's cuts before you change it. A trim whose mark is now more than a blade's width past
+  its flaw is revised.
+- **The shortest offcut.** Racked wood that's no longer worth keeping gets a `discard` call once
+  there's nothing to cut. Scrap stays scrap.
+- **The limit.** Orders keep their places and their counts, so a count may be above a lowered limit.
+  Such an order is treated like one that's at the limit: no later order gets a piece while it waits.
+
 ## Back orders
 
 An order with no wood holds up the saw once it reaches the limit on overtaking, unless its customer
@@ -86,10 +101,10 @@ with that many boards, and not with one fewer, **on these terms:**
 2. The boards are all taken in before the next call is asked for. So don't call `next` between them.
 3. From then on, only finished calls are reported.
 
-Any other report after you ask, or a restart, can change the answer, so ask again. So can a call
-that's asked for in the meantime. The small caller asks for one after every command, so there,
-record the agreements first, then ask with `buy`, and take the delivery in with one `boards`
-command.
+Any other report after you ask, a change of settings or a restart can change the answer, so ask
+again. So can a call that's asked for in the meantime. The small caller asks for one after every
+command, so there, record the agreements first, then ask with `buy`, and take the delivery in with
+one `boards` command.
 
 It refuses a length below 1 (`bad_length`), asking while over 2,000 pieces are owed in all materials
 (`too_many_pieces`), and a board of which no number would do (`board_too_short`). The count is for
@@ -97,8 +112,12 @@ the saw's own calls, and a cleverer plan might need fewer. Very rarely, extra bo
 spoil a long length on the rack, so take in just the count that it gives.
 
 It rehearses the calls on a copy of the yard. With 1,000 boards racked and 200 pieces owed, 3,599 of
-3,600 drawn yards were answered within a second, and most within 0.1 s. The other took 4 s, for the
-reason at the top of NOTES.md. With 2,000 pieces owed it takes seconds, and can take half a minute.
+3,600 drawn yards were answered within a second, and most within 0.1 s. With 2,000 pieces owed it
+takes seconds, and can take half a minute.
+
+**The "too short" refusal is exact, even where that takes over a second.** In about 1 drawn yard in
+6,000 a few boards work where plenty don't, so it may have to rehearse each count. The slowest of
+those 3,600 yards took 4 s for that reason, and with 2,000 pieces owed it could take minutes.
 
 ## How it chooses
 
@@ -122,14 +141,19 @@ These are proved of each report, and so hold for every sequence of them:
 - A board's pieces, blade losses, scrap and remainder add up exactly to its original length, and
   no two of its parts overlap. The ledger has each length in its own column. No wood appears unless
   it's taken in.
-- A cut loses one blade's width, just where the call said, or less where the blade overhangs an end.
-  No other wood changes, and each label says what the records do.
+- A cut loses the blade's width that's set when it's reported, just where the call said, or less
+  where the blade overhangs an end. No other wood changes, and each label says what the records do.
+- A change of settings is refused just when a new yard's would be. Otherwise it sets all three, and
+  leaves every order, count, label and ledger as it was. Giving the same ones again changes nothing.
+  Nothing else changes them, and `settings` reads them as they are.
 - No piece that's recorded as a customer's includes a reported flaw. A flaw is recorded where it was
   reported, and is never forgotten or made up. No call asks for a piece that includes one.
 - A trim is only called for a flaw in that wood, with its mark at most a blade's width past it.
-- While any line of an order waits, each piece to a later order counts against it, never past
-  `max_overtakes`. No other piece does. That's judged as things stood just before the call was
-  reported finished. Wood becomes a customer's only when a call is finished, one piece at a time.
+  That's the blade that's set now, even if the call was first made with another.
+- While any line of an order waits, each piece to a later order counts against it, and none takes
+  its count past the `max_overtakes` that's then set. No other piece counts. That's judged as things
+  stood just before the call was reported finished. Wood becomes a customer's only when a call is
+  finished, one piece at a time.
 - `back_orders` lists just the lines that are owed pieces, whose customer agrees to wait and for
   which the rack has no wood, and what each lacks. The saw never asks for wood for one. An agreement
   changes only when that's reported, and a new order has none.
@@ -137,7 +161,7 @@ These are proved of each report, and so hold for every sequence of them:
   flaw is reported in it. What a line holds and what it's owed add up to the count that was ordered.
 - Wood is racked if it's a whole board, or has a clear stretch of `min_offcut` or one that a waiting
   line or a back order could use. Only other wood is scrapped, or called to be discarded. A discard
-  that's reported done scraps its wood even if an order for it has come since the call.
+  that's reported done scraps its wood even if that has become worth racking since the call.
 - `next` calls for work on a piece whenever there's wood for an order whose turn it may be, unless a
   discard is already on the screen. A cut that's still right when it's finished gives its piece to
   that customer. `shortages` lists just the waiting lines that have no wood, and what each lacks.
@@ -159,20 +183,25 @@ from C:
 - Buying what `boards_to_buy` says fills the lines, and one board fewer doesn't. A board is too
   short only if no count would do, and asking is refused from 2,001 pieces.
 - Where nobody agrees to wait, the calls are those that the tests from before back orders expect.
+- Where the settings are never changed, the calls are those that the tests from before they could be
+  changed expect.
 - Back orders are listed by order number and then line.
-- An order that's passed for the stop's sake still gets its pieces, unless more flaws turn up.
+- An order that's passed for the stop's sake still gets its pieces, unless more flaws turn up or
+  the settings change.
 - In the seasons, a trim is followed by the cut that it was for. That isn't always so beside a flaw
   that's narrower than the blade.
-- A call stands until a report makes it wrong.
+- A call stands until a report or a change of settings makes it wrong.
 - `needs_wood` names the line that's holding up the saw.
 - A tag is refused for good once its wood is cut.
 - The saves kept in [tests/saves](tests/saves), from the first release on, restore and carry on. A
-  release from before back orders refuses a newer save.
+  release from before back orders refuses a newer save, and one from before settings could be
+  changed refuses a save in which a count is above the limit.
 - A damaged save is refused, and so is one with a right checksum that fails the checks below.
 
 At run time, `restore` checks a checksum, and that each board adds up with no overlap, each
-customer's piece is clear and as ordered, no order is past the limit, and no recorded tag or open
-call has a number that's still to be given out. It can't check how many pieces an order is owed,
-since the count that was ordered isn't saved. Five internal assumptions, each a `panic` in the
-source, are also checked, as are five counters for overflow. Any of those would abort the program
-if it broke, and a save that's forged with a counter at its limit could break one.
+customer's piece is clear and as ordered, and no recorded tag or open call has a number that's still
+to be given out. It can't check how many pieces an order is owed, since the count that was ordered
+isn't saved, or how often it was overtaken, since the limit may have been higher then. Five internal
+assumptions, each a `panic` in the source, are also checked, as are five counters for overflow. Any
+of those would abort the program if it broke, and a save that's forged with a counter at its limit
+could break one.

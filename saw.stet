@@ -311,7 +311,8 @@ export fn Yard.set_agrees_to_wait(edit self, number: Int, agrees: Bool) fails Pr
 }
 
 // Says what the sawyer should do now. Ask after every report. The sawyer may already be at work on
-// a call, so it stays the same, with the same number, unless a report has made it wrong.
+// a call, so it stays the same, with the same number, unless a report or a change of settings has
+// made it wrong.
 export fn Yard.next(edit self) -> Next {
   // `finish` would accept this call.
   claim if result is :call(call) { @open_calls.last() == call and @is_on_rack(call.wood) }
