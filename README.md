@@ -137,45 +137,61 @@ rack. Records of used boards and old orders are never dropped, so time and memor
 
 ## What's proved, and what's tested
 
-These are proved of each report, and so hold for every sequence of them:
-- A board's pieces, blade losses, scrap and remainder add up exactly to its original length, and
-  no two of its parts overlap. The ledger has each length in its own column. No wood appears unless
-  it's taken in.
-- A cut loses the blade's width that's set when it's reported, just where the call said, or less
-  where the blade overhangs an end. No other wood changes, and each label says what the records do.
+These are proved, whatever is reported and in whatever order.
+
+**Wood**
+- A board's pieces, blade losses, scrap and remainder add up exactly to its original length, and the
+  ledger has each in its own column. No wood is counted twice, or appears unless it's taken in.
+- A cut loses one blade's width, just where the call said, or less where the blade overhangs an end.
+  That's the width that's set when the cut is reported. No other wood changes.
+- Each label says what the records do.
+- Wood is labeled for the rack if it's a whole board, or has a clear stretch that's at least
+  `min_offcut` or would do for a piece that's owed. Only other wood is labeled scrap, or gets a
+  discard call. But a discard that's reported done scraps its wood, even if it's wanted by then.
+
+**Flaws**
+- No customer's piece includes a reported flaw, and no call asks for a piece that would.
+- A flaw is recorded where it was reported, and is never forgotten or made up.
+- A trim is only called for a flaw in that wood, with its mark at most the present blade's width
+  past the flaw.
+
+**Orders**
+- A customer's piece has the material and the length that they ordered, and stays theirs until a
+  flaw is reported in it. The pieces that they have and are owed add up to what they ordered.
+- Wood becomes a customer's only when a call is finished, one piece at a time. If the call is still
+  right by then, the piece goes to the customer whom it named.
+- While any line of an order waits, each piece that goes to a later order counts against it, and no
+  other piece does. No piece takes that count past `max_overtakes`. Who is waiting, and the limit,
+  are as they were just before the call was reported finished.
+- `shortages` and `back_orders` list just the lines that are owed pieces and have no wood on the
+  rack, and how many each is owed. A line is in `back_orders` if its customer agrees to wait, and
+  otherwise in `shortages`.
+- The saw never asks for wood for a back order. A new order has no agreement to wait, and only a
+  report changes that.
+
+**Calls**
+- If there's wood for an order whose turn it may be, `next` calls a cut, a trim or a hand-over,
+  unless a discard is already on the screen.
+- The sawyer is told to leave the stop alone only if a finished call set it to that length, with no
+  restart and no call to move it since.
+- A report that's refused changes nothing, and a cut that's reported twice counts once. Asking what
+  to buy changes nothing either.
+
+**Settings and saves**
 - A change of settings is refused just when a new yard's would be. Otherwise it sets all three, and
   leaves every order, count, label and ledger as it was. Giving the same ones again changes nothing.
-  Nothing else changes them, and `settings` reads them as they are.
-- No piece that's recorded as a customer's includes a reported flaw. A flaw is recorded where it was
-  reported, and is never forgotten or made up. No call asks for a piece that includes one.
-- A trim is only called for a flaw in that wood, with its mark at most a blade's width past it.
-  That's the blade that's set now, even if the call was first made with another.
-- While any line of an order waits, each piece to a later order counts against it, and none takes
-  its count past the `max_overtakes` that's then set. No other piece counts. That's judged as things
-  stood just before the call was reported finished. Wood becomes a customer's only when a call is
-  finished, one piece at a time.
-- `back_orders` lists just the lines that are owed pieces, whose customer agrees to wait and for
-  which the rack has no wood, and what each lacks. The saw never asks for wood for one. An agreement
-  changes only when that's reported, and a new order has none.
-- A customer's piece has the material and the length that they ordered, and stays theirs until a
-  flaw is reported in it. What a line holds and what it's owed add up to the count that was ordered.
-- Wood is racked if it's a whole board, or has a clear stretch of `min_offcut` or one that a waiting
-  line or a back order could use. Only other wood is scrapped, or called to be discarded. A discard
-  that's reported done scraps its wood even if that has become worth racking since the call.
-- `next` calls for work on a piece whenever there's wood for an order whose turn it may be, unless a
-  discard is already on the screen. A cut that's still right when it's finished gives its piece to
-  that customer. `shortages` lists just the waiting lines that have no wood, and what each lacks.
-- What to buy is a count with which a rehearsal of the calls cut every piece, where a rehearsal with
-  one fewer, or with none, didn't. Asking can't change the yard. That a rehearsal goes as the real
-  calls do is only tested.
-- A cut is called with the stop left alone only if a finished call set it to that length, and there
-  has been no restart and no call to move it since.
-- A report that's refused changes nothing, and a cut that's reported twice counts once.
+- Nothing else changes the settings, and `settings` reads them as they are.
 - Restoring what the same build saved gives back the same settings, wood, orders and open calls.
 
-The proofs are about the records. They stop at the C interface, and assume that the sawyer does what
+**It isn't proved that an order gets filled, even if the rack has enough wood.** The saw may cut up
+wood that another waiting order needed, and [REVIEWS.md](REVIEWS.md) has cases where it does.
+
+The proofs are about the records, and stop at the C interface. They assume that the sawyer does what
 was called, that nobody else moves the stop while the counter is running, that the program restores
 the yard as it last was, and that memory doesn't run out.
+
+What to buy is checked each time that it's asked. A count is given only if a rehearsal passes with
+that many boards, and fails with one fewer and with none. Nothing is proved of the rehearsal itself.
 
 These are only tested, by examples, by random days against a model that really cuts its wood up, and
 from C:
@@ -187,7 +203,8 @@ from C:
   changed expect.
 - Back orders are listed by order number and then line.
 - An order that's passed for the stop's sake still gets its pieces, unless more flaws turn up or
-  the settings change.
+  the settings change. That's tested only where all the wood and orders come before the first call.
+  If more come later, it can fail beside a flaw that's narrower than the blade (see REVIEWS.md).
 - In the seasons, a trim is followed by the cut that it was for. That isn't always so beside a flaw
   that's narrower than the blade.
 - A call stands until a report or a change of settings makes it wrong.
