@@ -87,3 +87,68 @@ README.md, NOTES.md or a claim allows each of these. I tried them, and each coul
 - The largest numbers, a million racked boards, a board in 3,000 parts, a history of 20,000 orders,
   and four yards handed from thread to thread.
 - Lowering the limit below an order's count, which goes as NOTES.md says.
+
+## 2027-01-08, second review, at c452911
+
+One new bug, in what to buy. The code is as it was for the review above, so its two bugs still
+stand. I saw no lost record, no panic and no broken ledger. The commands are written as above, and
+this time the library was built as a release.
+
+### Bug
+
+**3. Buying what it says leaves a piece uncut, if the sawyer finishes the call that was on the screen
+when the delivery came.**
+
+```
+offcut 1 1600; offcut 1 1500; order 1 3000 1; order 1 500 4; order 1 1500 1
+done 1; done 2; done 3; agree 1; agree 2; agree 3
+buy 1 3600; boards 1 3600 1; done 4; done 6; done 7; backorders
+```
+
+- Right: every piece is cut with the count that `buy` gave. Rule 12 in NOTES.md promises that on
+  three terms, and all are met: everyone agrees to wait, the delivery comes in before the next call
+  is asked for, and only finished calls are reported. Call 4 was on the screen when the count was
+  given. The delivery revises it, but NOTES.md lets a revised call be finished, "since the blade may
+  already have been in the wood".
+- Seen: `buy` says 1. Call 4 takes a 500 from the 1500 offcut, and the saw ends idle with order 3's
+  1500 on back order. Asked again, `buy` wants another board. With `done 5` in place of `done 4`,
+  all three orders are filled.
+- It's the same from C if call 4 is reported straight after the delivery, with no `next` between.
+  Then nobody has been told that the call was revised.
+- It takes a back order that's at the limit, which is the usual way to get one: the saw stops for
+  it, and then its customer agrees to wait. Of 15,639 small drawn yards of that kind, with a call on
+  the screen and boards to buy, 272 went short. With a limit of 0, where every back order is at the
+  limit, 431 of 42,473 did. None did if the revised call was left undone.
+
+### For the owner to decide
+
+- **Going ahead for the stop's sake can leave the passed customer stuck behind an order with no
+  wood.** In `boards 1 4800 3; order 1 600 1 2 900 1; order 1 1500 1; order 1 600 3; done 1; done 2;
+  done 3; done 4`, order 3 goes ahead and uses up order 1's limit. The saw then stops for material 2,
+  with order 2's one piece uncut and ample wood for it. Taken in turn, order 2 would have been filled.
+  README.md says that a passed order still gets its pieces, and here it does only once order 1 gets
+  wood, agrees to wait or is canceled. It happened in 4,151 of 20,000 drawn queues of four to eight
+  orders, where one of the first three was out of stock. The test of that rule has a limit of 20,
+  which its yards never reach. Should a line go ahead when that would stop the saw?
+- **A call that stands can spoil the only wood for the next customer.** In `boards 1 2400 10;
+  board 1 4800; order 1 900 5; order 1 4800 1; done 1`, call 1 still cuts a 900 from the only 4800,
+  with ten 2400s at hand, and nothing warns of it. NOTES.md says that a call stands, and the counter
+  has no way to say that the sawyer hasn't begun and could take a better one.
+- **A large order hides the ones behind it.** In `order 1 900 257; order 1 4800 1; boards 1 2400 300;
+  board 1 4800; buy 1 2400`, the rack is enough, but `buy` says "too short", and call 2 cuts a 900
+  from the only 4800. With 256 pieces in order 1, `buy` says 0 and both are filled. README.md gives
+  the figure of 256, but not this result. Unlike bug 1, it spoils a whole board.
+
+### What else I tried, and found right
+
+- Orders passed for the stop's sake, in 118,000 tight yards with no flaws, followed in turn by a
+  cancellation, a board, an offcut, a new order and a restart. No passed order lost its wood.
+- Asking what to buy again before every call after a delivery, in over 100,000 yards. It stayed 0.
+- 30,000 drawn days run twice, the second time in a unit 1,024 times finer and with extreme material
+  codes. The calls and the counts to buy were the same.
+- Saves of 3,000 days are the same byte for byte from run to run, and from a build and a release.
+- Valgrind finds no leak or bad access in 100 of those days, with saves and refused reports.
+  README.md's example runs as strict C99, with `-ffast-math`, and under the sanitizers.
+- The time to say what to buy, with 1,000 boards and no flaws. With 200 pieces, 3,000 yards took at
+  most 0.4 s, and so did one with 100,000 used boards on record. With 2,000 pieces, 294 yards took at
+  most 10 s, and a "too short" refusal that I built to be slow took 13 s.
