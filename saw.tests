@@ -745,3 +745,25 @@ test "a trim that's revised for a narrower blade can still be reported, and lose
   expect yard.call().number == 2
   expect describe(yard.finish(1)) == "scrap 102, rack 2297" and yard.ledger(1).blade_loss == 1
 }
+
+fn Yard.is_filled(self, orders: [Int]) -> Bool {
+  orders.all(number => not @order(number).is_open())
+}
+
+test "short pieces leave the only long offcut to the piece that needs it" {
+  (boards, short) = each((10, pieces(1500, 3)), (3, pieces(1100, 6)))
+  var yard = yard_with(List.filled(boards, 2400), limit(3))
+  _ = yard.add_offcut(pine, 4000)
+  for line in [short, pieces(3600)] { _ = yard.place_order([line]) }
+  expect yard.boards_to_buy(pine, 2400) == 0
+  _ = yard.work()
+  expect yard.is_filled([1, 2])
+}
+
+test "the only long board is kept for a piece that's far back in the queue" {
+  var yard = yard_with(List.filled(300, 2400) + [4800], limit(3))
+  for line in [pieces(900, 257), pieces(4800)] { _ = yard.place_order([line]) }
+  expect yard.boards_to_buy(pine, 2400) == 0
+  _ = yard.work()
+  expect yard.is_filled([1, 2])
+}
