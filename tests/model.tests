@@ -81,6 +81,26 @@ fn Model.has_wood_for(self, id: LineId) -> Bool {
   @sticks.any((_, stick) => stick.place == :rack and stick.would_do_for(@line(id)))
 }
 
+// Returns whether the rack has a separate stick for each piece that these lines are owed.
+fn Model.has_stick_for_each(self, ids: [LineId]) -> Bool {
+  ids.all(id => {
+    line = @line(id)
+    pieces = ids.filter(other => @line(other).length >= line.length).sum(other => @owed(other))
+    pieces <= @sticks.count((_, stick) => stick.place == :rack and stick.would_do_for(line))
+  })
+}
+
+// If each waiting piece of its material has a stick of its own, a new call leaves it so.
+fn Model.check_leaves_wood(self, call: Call) {
+  waiting = @waiting_lines().filter(id => @line(id).material == call.wood.material)
+  if not @has_stick_for_each(waiting) { return }
+
+  var after = Model { ..self, under_way: call }
+  if call.action is :cut(piece) { after.stop_used = piece.length }
+  after.carry_out()
+  expect after.has_stick_for_each(waiting)
+}
+
 fn Model.is_useful(self, stick: Stick) -> Bool {
   stick.is_whole
     or stick.has_clear(@settings.min_offcut)
@@ -180,6 +200,7 @@ fn Model.refresh_screen(edit self) -> Call? {
   could_cut = waiting.any(id => @is_in_turn(id) and @has_wood_for(id))
   if next is :call(call) {
     expect @is_right(call) and (call.action == :discard) != could_cut
+    @check_leaves_wood(call)
     @on_screen = call
     return call
   }
