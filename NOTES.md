@@ -30,7 +30,8 @@
 13. A trim is only ever called for a flaw, with its mark at most a blade's width past it. That's the
     blade that's set now, even for a call that was first made with another.
 14. Changing the settings loses no order and no label, and alters no board's ledger.
-15. A yard whose settings are never changed gives the same calls as before they could be.
+15. If the rack has a separate board or offcut for each waiting piece of a material, no new call
+    leaves one of them without wood, however long the queue.
 
 ## Other rules that a user would notice
 - A remainder is racked if it has a clear stretch of `min_offcut`, or one that a waiting line or a
@@ -56,6 +57,8 @@
   open cut sets it, and so does the first new one, since the open one may have been made already.
 - A later line goes ahead for the stop's sake only if all of its pieces can, and there looks to be
   enough of its material for everyone in view.
+- While each waiting piece of a material has a board or offcut of its own, every new call keeps it
+  so, even where sharing wood would waste less. Lines that have no wood at all are left out of that.
 - An order's lengths are cut longest first, except that those which later orders share come last.
 - An order whose piece is taken back keeps its place and its count of overtakes. If it was canceled,
   it stays canceled.

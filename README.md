@@ -199,8 +199,8 @@ from C:
 - Buying what `boards_to_buy` says fills the lines, and one board fewer doesn't. A board is too
   short only if no count would do, and asking is refused from 2,001 pieces.
 - Where nobody agrees to wait, the calls are those that the tests from before back orders expect.
-- Where the settings are never changed, the calls are those that the tests from before they could be
-  changed expect.
+- If the rack has a separate board or offcut for each waiting piece of a material, it still has
+  after any new call, and all of them get cut.
 - Back orders are listed by order number and then line.
 - An order that's passed for the stop's sake still gets its pieces, unless more flaws turn up or
   the settings change. That's tested only where all the wood and orders come before the first call.

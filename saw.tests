@@ -767,3 +767,11 @@ test "the only long board is kept for a piece that's far back in the queue" {
   _ = yard.work()
   expect yard.is_filled([1, 2])
 }
+
+test "the only long offcut is still used for a short piece, if that leaves enough of it" {
+  var yard = yard_with([2400])
+  _ = yard.add_offcut(pine, 4503)
+  for length in [900, 3600] { _ = yard.place_order([pieces(length)]) }
+  expect yard.work()
+    == ["set and cut 900 from 2.1: 900 to order 1, rack 3600", "hand over 2.3: 3600 to order 2"]
+}

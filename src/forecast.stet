@@ -14,11 +14,17 @@ const offcut_discount = 0.5
 pub data Saw { kerf: Distance, min_offcut: Length }
 
 // Clear wood, without regard to which board it's in.
-pub data Source { is_whole_board: Bool, length: Distance }
+data Source { is_whole_board: Bool, length: Distance }
 
-// What's expected to follow from cutting a piece from `source`.
+// How a forecast picks the wood for the pieces after the first.
+type Habit =
+  // This opens the fewest boards, but may spend a long offcut on short pieces.
+  | offcuts_first
+  | tightest_first
+
+// What's expected to follow from cutting a piece from the start of `run`.
 pub data Forecast {
-  source: Source,
+  run: Run,
   // The position of the first waiting piece that's then left without wood.
   first_short: Size? = none,
   short_count: Size = 0,
@@ -42,42 +48,19 @@ data Lot { length: Distance, count: Size }
 // moves few of them.
 pub type Supply { saw: Saw, material: Material, offcuts: List<Lot>, boards: List<Lot> }
 
-pub spec fn Supply.has(self, source: Source) -> Bool {
-  has_length(if source.is_whole_board { @boards } else { @offcuts }, source.length)
-}
-
-spec fn has_length(lots: [Lot], length: Int) -> Bool {
-  any lot in lots { lot.length == length }
-}
-
 pub fn Supply.new(saw: Saw, material: Material, runs: [Run]) -> Supply {
-  claim every source: Source {
-    result.has(source) == any run in runs { Source.of(run) == source }
-  }
-
   Supply { saw, material, offcuts: lots_of(runs, false), boards: lots_of(runs, true) }
 }
 
 fn lots_of(runs: [Run], is_whole_board: Bool) -> List<Lot> {
-  claim every length: Distance {
-    has_length(result, length)
-      == any run in runs { Source.of(run) == Source { is_whole_board, length } }
-  }
-
   var lengths = List<Distance>()
-  for at, run in runs {
-    invariant every length: Distance {
-      lengths.has(length)
-        == any done in runs[..at] { Source.of(done) == Source { is_whole_board, length } }
-    }
-
+  for run in runs {
     if run.is_whole_board == is_whole_board { lengths.push(run.span.length()) }
   }
 
   lengths.sort_by_int(length => -length)
   var lots = List<Lot>()
   for at, length in lengths {
-    invariant every done: Distance { has_length(lots, done) == lengths[..at].has(done) }
     invariant every lot in lots { lot.count <= at }
 
     if lots.last()?.length != length { lots.push(Lot { length, count: 0 }) }
@@ -87,22 +70,44 @@ fn lots_of(runs: [Run], is_whole_board: Bool) -> List<Lot> {
   lots
 }
 
-pub fn Source.of(run: Run) -> Source {
+fn Source.of(run: Run) -> Source {
   Source { is_whole_board: run.is_whole_board, length: run.span.length() }
 }
 
-// Returns the best way to cut `waiting[chosen]` first. That's the one with the least shortfall, and
-// then the one that saves the most wood. A tie goes to the tightest offcut.
-pub fn Supply.best_for(self, waiting: [Length], chosen: Size, edit watch: Watch?) -> Forecast? {
+// Returns the best of these runs to cut `waiting[chosen]` from first. That's the one with the least
+// shortfall, and then the one that saves the most wood. A tie goes to the tightest offcut.
+pub fn Supply.best_of(
+  self,
+  options: [Run],
+  waiting: [Length],
+  chosen: Size,
+  edit watch: Watch?,
+) -> Forecast? {
   require chosen < waiting.size
-  claim if result is some(best) { @has(best.source) and best.source.length >= waiting[chosen] }
-  claim if result is none {
-    every source: Source { not @has(source) or source.length < waiting[chosen] }
-  }
+  claim if result is some(best) { options.has(best.run) } else { options.is_empty() }
+
+  likely = tightest(options, false) + tightest(options, true)
+  thrifty = try @best_by(:offcuts_first, likely, waiting, chosen, edit watch)
+  if thrifty.short_count == 0 { return thrifty }
+
+  sparing = try @best_by(:tightest_first, likely, waiting, chosen, edit watch)
+  if sparing.shortfall() < thrifty.shortfall() { sparing } else { thrifty }
+}
+
+fn Supply.best_by(
+  self,
+  habit: Habit,
+  options: [Run],
+  waiting: [Length],
+  chosen: Size,
+  edit watch: Watch?,
+) -> Forecast? {
+  require chosen < waiting.size
+  claim if result is some(best) { options.has(best.run) } else { options.is_empty() }
 
   var forecasts = List<Forecast>()
-  for source in @sources_for(waiting[chosen]) {
-    forecasts.push(play_out(copy self, waiting, chosen, source, edit watch))
+  for run in options {
+    forecasts.push(play_out(copy self, habit, waiting, chosen, run, edit watch))
   }
 
   forecasts.min_by(forecast => (forecast.shortfall(), forecast.worth_used))
@@ -110,23 +115,24 @@ pub fn Supply.best_for(self, waiting: [Length], chosen: Size, edit watch: Watch?
 
 fn play_out(
   take supply: Supply,
+  habit: Habit,
   waiting: [Length],
   chosen: Size,
-  source: Source,
+  run: Run,
   edit watch: Watch?,
 ) -> Forecast {
   require chosen < waiting.size
-  claim result.source == source
+  claim result.run == run
 
+  source = Source.of(run)
   shortest = waiting.min() else waiting[chosen]
   _ = supply.take_tightest(source.length, source.is_whole_board)
     else panic("a source comes from its own supply")
-  var forecast = Forecast { source, worth_used: supply.cut(source, waiting[chosen], shortest) }
+  var forecast = Forecast { run, worth_used: supply.cut(source, waiting[chosen], shortest) }
   for at, length in waiting {
     if at == chosen { continue }
-    if (supply.take_tightest(length, false) else supply.take_tightest(length, true))
-        is some(tightest) {
-      forecast.worth_used += supply.cut(tightest, length, shortest)
+    if supply.take_for(length, habit) is some(next) {
+      forecast.worth_used += supply.cut(next, length, shortest)
     } else {
       forecast.first_short = forecast.first_short else at
       forecast.short_count += 1
@@ -141,37 +147,50 @@ fn play_out(
   forecast
 }
 
-fn Supply.sources_for(self, piece: Length) -> List<Source> {
-  claim every source in result { @has(source) and source.length >= piece }
+// Returns a run of each of the shortest lengths of whole board, or of offcut, tightest first.
+fn tightest(runs: [Run], is_whole_board: Bool) -> List<Run> {
+  claim every run in result { runs.has(run) }
   claim if result.is_empty() {
-    every source: Source { not @has(source) or source.length < piece }
+    every run in runs { run.is_whole_board != is_whole_board }
   }
 
-  var sources = List<Source>()
-  for kinds_done, is_whole_board in [false, true] {
-    invariant every source: Source {
-      if sources.is_empty() and Int(source.is_whole_board) < kinds_done {
-        not @has(source) or source.length < piece
-      }
-    }
-
-    fitting = @lots(is_whole_board).filter(lot => lot.length >= piece)
-    for lot in reverse fitting.last_items(lengths_to_try) {
-      sources.push(Source { is_whole_board, length: lot.length })
+  var found = List<Run>()
+  for run in runs {
+    if run.is_whole_board != is_whole_board { continue }
+    at = found.partition_point(other => other.span.length() < run.span.length())
+    if found.get(at) is some(alike) and alike.span.length() == run.span.length() {
+      // A run that starts at the labeled end needs no trim.
+      if run.span.start < alike.span.start { found[at] = run }
+    } else if at < lengths_to_try {
+      found.insert(at, run)
+      found.truncate(lengths_to_try)
     }
   }
 
-  sources
+  found
+}
+
+fn Supply.take_for(edit self, piece: Length, habit: Habit) -> Source? {
+  if habit is :tightest_first
+      and find_tightest(@boards, piece) is some(board)
+      and find_tightest(@offcuts, piece) is some(offcut)
+      and @boards[board].length < @offcuts[offcut].length {
+    return @take_tightest(piece, true)
+  }
+
+  @take_tightest(piece, false) else @take_tightest(piece, true)
 }
 
 // Removes the shortest whole board, or the shortest offcut, that has at least this length.
 fn Supply.take_tightest(edit self, length: Distance, is_whole_board: Bool) -> Source? {
   edit lots = @lots(is_whole_board)
-  at = try lots[..lots.partition_point(lot => lot.length >= length)].find_last_where(
-    lot => lot.count > 0
-  )
+  at = try find_tightest(lots, length)
   lots[at].count -= 1
   Source { is_whole_board, length: lots[at].length }
+}
+
+fn find_tightest(lots: [Lot], length: Distance) -> Size? {
+  lots[..lots.partition_point(lot => lot.length >= length)].find_last_where(lot => lot.count > 0)
 }
 
 // Cuts a piece from a source that has been taken, and returns how much less the rack is worth for

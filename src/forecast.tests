@@ -9,7 +9,8 @@ fn boards_never_wanted(offcut: Length, pieces: [Length], watched: Material) -> S
   })
 
   var watch: Watch? = Watch { material: watched, length: 2400, fewest_left: 5 }
-  _ = Supply.new(Saw { kerf: 3, min_offcut: 300 }, 1, runs).best_for(pieces, 0, edit watch)
+  supply = Supply.new(Saw { kerf: 3, min_offcut: 300 }, 1, runs)
+  _ = supply.best_of(runs.filter(run => run.span.length() >= pieces[0]), pieces, 0, edit watch)
   watch?.fewest_left
 }
 

@@ -1,10 +1,11 @@
 // Chooses which piece to cut next, and from which wood. No plan is kept between calls, so there's
 // none to repair when a customer arrives or a split turns up.
 
-import ./board { LineId, Material }
-import ./forecast { Forecast, Saw, Source, Supply, Watch }
+import ./board { LineId }
+import ./forecast { Forecast, Saw, Supply, Watch }
 import ./queue { Queue, Want }
 import ./reach { Reach, has_wood }
+import ./reserve
 import ./span { Distance, Length, Span }
 import ./stock { Run, are_in_order }
 
@@ -66,40 +67,17 @@ pub fn choose(
   for shortcut in [keeping_stop(queue, reach, wants, stop), least_shared(wants, first.line.order)] {
     want = shortcut else continue
     if want == first { break }
-    choice = find_wood(saw, want, wants, a_blade_apart(runs, want.material, saw.kerf), edit watch)
-      else continue
+    choice = find_wood(saw, want, wants, runs, saw.kerf, edit watch) else continue
     if choice.forecast.short_count == 0 { return choice }
   }
 
-  spaced = a_blade_apart(runs, first.material, saw.kerf)
-  careful = find_wood(saw, first, wants, spaced, edit watch)
-    else return find_wood(saw, first, wants, runs, edit watch)
+  careful = find_wood(saw, first, wants, runs, saw.kerf, edit watch)
+    else return find_wood(saw, first, wants, runs, 0, edit watch)
   if careful.forecast.short_count == 0 { return careful }
 
   // The wood that was left for the blade may be just what somebody lacks.
-  tight = try find_wood(saw, first, wants, runs, edit watch)
+  tight = try find_wood(saw, first, wants, runs, 0, edit watch)
   if tight.forecast.shortfall() < careful.forecast.shortfall() { tight } else { careful }
-}
-
-// A forecast takes it that cutting one run leaves the others alone, but the blade reaches across a
-// flaw that's narrower than itself. So this returns a material's runs, each starting at least a
-// blade past the one before.
-fn a_blade_apart(runs: [Run], material: Material, kerf: Distance) -> List<Run> {
-  proved require are_in_order(runs)
-  claim every run in result { lies_in(run, runs, kerf) }
-
-  var spaced = List<Run>()
-  for at, run in runs {
-    if run.wood.material != material { continue }
-    var start = run.span.start
-    if runs.get(at - 1) is some(before) and before.wood.tag == run.wood.tag {
-      start = max(start, before.span.end + min(kerf, run.span.end - before.span.end))
-    }
-
-    spaced.push(Run { ..run, span: Span { start, end: run.span.end } })
-  }
-
-  spaced
 }
 
 // It's one of the runs, less at most a blade's width at a start that needs a trim anyway.
@@ -136,47 +114,67 @@ fn least_shared(wants: [Want], order: Int) -> Want? {
   own.max_by(want => (next_use.get(want.length) else wants.size, want.length))
 }
 
-fn find_wood(saw: Saw, want: Want, wants: [Want], runs: [Run], edit watch: Watch?) -> Choice? {
+// A forecast takes it that cutting one run leaves the others alone, but the blade reaches across a
+// flaw that's narrower than itself. So each run is taken to start at least `gap` past the one
+// before.
+fn find_wood(
+  saw: Saw,
+  want: Want,
+  wants: [Want],
+  runs: [Run],
+  gap: Distance,
+  edit watch: Watch?,
+) -> Choice? {
+  proved require are_in_order(runs) and gap <= saw.kerf
   claim if result is some(choice) {
     choice.want == want
-      and runs.has(choice.run)
+      and lies_in(choice.run, runs, saw.kerf)
       and choice.run.wood.material == want.material
       and want.length <= choice.run.span.length()
   }
 
   claim if wants.first() == want
       and want.count >= 1
+      and gap == 0
       and has_wood(runs, want.material, want.length) {
     result is not none
   }
 
-  waiting = next_pieces(want.material, wants)
+  own_wants = wants.filter(other => other.material == want.material)
+  waiting = next_pieces(own_wants)
   chosen = try waiting.find(want)
-  candidates = runs.filter(run => run.wood.material == want.material)
-  supply = Supply.new(saw, want.material, candidates)
-  prove every run in runs {
-    if run.wood.material == want.material { candidates.has(run) and supply.has(Source.of(run)) }
+
+  own_runs = runs.filter(run => run.wood.material == want.material)
+  labels = own_runs.chunks_by(run => run.wood.tag)
+  scarce = reserve.scarce_lengths(labels, own_wants, want.length)
+  var spaced = List<Run>(), options = List<Run>()
+  for label in labels {
+    for at, run in label {
+      span = if label.get(at - 1) is some(before) {
+        run.span.past(before.span, gap)
+      } else {
+        run.span
+      }
+
+      spaced.push(Run { ..run, span })
+      if span.length() < want.length { continue }
+      piece = Span { start: span.start, end: span.start + want.length }
+      if reserve.keeps_scarce(label, piece, saw.kerf, scarce) { options.push(Run { ..run, span }) }
+    }
   }
 
-  forecast = try supply.best_for(waiting.map(piece => piece.length), chosen, edit watch)
-
-  // A run that starts at the labeled end needs no trim.
-  alike = candidates.filter(run => Source.of(run) == forecast.source)
-  run = try alike.min_by(run => run.span.start)
-  Choice { want, run, forecast }
+  supply = Supply.new(saw, want.material, spaced)
+  forecast = try supply.best_of(options, waiting.map(piece => piece.length), chosen, edit watch)
+  Choice { want, run: forecast.run, forecast }
 }
 
-// Returns a material's wants in order, each repeated for every piece that it's owed.
-fn next_pieces(material: Material, wants: [Want]) -> List<Want> {
-  claim if wants.first() is some(first) and first.material == material and first.count >= 1 {
-    result.first() == first
-  }
+// Returns the wants in order, each repeated for every piece that it's owed.
+fn next_pieces(wants: [Want]) -> List<Want> {
+  claim if wants.first() is some(first) and first.count >= 1 { result.first() == first }
 
   var pieces = List<Want>()
   for want in wants {
-    if want.material == material {
-      pieces.grow_by(min(want.count, pieces_in_view - pieces.size), want)
-    }
+    pieces.grow_by(min(want.count, pieces_in_view - pieces.size), want)
   }
 
   pieces

@@ -12,6 +12,16 @@ pub fn Span.contains(self, other: Span) -> Bool { @start <= other.start and othe
 
 pub fn Span.avoids(self, other: Span) -> Bool { @end <= other.start or other.end <= @start }
 
+// Returns the part of this span that ends at least `gap` before the other starts. It may be empty.
+pub fn Span.ahead_of(self, other: Span, gap: Distance) -> Span {
+  Span { ..self, end: (other.start - gap).clamp(@start, @end) }
+}
+
+// Returns the part of this span that starts at least `gap` after the other ends. It may be empty.
+pub fn Span.past(self, other: Span, gap: Distance) -> Span {
+  Span { ..self, start: max(@start, other.end + min(gap, @end - other.end)) }
+}
+
 // Somewhere in this span, there's this much wood with no flaw.
 pub spec fn Span.has_clear(self, flaws: [Span], length: Int) -> Bool {
   opaque

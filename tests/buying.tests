@@ -95,23 +95,14 @@ test "a call that's on the screen stands, so it can make the board too short" {
 }
 
 test "a board isn't too short if just one count of them does" {
-  var yard = yard_with([1300, 3300, 2900])
-  _ = yard.add_offcut(pine, 4500)
-  _ = yard.add_board(pine, 4500)
-  for (length, count) in [
-    (1400, 2),
-    (1700, 2),
-    (1400, 1),
-    (3800, 1),
-    (1700, 1),
-    (3400, 1),
-    (1900, 1),
-  ] {
+  var yard = yard_with([3900, 4800, 4500, 1400])
+  _ = yard.add_offcut(pine, 4300)
+  for (length, count) in [(1500, 2), (2000, 1), (2200, 2), (1100, 2), (3500, 2), (2200, 1)] {
     _ = yard.place_order([pieces(length, count)])
   }
 
-  for count in 0..12 { expect is_filled(yard, 2600, count) == (count == 3) }
-  expect yard.boards_to_buy(pine, 2600) == 3
+  for count in 0..12 { expect is_filled(yard, 1600, count) == (count == 2) }
+  expect yard.boards_to_buy(pine, 1600) == 2
 }
 
 test "the largest numbers work" {

@@ -91,11 +91,21 @@ int main(int argc, char **argv) {
   order_many(&yard, 200, 400, 3000);
   assert(ask("a rack of short wood", yard, 4800, limit) > 0);
 
-  // The saw takes the only long offcut for short pieces, whatever is bought.
+  // The boards are too short for the last piece, so the saw has to keep the long offcut for it.
   yard = new_yard();
   fill_rack(&yard, 300, 1200);
   saw_Yard_add_offcut(&yard, PINE, 6000);
   order_many(&yard, 199, 400, 2000);
+  order(&yard, 6000);
+  assert(ask("a rack with one long offcut", yard, 2400, limit) > 0);
+
+  // The call on the screen takes the only long offcut, whatever is bought.
+  yard = new_yard();
+  fill_rack(&yard, 300, 1200);
+  saw_Yard_add_offcut(&yard, PINE, 6000);
+  order(&yard, 2000);
+  assert(saw_Yard_next(&yard).kind == saw_Next_call);
+  order_many(&yard, 198, 400, 2000);
   order(&yard, 6000);
   assert(ask("a rack that's enough only on paper", yard, 2400, limit) == -1);
 
