@@ -775,3 +775,12 @@ test "the only long offcut is still used for a short piece, if that leaves enoug
   expect yard.work()
     == ["set and cut 900 from 2.1: 900 to order 1, rack 3600", "hand over 2.3: 3600 to order 2"]
 }
+
+test "no line goes ahead for the stop's sake past an order that's short of wood" {
+  var yard = yard_with([4800, 4800, 4800], limit(3))
+  _ = yard.place_order([pieces(600), oak_pieces(900)])
+  for line in [pieces(1500), pieces(600, 3)] { _ = yard.place_order([line]) }
+  expect yard.serve_all() == [1, 2, 3, 3]
+  expect yard.next() == :needs_wood(wanted(1, oak_pieces(900), index: 1))
+  expect yard.order(1).times_overtaken == 3
+}
