@@ -341,6 +341,11 @@ export fn Yard.next(edit self) -> Next {
     @stock.is_past_flaw(call.wood.tag, trim.mark, @saw.kerf)
   }
 
+  // **Orders behind a shortage are served in turn,** since the saw may stop at any time for it.
+  claim if @last_call != old @last_call and result is :call(call) and call.goal() is some((line, _)) {
+    not (old self).is_behind_shortage(line.order) or (old self).is_first_with_wood(line.order)
+  }
+
   // **No call discards good wood.**
   claim if result is :call(call) and call.action is :discard { not @is_useful(call.wood.tag) }
 

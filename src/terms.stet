@@ -39,6 +39,14 @@ spec fn Yard.is_in_turn(self, line: LineId) -> Bool {
   }
 }
 
+spec fn Yard.is_behind_shortage(self, order: Int) -> Bool {
+  any line: LineId { line.order < order and @is_waiting(line) and not @has_wood_for(line) }
+}
+
+spec fn Yard.is_first_with_wood(self, order: Int) -> Bool {
+  every line: LineId { line.order >= order or not @has_wood_for(line) }
+}
+
 // This reach says rightly whether there's wood for each line that's owed pieces.
 spec fn Yard.has_reach(self, reach: Reach) -> Bool {
   every line: LineId {

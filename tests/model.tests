@@ -201,6 +201,13 @@ fn Model.refresh_screen(edit self) -> Call? {
   if next is :call(call) {
     expect @is_right(call) and (call.action == :discard) != could_cut
     @check_leaves_wood(call)
+
+    // Behind an order that's short of wood, nobody who has wood is passed.
+    if call.goal() is some((line, _)) {
+      ahead = waiting.filter(id => id.order < line.order)
+      expect ahead.all(id => @has_wood_for(id)) or not ahead.any(id => @has_wood_for(id))
+    }
+
     @on_screen = call
     return call
   }
