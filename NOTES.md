@@ -32,6 +32,8 @@
 14. Changing the settings loses no order and no label, and alters no board's ledger.
 15. If the rack has a separate board or offcut for each waiting piece of a material, no new call
     leaves one of them without wood, however long the queue.
+16. No new call goes ahead for the stop's sake past an order that's listed among the shortages. The
+    orders behind it are served in turn, up to the limit.
 
 ## Other rules that a user would notice
 - A remainder is racked if it has a clear stretch of `min_offcut`, or one that a waiting line or a
@@ -57,6 +59,8 @@
   open cut sets it, and so does the first new one, since the open one may have been made already.
 - A later line goes ahead for the stop's sake only if all of its pieces can, and there looks to be
   enough of its material for everyone in view.
+- An order that's served in turn behind a shortage may still start with the length that the stop is
+  at, since that passes nobody.
 - While each waiting piece of a material has a board or offcut of its own, every new call keeps it
   so, even where sharing wood would waste less. Lines that have no wood at all are left out of that.
 - An order's lengths are cut longest first, except that those which later orders share come last.

@@ -342,7 +342,9 @@ export fn Yard.next(edit self) -> Next {
   }
 
   // **Orders behind a shortage are served in turn,** since the saw may stop at any time for it.
-  claim if @last_call != old @last_call and result is :call(call) and call.goal() is some((line, _)) {
+  claim if @last_call != old @last_call
+      and result is :call(call)
+      and call.goal() is some((line, _)) {
     not (old self).is_behind_shortage(line.order) or (old self).is_first_with_wood(line.order)
   }
 

@@ -784,3 +784,19 @@ test "no line goes ahead for the stop's sake past an order that's short of wood"
   expect yard.next() == :needs_wood(wanted(1, oak_pieces(900), index: 1))
   expect yard.order(1).times_overtaken == 3
 }
+
+test "a line may go ahead past a back order, even if its own order is short of wood" {
+  var yard = yard_with([4800], limit(3))
+  for length in [600, 1500] { _ = yard.place_order([pieces(length)]) }
+  yard.place_agreed([oak_pieces(900)])
+  _ = yard.place_order([pieces(600), oak_pieces(900)])
+  expect yard.serve_all() == [1, 4, 2]
+}
+
+test "an order behind a shortage starts with the length that the stop is at" {
+  var yard = yard_with([4800], limit(3))
+  _ = yard.place_order([pieces(600), oak_pieces(900)])
+  _ = yard.serve_all()
+  _ = yard.place_order([pieces(1500), pieces(600)])
+  expect describe_call(yard.call()) == "cut 600 from 1.3"
+}

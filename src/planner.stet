@@ -50,7 +50,8 @@ pub fn choose(
     }
   }
 
-  wants = queue.wants().filter(want => reach.covers(want.material, want.length))
+  owed = queue.wants()
+  wants = owed.filter(want => reach.covers(want.material, want.length))
   first = try wants.first()
   prove every at, order in queue.orders[..first.line.order - 1] {
     every index, line in order.lines {
@@ -63,8 +64,17 @@ pub fn choose(
 
   if not queue.may_serve(first.line, reach) { return none }
 
+  // Going ahead of a shortage would use up its limit, and stop the saw before those who were
+  // passed.
+  shortage = owed.first_where(want => {
+    not reach.covers(want.material, want.length) and not queue.agrees_to_wait(want.line.order)
+  })
+
+  last_order = max(first.line.order, shortage?.line.order else queue.orders.size)
+  at_stop = keeping_stop(queue, reach, wants, stop, last_order)
+
   // When wood is short, a piece that went ahead might take what an earlier or longer one needs.
-  for shortcut in [keeping_stop(queue, reach, wants, stop), least_shared(wants, first.line.order)] {
+  for shortcut in [at_stop, least_shared(wants, first.line.order)] {
     want = shortcut else continue
     if want == first { break }
     choice = find_wood(saw, want, wants, runs, saw.kerf, edit watch) else continue
@@ -89,14 +99,22 @@ pub spec fn lies_in(run: Run, runs: [Run], kerf: Int) -> Bool {
   }
 }
 
-// Returns the earliest want that can be cut with the stop where it is. It has to be allowed all of
-// its pieces now, or the stop would come back to this length anyway.
-fn keeping_stop(queue: Queue, reach: Reach, wants: [Want], stop: Length?) -> Want? {
+// Returns the earliest want, up to `last_order`, that can be cut with the stop where it is. It has
+// to be allowed all of its pieces now, or the stop would come back to this length anyway.
+fn keeping_stop(
+  queue: Queue,
+  reach: Reach,
+  wants: [Want],
+  stop: Length?,
+  last_order: Int,
+) -> Want? {
   claim if result is some(found) {
-    wants.has(found) and queue.may_serve(found.line, reach, found.count)
+    wants.has(found)
+      and found.line.order <= last_order
+      and queue.may_serve(found.line, reach, found.count)
   }
 
-  want = try wants.first_where(want => want.length == stop)
+  want = try wants.first_where(want => want.length == stop and want.line.order <= last_order)
   if queue.may_serve(want.line, reach, want.count) { want } else { none }
 }
 

@@ -40,7 +40,9 @@ spec fn Yard.is_in_turn(self, line: LineId) -> Bool {
 }
 
 spec fn Yard.is_behind_shortage(self, order: Int) -> Bool {
-  any line: LineId { line.order < order and @is_waiting(line) and not @has_wood_for(line) }
+  any line: LineId {
+    line.order < order and @is_waiting(line) and not @has_wood_for(line)
+  }
 }
 
 spec fn Yard.is_first_with_wood(self, order: Int) -> Bool {
