@@ -800,3 +800,22 @@ test "an order behind a shortage starts with the length that the stop is at" {
   _ = yard.place_order([pieces(1500), pieces(600)])
   expect describe_call(yard.call()) == "cut 600 from 1.3"
 }
+
+test "what to buy is enough whatever the sawyer does with the call that the delivery revises" {
+  var yard = yard_with([], limit(3))
+  _ = yard.add_offcut(pine, 1600)
+  for line in [pieces(3000), pieces(500, 4)] { _ = yard.place_order([line]) }
+  expect yard.serve_all() == [2, 2, 2] and yard.next() == :needs_wood(wanted(1, pieces(3000)))
+  _ = yard.add_offcut(pine, 1500)
+  _ = yard.place_order([pieces(1500)])
+  for number in 1..=3 { yard.set_agrees_to_wait(number, true) }
+  under_way = yard.call()
+  expect describe_call(under_way) == "cut 500 from 2.1"
+
+  expect yard.boards_to_buy(pine, 3600) == 2
+  for _ in 0..2 { _ = yard.add_board(pine, 3600) }
+  if each(false, true) { expect yard.call().number != under_way.number }
+  if each(false, true) { _ = yard.finish(under_way.number) }
+  _ = yard.work()
+  expect yard.is_filled([1, 2, 3])
+}
