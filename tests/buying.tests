@@ -14,8 +14,29 @@ fn yard_with(boards: [Int]) -> Yard {
 
 fn pieces(length: Int, count: Int = 1) -> Line { Line { material: pine, length, count } }
 
-// Keeps to the terms, and returns whether every piece of pine was cut.
-fn is_filled(take yard: Yard, length: Int, count: Int) -> Bool {
+// Returns the number of the newest call, unless it can't be finished or the screen would be blank.
+fn call_on_screen(yard: Yard) -> Int? {
+  var asked = copy yard
+  :call(call) = asked.next() else return none
+  for number in [call.number, call.number - 1] {
+    var tried = copy yard
+    _ = tried.finish(number) catch _ { continue }
+    return number
+  }
+
+  none
+}
+
+// What becomes of the call that's on the screen when the boards come.
+type Way = left_if_revised | finished_at_once | finished_after_next
+
+// Keeps to the terms, and returns whether every piece of pine was cut whichever way it went.
+fn is_filled(yard: Yard, length: Int, count: Int) -> Bool {
+  Way.all.all(way => is_filled_if(way, yard, length, count))
+}
+
+fn is_filled_if(way: Way, take yard: Yard, length: Int, count: Int) -> Bool {
+  under_way = call_on_screen(yard)
   var orders = 0
   loop {
     yard.set_agrees_to_wait(orders + 1, true) catch e {
@@ -26,6 +47,8 @@ fn is_filled(take yard: Yard, length: Int, count: Int) -> Bool {
   }
 
   for _ in 0..count { _ = yard.add_board(pine, length) }
+  if way is :finished_after_next { _ = yard.next() }
+  if way is not :left_if_revised and under_way is some(number) { _ = yard.finish(number) }
   while yard.next() is :call(call) { _ = yard.finish(call.number) }
   for number in 1..=orders {
     order = yard.order(number)
@@ -190,4 +213,37 @@ test "that's so after a change of settings too, with a call from before it on th
   }
 
   expect answers.count(answer => answer is some(count) and count > 2) > 60
+}
+
+// The first order is at its limit and on back order, so its wood will revise the call on the
+// screen.
+fn yard_with_back_order(edit rng: random.Rng) -> Yard {
+  var yard = Yard.new(Settings { ..drawn_settings(edit rng), max_overtakes: 0 })
+  for _ in 0..1 + rng.below(4) { _ = yard.add_offcut(pine, 12 + rng.below(18)) }
+  yard.set_agrees_to_wait(yard.place_order([pieces(30)]), true)
+  for _ in 0..2 + rng.below(4) {
+    lines = List.filled_by(1 + rng.below(2), _ => pieces(4 + 4 * rng.below(5), 1 + rng.below(2)))
+    yard.set_agrees_to_wait(yard.place_order(lines), true)
+  }
+
+  for _ in 0..rng.below(3) {
+    if yard.next() is :call(call) { _ = yard.finish(call.number) }
+  }
+
+  _ = yard.next()
+  yard
+}
+
+test "and when the delivery revises the call on the screen, whether or not that's finished" {
+  set_time_limit(120s)
+  var one_fewer_might_do = 0
+  for seed in 0..1500 {
+    var rng = random.new(seed)
+    yard = yard_with_back_order(edit rng)
+    length = 30 + rng.below(30)
+    count = checked_answer(yard, length) else panic("any piece fits a board")
+    one_fewer_might_do += Int(is_filled_if(:left_if_revised, yard, length, count - 1))
+  }
+
+  expect one_fewer_might_do > 30
 }
