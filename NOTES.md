@@ -26,7 +26,9 @@
     the rack would give even one. It isn't waiting then, so the saw never asks for wood for it.
 11. Where no customer has agreed to wait, back orders make no difference to the calls.
 12. If I buy the boards that I'm told to, on README.md's terms, every piece of that material gets
-    cut, and with one board fewer it wouldn't. Asking changes nothing.
+    cut, even if the sawyer finishes the call that was on the screen, before or after the next is
+    asked for. With one board fewer, one of those ways or leaving it undone would leave a piece
+    uncut. Asking changes nothing.
 13. A trim is only ever called for a flaw, with its mark at most a blade's width past it. That's the
     blade that's set now, even for a call that was first made with another.
 14. Changing the settings loses no order and no label, and alters no board's ledger.
@@ -84,4 +86,6 @@
 - An order isn't complete until its back orders are cut, and can be canceled until then.
 - Asking what to buy is refused for a length below 1, then if over 2,000 pieces are owed in all
   materials, and then if no number of such boards would do. Canceled orders are owed nothing here.
+- What to buy takes the newest open call to be on the screen, unless `next` would now give no call.
+  It doesn't allow for older ones.
 - The "too short" refusal is exact, even where that takes over a second, and README.md says so.

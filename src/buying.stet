@@ -5,9 +5,11 @@ part of saw
 const most_pieces_to_rehearse = 2000
 
 // Returns how many new boards of this length to buy, so that every piece that's owed in this
-// material gets cut, whether it's waiting or on back order. With one fewer, some piece wouldn't be.
-// Zero means that the rack is enough. That's if every customer agrees to wait, the boards are all
-// taken in before the next call is asked for, and from then on only finished calls are reported.
+// material gets cut, whether it's waiting or on back order. Zero means that the rack is enough.
+// That's if every customer agrees to wait, the boards are all taken in before the next call is
+// asked for, and from then on only finished calls are reported. If the delivery revises the call on
+// the screen, the count is enough whether or not that's finished. With one fewer, some piece
+// would go uncut in at least one of those cases.
 export fn Yard.boards_to_buy(self, material: Material, length: Int) -> Int fails Problem {
   claim (fails :bad_length) == (length < 1)
 
@@ -89,39 +91,81 @@ data Rehearsal {
   boards_spare: Size,
 }
 
+// Rehearses each way that the call on the screen could go, until one leaves a piece uncut.
 fn Yard.rehearse(self, material: Material, board: Length, count: Size) -> Rehearsal {
   var yard = copy self
   for number in 1..=yard.queue.orders.size { yard.queue.set_agrees_to_wait(number, true) }
   for _ in 0..count { _ = yard.stock.add(material, board, :new) }
 
-  var calls = 0, last_estimate = 0, boards_opened = 0
   var watch: Watch? = Watch { material, length: board, fewest_left: count }
+  var ways = List<Yard>()
+  if @open_calls.last() is some(call)
+      and yard.is_on_rack(call.wood)
+      and not yard.is_still_right(call)
+      and not @is_screen_blank() {
+    ways = yard.after_finishing(call, edit watch)
+  }
+
+  ways.insert(0, yard)
+  var is_filled = true, boards_opened = 0
+  for way in take ways {
+    opened = way.fill(material, board, edit watch) else {
+      is_filled = false
+      break
+    }
+
+    boards_opened = max(boards_opened, opened)
+  }
+
+  Rehearsal { is_filled, boards_opened, boards_spare: watch?.fewest_left else 0 }
+}
+
+// The newest call is no longer on the screen if it was called off with none in its place.
+fn Yard.is_screen_blank(self) -> Bool {
+  var yard = copy self
+  yard.next() is not :call(_)
+}
+
+// Returns the yards that could come of finishing a revised call. Asking for the next one first
+// makes a difference only if that loses the stop's position.
+fn Yard.after_finishing(self, call: Call, edit watch: Watch?) -> List<Yard> {
+  var at_once = copy self, after_next = copy self
+  _ = after_next.standing_or_chosen_call(edit watch)
+  at_once.carry_out(call)
+  after_next.carry_out(call)
+  if after_next.stop == at_once.stop { [at_once] } else { [at_once, after_next] }
+}
+
+// Carries out the saw's calls, and returns how many of these boards they open, or none if a piece
+// of the material is left uncut.
+fn Yard.fill(take self, material: Material, board: Length, edit watch: Watch?) -> Count? {
+  var yard = self, calls = 0, last_estimate = 0, boards_opened = 0
   while yard.owes_any(material) {
-    call = yard.standing_or_chosen_call(edit watch) else break
+    call = try yard.standing_or_chosen_call(edit watch)
     if call.wood.material == material
         and call.wood.length == board
         and yard.stock.is_whole_board(call.wood.tag) {
       boards_opened += 1
     }
 
-    _ = yard.finish(call.number) catch _ { panic("the newest call can be finished") }
+    yard.carry_out(call)
     if calls == 0 { yard = yard.without_history() }
 
     // Stop once the wood that's left can't be enough. That's slow to tell, so ask less and less
     // often.
     if calls - last_estimate >= calls / 5 {
-      if yard.fewest_boards(material, board) != 0 { break }
+      if yard.fewest_boards(material, board) != 0 { return none }
       last_estimate = calls
     }
 
     calls += 1
   }
 
-  Rehearsal {
-    is_filled: not yard.owes_any(material),
-    boards_opened,
-    boards_spare: watch?.fewest_left else 0,
-  }
+  boards_opened
+}
+
+fn Yard.carry_out(edit self, call: Call) {
+  _ = @finish(call.number) catch _ { panic("an open call whose wood is racked can be finished") }
 }
 
 fn Yard.owes_any(self, material: Material) -> Bool {

@@ -237,7 +237,7 @@ fn yard_with_back_order(edit rng: random.Rng) -> Yard {
 test "and when the delivery revises the call on the screen, whether or not that's finished" {
   set_time_limit(120s)
   var one_fewer_might_do = 0
-  for seed in 0..1500 {
+  for seed in 0..3000 {
     var rng = random.new(seed)
     yard = yard_with_back_order(edit rng)
     length = 30 + rng.below(30)
