@@ -819,3 +819,29 @@ test "what to buy is enough whatever the sawyer does with the call that the deli
   _ = yard.work()
   expect yard.is_filled([1, 2, 3])
 }
+
+test "a later order doesn't get a trim that spoils an earlier one's wood" {
+  var yard = yard_with([4807], limit(3))
+  for (start, end) in [(1502, 1505), (3905, 3907)] { _ = yard.report_flaw(tag(1), start, end) }
+  for length in [900, 2400, 1200] { _ = yard.place_order([pieces(length)]) }
+  _ = yard.work()
+  expect yard.is_filled([1, 2]) and yard.next() == :needs_wood(wanted(3, pieces(1200)))
+}
+
+test "an order that comes later doesn't cost a passed one its wood beside a narrow flaw" {
+  var yard = yard_with([3003, 6007], limit(3))
+  for (board, start, end) in [(1, 2400, 2402), (2, 2402, 2404), (2, 4505, 4506)] {
+    _ = yard.report_flaw(tag(board), start, end)
+  }
+
+  for line in [pieces(600), pieces(1500), pieces(2100, 2), pieces(600)] {
+    _ = yard.place_order([line])
+    _ = yard.next()
+  }
+
+  for _ in 0..2 { _ = yard.finish(yard.call().number) }
+  _ = yard.next()
+  _ = yard.place_order([pieces(1500)])
+  _ = yard.work()
+  expect yard.is_filled([1, 2, 3, 4])
+}
