@@ -48,7 +48,8 @@
 - Wood is never turned end for end. A flaw ahead of the piece is trimmed off, and what comes off is
   racked or scrapped like any remainder. A trim doesn't move the stop, or count as overtaking. If the
   flaw is narrower than the blade, the trim also takes a little of the clear wood past it. It takes
-  that from ahead of the flaw instead if a waiting piece would otherwise go short.
+  that from ahead of the flaw instead if a waiting piece would otherwise go short, and no earlier
+  piece is foreseen to go short by it.
 - A piece may end exactly where a flaw starts, and a board's ends aren't squared. For a margin or a
   rough end, report a flaw that covers it.
 - If less than a blade's width is left past a cut, the blade loss is just what was left.

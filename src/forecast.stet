@@ -2,19 +2,25 @@
 // other waiting pieces of that material, and sees which leaves the rack worth the most.
 
 import ./board { Material }
-import ./span { Distance, Length }
-import ./stock { Run }
+import ./span { Distance, Length, Span }
+import ./stock { Run, Tag }
 
-// How many lengths of offcut are tried for a piece, and how many of whole board, tightest first.
-const lengths_to_try = 16
+// How many sources of offcut are tried for a piece, and how many of whole board, tightest first.
+const sources_to_try = 16
 
 // An offcut may never find a buyer, so it counts for less than the same length of whole board.
 const offcut_discount = 0.5
 
 pub data Saw { kerf: Distance, min_offcut: Length }
 
-// Clear wood, without regard to which board it's in.
-data Source { is_whole_board: Bool, length: Distance }
+// One way to cut a piece: from this run, starting `margin` into it.
+pub data Way { run: Run, margin: Distance }
+
+// Clear wood. Which board it's in only matters if it's one of the supply's `crowded` runs.
+data Source { is_whole_board: Bool, length: Distance, crowded: Size? = none }
+
+// A run that's less than a blade's width from another, so that cutting one may shorten the other.
+data Crowded { wood: Tag, span: Span }
 
 // How a forecast picks the wood for the pieces after the first.
 type Habit =
@@ -22,9 +28,9 @@ type Habit =
   | offcuts_first
   | tightest_first
 
-// What's expected to follow from cutting a piece from the start of `run`.
+// What's expected to follow from cutting a piece in this way.
 pub data Forecast {
-  run: Run,
+  way: Way,
   // The position of the first waiting piece that's then left without wood.
   first_short: Size? = none,
   short_count: Size = 0,
@@ -41,23 +47,52 @@ pub fn Forecast.shortfall(self) -> (Int, Size) {
 // always left, how many there are makes no difference to any choice.
 pub data Watch { material: Material, length: Length, fewest_left: Size }
 
-// How many clear runs there are of one length. It stays in its list once they're used up.
-data Lot { length: Distance, count: Size }
+// How many clear runs there are of one source. It stays in its list once they're used up.
+data Lot { length: Distance, crowded: Size? = none, count: Size }
 
-// The clear runs of one material. They're listed longest first, so that adding a short remainder
-// moves few of them.
-pub type Supply { saw: Saw, material: Material, offcuts: List<Lot>, boards: List<Lot> }
-
-pub fn Supply.new(saw: Saw, material: Material, runs: [Run]) -> Supply {
-  Supply { saw, material, offcuts: lots_of(runs, false), boards: lots_of(runs, true) }
+// The clear runs of one material, less the offcuts that wouldn't give the `shortest` waiting piece.
+// The lots are listed tightest last, so that adding a short remainder moves few of them.
+pub type Supply {
+  saw: Saw,
+  material: Material,
+  shortest: Length,
+  offcuts: List<Lot>,
+  boards: List<Lot>,
+  crowded: List<Crowded>,
 }
 
-fn lots_of(runs: [Run], is_whole_board: Bool) -> List<Lot> {
-  var lengths = List<Distance>()
-  for run in runs {
-    if run.is_whole_board == is_whole_board { lengths.push(run.span.length()) }
+pub fn Supply.new(saw: Saw, material: Material, runs: [Run], shortest: Length) -> Supply {
+  usable = runs.filter(run => run.is_whole_board or run.span.length() >= shortest)
+  var offcuts = List<Distance>(), boards = List<Distance>(), crowded = List<Crowded>()
+  for at, run in usable {
+    if run.is_whole_board {
+      boards.push(run.span.length())
+    } else if are_close(usable.get(at - 1), run, saw.kerf)
+        or are_close(run, usable.get(at + 1), saw.kerf) {
+      crowded.push(Crowded { wood: run.wood.tag, span: run.span })
+    } else {
+      offcuts.push(run.span.length())
+    }
   }
 
+  var lots = List<Lot>()
+  for at, run in reverse crowded {
+    lots.push(Lot { length: run.span.length(), crowded: at, count: 1 })
+  }
+
+  lots.append(lots_of(offcuts))
+  lots.sort_by_int(lot => -lot.length)
+  Supply { saw, material, shortest, offcuts: lots, boards: lots_of(boards), crowded }
+}
+
+fn are_close(first: Run?, second: Run?, kerf: Distance) -> Bool {
+  first is some(before)
+    and second is some(after)
+    and before.wood.tag == after.wood.tag
+    and after.span.start - before.span.end < kerf
+}
+
+fn lots_of(take lengths: List<Distance>) -> List<Lot> {
   lengths.sort_by_int(length => -length)
   var lots = List<Lot>()
   for at, length in lengths {
@@ -70,23 +105,26 @@ fn lots_of(runs: [Run], is_whole_board: Bool) -> List<Lot> {
   lots
 }
 
-fn Source.of(run: Run) -> Source {
-  Source { is_whole_board: run.is_whole_board, length: run.span.length() }
-}
+// Less is tighter. Of equal runs, one that isn't crowded comes first. A forecast and the calls that
+// follow it have to agree on this, or the calls could spoil wood that the forecast counted on.
+fn rank(length: Distance, crowded: Size?) -> (Distance, Int) { (length, crowded else -1) }
 
-// Returns the best of these runs to cut `waiting[chosen]` from first. That's the one with the least
+// A way to cut the first piece, and the source that it takes.
+data Opening { way: Way, source: Source }
+
+// Returns the best of these ways to cut `waiting[chosen]` first. That's the one with the least
 // shortfall, and then the one that saves the most wood. A tie goes to the tightest offcut.
 pub fn Supply.best_of(
   self,
-  options: [Run],
+  ways: [Way],
   waiting: [Length],
   chosen: Size,
   edit watch: Watch?,
 ) -> Forecast? {
   require chosen < waiting.size
-  claim if result is some(best) { options.has(best.run) } else { options.is_empty() }
+  claim if result is some(best) { ways.has(best.way) } else { ways.is_empty() }
 
-  likely = tightest(options, false) + tightest(options, true)
+  likely = @tightest(ways, false) + @tightest(ways, true)
   thrifty = try @best_by(:offcuts_first, likely, waiting, chosen, edit watch)
   if thrifty.short_count == 0 { return thrifty }
 
@@ -97,17 +135,21 @@ pub fn Supply.best_of(
 fn Supply.best_by(
   self,
   habit: Habit,
-  options: [Run],
+  openings: [Opening],
   waiting: [Length],
   chosen: Size,
   edit watch: Watch?,
 ) -> Forecast? {
   require chosen < waiting.size
-  claim if result is some(best) { options.has(best.run) } else { options.is_empty() }
+  claim if result is some(best) {
+    any opening in openings { opening.way == best.way }
+  } else {
+    openings.is_empty()
+  }
 
   var forecasts = List<Forecast>()
-  for run in options {
-    forecasts.push(play_out(copy self, habit, waiting, chosen, run, edit watch))
+  for opening in openings {
+    forecasts.push(play_out(copy self, habit, waiting, chosen, opening, edit watch))
   }
 
   forecasts.min_by(forecast => (forecast.shortfall(), forecast.worth_used))
@@ -118,21 +160,19 @@ fn play_out(
   habit: Habit,
   waiting: [Length],
   chosen: Size,
-  run: Run,
+  opening: Opening,
   edit watch: Watch?,
 ) -> Forecast {
   require chosen < waiting.size
-  claim result.run == run
+  claim result.way == opening.way
 
-  source = Source.of(run)
-  shortest = waiting.min() else waiting[chosen]
-  _ = supply.take_tightest(source.length, source.is_whole_board)
-    else panic("a source comes from its own supply")
-  var forecast = Forecast { run, worth_used: supply.cut(source, waiting[chosen], shortest) }
+  Opening { way, source } = opening
+  supply.remove(source)
+  var forecast = Forecast { way, worth_used: supply.cut(source, way.margin, waiting[chosen]) }
   for at, length in waiting {
     if at == chosen { continue }
     if supply.take_for(length, habit) is some(next) {
-      forecast.worth_used += supply.cut(next, length, shortest)
+      forecast.worth_used += supply.cut(next, supply.margin_for(next, length), length)
     } else {
       forecast.first_short = forecast.first_short else at
       forecast.short_count += 1
@@ -147,23 +187,37 @@ fn play_out(
   forecast
 }
 
-// Returns a run of each of the shortest lengths of whole board, or of offcut, tightest first.
-fn tightest(runs: [Run], is_whole_board: Bool) -> List<Run> {
-  claim every run in result { runs.has(run) }
+// Returns a way for each of the tightest sources of whole board, or of offcut, tightest first.
+fn Supply.tightest(self, ways: [Way], is_whole_board: Bool) -> List<Opening> {
+  claim every opening in result { ways.has(opening.way) }
   claim if result.is_empty() {
-    every run in runs { run.is_whole_board != is_whole_board }
+    every way in ways { way.run.is_whole_board != is_whole_board }
   }
 
-  var found = List<Run>()
-  for run in runs {
+  var numbers = Map<Crowded, Size>()
+  if not is_whole_board {
+    for at, run in @crowded { numbers[run] = at }
+  }
+
+  var found = List<Opening>()
+  for way in ways {
+    (run, length) = (way.run, way.run.span.length())
     if run.is_whole_board != is_whole_board { continue }
-    at = found.partition_point(other => other.span.length() < run.span.length())
-    if found.get(at) is some(alike) and alike.span.length() == run.span.length() {
+    if found.get(sources_to_try - 1) is some(last) and last.source.length < length { continue }
+
+    crowded = numbers.get(Crowded { wood: run.wood.tag, span: run.span })
+    opening = Opening { way, source: Source { is_whole_board, length, crowded } }
+    at = found.partition_point(
+      other => rank(other.source.length, other.source.crowded) < rank(length, crowded)
+    )
+    if found.get(at) is some(alike) and alike.source == opening.source {
       // A run that starts at the labeled end needs no trim.
-      if run.span.start < alike.span.start { found[at] = run }
-    } else if at < lengths_to_try {
-      found.insert(at, run)
-      found.truncate(lengths_to_try)
+      if (way.margin, run.span.start) < (alike.way.margin, alike.way.run.span.start) {
+        found[at] = opening
+      }
+    } else {
+      found.insert(at, opening)
+      found.truncate(sources_to_try)
     }
   }
 
@@ -186,22 +240,61 @@ fn Supply.take_tightest(edit self, length: Distance, is_whole_board: Bool) -> So
   edit lots = @lots(is_whole_board)
   at = try find_tightest(lots, length)
   lots[at].count -= 1
-  Source { is_whole_board, length: lots[at].length }
+  Source { is_whole_board, length: lots[at].length, crowded: lots[at].crowded }
 }
 
 fn find_tightest(lots: [Lot], length: Distance) -> Size? {
   lots[..lots.partition_point(lot => lot.length >= length)].find_last_where(lot => lot.count > 0)
 }
 
+// Returns how far into its source a piece would start, to spare the run before it if there's room.
+fn Supply.margin_for(self, source: Source, piece: Length) -> Distance {
+  at = source.crowded else return 0
+  run = @crowded_run(at)
+  before = @crowded.get(at - 1) else return 0
+  if before.wood != run.wood or before.span.length() < @shortest { return 0 }
+  spaced = run.span.past(before.span, @saw.kerf)
+  if spaced.length() >= piece { spaced.start - run.span.start } else { 0 }
+}
+
 // Cuts a piece from a source that has been taken, and returns how much less the rack is worth for
-// it. The rest is only put back if the shortest waiting piece could use it.
-fn Supply.cut(edit self, source: Source, piece: Length, shortest: Length) -> F64 {
-  spare = source.length - piece
+// it.
+fn Supply.cut(edit self, source: Source, margin: Distance, piece: Length) -> F64 {
+  if source.crowded is some(at) { @cut_crowded(at, margin, piece) }
+  spare = source.length - margin - piece
   if spare <= @saw.kerf { return @worth(source) }
 
-  rest = Source { is_whole_board: false, length: spare - @saw.kerf }
-  if rest.length >= shortest { @add_offcut(rest.length) }
+  rest = Source { ..source, is_whole_board: false, length: spare - @saw.kerf }
+  @add_offcut(rest)
   @worth(source) - @worth(rest)
+}
+
+// The blade takes its width on both sides of the piece, from whichever runs lie there.
+fn Supply.cut_crowded(edit self, at: Size, margin: Distance, length: Length) {
+  Crowded { wood, span } = @crowded_run(at)
+  piece = Span { start: span.start + margin, end: span.start + margin + length }
+  @crowded[at].span = span.past(piece, @saw.kerf)
+  for before in reverse 0..at {
+    if @crowded[before].wood != wood { break }
+    @shorten(before, @crowded[before].span.ahead_of(piece, @saw.kerf))
+  }
+
+  for after in at + 1..@crowded.size {
+    if @crowded[after].wood != wood { break }
+    @shorten(after, @crowded[after].span.past(piece, @saw.kerf))
+  }
+}
+
+fn Supply.shorten(edit self, at: Size, span: Span) {
+  was = Source { is_whole_board: false, length: @crowded[at].span.length(), crowded: at }
+  if span.length() == was.length or was.length < @shortest { return }
+  @crowded[at].span = span
+  @remove(was)
+  @add_offcut(Source { ..was, length: span.length() })
+}
+
+fn Supply.crowded_run(self, at: Size) -> Crowded {
+  @crowded.get(at) else panic("a source comes from its own supply")
 }
 
 // An offcut that's only just long enough to rack is worth nothing, so those get used up first.
@@ -210,10 +303,33 @@ fn Supply.worth(self, source: Source) -> F64 {
   offcut_discount * F64(max(source.length - @saw.min_offcut, 0))
 }
 
-fn Supply.add_offcut(edit self, length: Distance) {
-  at = @offcuts.partition_point(lot => lot.length > length)
-  if @offcuts.get(at)?.length != length { @offcuts.insert(at, Lot { length, count: 0 }) }
+fn Supply.add_offcut(edit self, source: Source) {
+  if source.length < @shortest { return }
+  at = place_of(source, @offcuts)
+  if not (@offcuts.get(at) is some(lot) and lot.is_of(source)) {
+    @offcuts.insert(at, Lot { length: source.length, crowded: source.crowded, count: 0 })
+  }
+
   @offcuts[at].count += 1
+}
+
+fn Supply.remove(edit self, source: Source) {
+  edit lots = @lots(source.is_whole_board)
+  at = place_of(source, lots)
+  if not (lots.get(at) is some(lot) and lot.is_of(source) and lot.count > 0) {
+    panic("a source comes from its own supply")
+  }
+
+  lots[at].count -= 1
+}
+
+// Returns where a source's lot is in the list, or would go.
+fn place_of(source: Source, lots: [Lot]) -> Size {
+  lots.partition_point(lot => rank(lot.length, lot.crowded) > rank(source.length, source.crowded))
+}
+
+fn Lot.is_of(self, source: Source) -> Bool {
+  @length == source.length and @crowded == source.crowded
 }
 
 fn Supply.lots(self, is_whole_board: Bool) -> edit List<Lot> {

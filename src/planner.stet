@@ -2,7 +2,7 @@
 // none to repair when a customer arrives or a split turns up.
 
 import ./board { LineId }
-import ./forecast { Forecast, Saw, Supply, Watch }
+import ./forecast { Forecast, Saw, Supply, Watch, Way }
 import ./queue { Queue, Want }
 import ./reach { Reach, has_wood }
 import ./reserve
@@ -77,17 +77,11 @@ pub fn choose(
   for shortcut in [at_stop, least_shared(wants, first.line.order)] {
     want = shortcut else continue
     if want == first { break }
-    choice = find_wood(saw, want, wants, runs, saw.kerf, edit watch) else continue
+    choice = find_wood(saw, want, wants, runs, edit watch) else continue
     if choice.forecast.short_count == 0 { return choice }
   }
 
-  careful = find_wood(saw, first, wants, runs, saw.kerf, edit watch)
-    else return find_wood(saw, first, wants, runs, 0, edit watch)
-  if careful.forecast.short_count == 0 { return careful }
-
-  // The wood that was left for the blade may be just what somebody lacks.
-  tight = try find_wood(saw, first, wants, runs, 0, edit watch)
-  if tight.forecast.shortfall() < careful.forecast.shortfall() { tight } else { careful }
+  find_wood(saw, first, wants, runs, edit watch)
 }
 
 // It's one of the runs, less at most a blade's width at a start that needs a trim anyway.
@@ -132,18 +126,8 @@ fn least_shared(wants: [Want], order: Int) -> Want? {
   own.max_by(want => (next_use.get(want.length) else wants.size, want.length))
 }
 
-// A forecast takes it that cutting one run leaves the others alone, but the blade reaches across a
-// flaw that's narrower than itself. So each run is taken to start at least `gap` past the one
-// before.
-fn find_wood(
-  saw: Saw,
-  want: Want,
-  wants: [Want],
-  runs: [Run],
-  gap: Distance,
-  edit watch: Watch?,
-) -> Choice? {
-  proved require are_in_order(runs) and gap <= saw.kerf
+fn find_wood(saw: Saw, want: Want, wants: [Want], runs: [Run], edit watch: Watch?) -> Choice? {
+  proved require are_in_order(runs)
   claim if result is some(choice) {
     choice.want == want
       and lies_in(choice.run, runs, saw.kerf)
@@ -153,37 +137,69 @@ fn find_wood(
 
   claim if wants.first() == want
       and want.count >= 1
-      and gap == 0
       and has_wood(runs, want.material, want.length) {
     result is not none
   }
 
   own_wants = wants.filter(other => other.material == want.material)
-  waiting = next_pieces(own_wants)
-  chosen = try waiting.find(want)
+  pieces = next_pieces(own_wants)
+  chosen = try pieces.find(want)
+  waiting = pieces.map(piece => piece.length)
 
   own_runs = runs.filter(run => run.wood.material == want.material)
-  labels = own_runs.chunks_by(run => run.wood.tag)
-  scarce = reserve.scarce_lengths(labels, own_wants, want.length)
-  var spaced = List<Run>(), options = List<Run>()
+  (careful, tight) = ways_to_cut(want.length, own_runs, own_wants, saw.kerf)
+  supply = Supply.new(saw, want.material, own_runs, waiting.min() else want.length)
+  var best = supply.best_of(careful, waiting, chosen, edit watch)
+
+  // The wood that was left for the blade may be just what somebody lacks. That's no reason to go
+  // ahead, though.
+  if best?.short_count != 0
+      and wants.first() == want
+      and supply.best_of(tight, waiting, chosen, edit watch) is some(other)
+      and not (best is some(spaced) and spaced.shortfall() <= other.shortfall()) {
+    best = other
+  }
+
+  forecast = try best
+  Way { run, margin } = forecast.way
+  Choice {
+    want,
+    run: Run { ..run, span: Span { ..run.span, start: run.span.start + margin } },
+    forecast,
+  }
+}
+
+// The blade reaches across a flaw that's narrower than itself. So this returns the ways to cut a
+// piece that start a whole blade past the run before, and then the ways that cut into that run.
+// None takes wood that a longer piece has to have.
+fn ways_to_cut(
+  piece: Length,
+  runs: [Run],
+  wants: [Want],
+  kerf: Distance,
+) -> (List<Way>, List<Way>) {
+  labels = runs.chunks_by(run => run.wood.tag)
+  scarce = reserve.scarce_lengths(labels, wants, piece)
+  var careful = List<Way>(), tight = List<Way>()
   for label in labels {
     for at, run in label {
-      span = if label.get(at - 1) is some(before) {
-        run.span.past(before.span, gap)
+      spaced = if label.get(at - 1) is some(before) {
+        run.span.past(before.span, kerf)
       } else {
         run.span
       }
 
-      spaced.push(Run { ..run, span })
-      if span.length() < want.length { continue }
-      piece = Span { start: span.start, end: span.start + want.length }
-      if reserve.keeps_scarce(label, piece, saw.kerf, scarce) { options.push(Run { ..run, span }) }
+      if reserve.may_cut(piece, spaced, label, kerf, scarce) {
+        careful.push(Way { run, margin: spaced.start - run.span.start })
+      }
+
+      if spaced != run.span and reserve.may_cut(piece, run.span, label, kerf, scarce) {
+        tight.push(Way { run, margin: 0 })
+      }
     }
   }
 
-  supply = Supply.new(saw, want.material, spaced)
-  forecast = try supply.best_of(options, waiting.map(piece => piece.length), chosen, edit watch)
-  Choice { want, run: forecast.run, forecast }
+  (careful, tight)
 }
 
 // Returns the wants in order, each repeated for every piece that it's owed.

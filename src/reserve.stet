@@ -24,12 +24,14 @@ pub fn scarce_lengths(labels: [[Run]], wants: [Want], piece: Length) -> List<Len
   scarce
 }
 
-// Returns whether the label with these runs would still give every scarce length that it does now,
-// once a piece is cut from this span.
-pub fn keeps_scarce(runs: [Run], piece: Span, kerf: Distance, scarce: [Length]) -> Bool {
+// Returns whether a piece can be cut from the start of this span, so that the label with these runs
+// still gives every scarce length that it does now.
+pub fn may_cut(length: Length, span: Span, runs: [Run], kerf: Distance, scarce: [Length]) -> Bool {
+  if span.length() < length { return false }
   if scarce.is_empty() { return true }
   longest = longest_of(runs)
-  needed = scarce.get(scarce.partition_point(length => length > longest)) else return true
+  needed = scarce.get(scarce.partition_point(other => other > longest)) else return true
+  piece = Span { start: span.start, end: span.start + length }
   runs.any(run => {
     max(run.span.ahead_of(piece, kerf).length(), run.span.past(piece, kerf).length()) >= needed
   })

@@ -23,3 +23,18 @@ test "the runs are all of the clear wood, unbroken" (start: Small, marks: List<(
 
   for i in 1..runs.size { expect runs[i - 1].end < runs[i].start }
 }
+
+test "what's left of a span beside another is the wood that's at least the gap away" (
+  start: Small,
+  other_start: Small,
+  gap: Small,
+) {
+  (whole, other) = (span(start, start + 6), span(other_start, other_start + 3))
+  (ahead, past) = (whole.ahead_of(other, gap), whole.past(other, gap))
+  for at in start..start + 6 {
+    expect (ahead.start <= at < ahead.end) == (at < other.start - gap)
+    expect (past.start <= at < past.end) == (at >= other.end + gap)
+  }
+
+  expect whole.contains(ahead) and whole.contains(past)
+}
