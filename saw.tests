@@ -845,3 +845,17 @@ test "an order that comes later doesn't cost a passed one its wood beside a narr
   _ = yard.work()
   expect yard.is_filled([1, 2, 3, 4])
 }
+
+test "a trim is worked out afresh for a wider blade, which spares an exact fit" {
+  var yard = yard_with([2400], limit(3))
+  _ = yard.report_flaw(tag(1), 500, 503)
+  for length in [1500, 500] { _ = yard.place_order([pieces(length)]) }
+  expect describe_call(yard.call()) == "trim 1.1 at 503"
+  yard.set_kerf(5)
+  if each(false, true) { yard = Yard.restore(yard.save()) }
+  expect describe_call(yard.call()) == "trim 1.1 at 505"
+  _ = yard.work()
+  expect yard.is_filled([1, 2])
+  expect yard.ledger(1)
+    == Ledger { original: 2400, pieces: 2000, blade_loss: 10, scrap: 0, remainder: 390 }
+}
