@@ -859,3 +859,19 @@ test "a trim is worked out afresh for a wider blade, which spares an exact fit" 
   expect yard.ledger(1)
     == Ledger { original: 2400, pieces: 2000, blade_loss: 10, scrap: 0, remainder: 390 }
 }
+
+test "after a change of blade, a trim is what it would have been with that blade from the start" {
+  (first, second) = (each(0, 1, 3, 5), each(0, 2, 4, 9))
+  var yard = yard_with([each(2004, 2400)], Settings { ..usual, kerf: first })
+  _ = yard.report_flaw(tag(1), 500, 500 + each(1, 3, 4))
+  for length in [1500, 500] { _ = yard.place_order([pieces(length)]) }
+  var from_start = copy yard
+  from_start.set_kerf(second)
+
+  under_way = yard.call()
+  yard.set_kerf(second)
+  call = yard.call()
+  expect call.action == from_start.call().action and yard.call() == call
+  expect (call.number == under_way.number) == (first == second)
+  expect yard.finish(under_way.number).rest is not none
+}

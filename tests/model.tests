@@ -29,6 +29,8 @@ type Model {
   customers: Map<Int, Customer> = Map(),
   // The newest call, until one is finished.
   on_screen: Call? = none,
+  // The newest trim that was on the screen when the blade's width changed.
+  outdated_trim: Int? = none,
   // The sawyer doesn't always see that this has been revised.
   under_way: Call? = none,
   stop: Int = 0,
@@ -153,7 +155,12 @@ fn Model.change_mind(edit self) {
 
 // Each setting is drawn afresh or left as it was. The wood and the customers aren't touched.
 fn Model.change_settings(edit self) {
+  old_kerf = @settings.kerf
   if @rng.below(2) == 0 { @settings.kerf = @rng.below(5) }
+  if @settings.kerf != old_kerf and @on_screen is some(call) and call.action is :trim(_) {
+    @outdated_trim = call.number
+  }
+
   if @rng.below(2) == 0 { @settings.min_offcut = 1 + @rng.below(12) }
   if @rng.below(2) == 0 { @settings.max_overtakes = @rng.below(4) }
   @yard.change_settings(@settings)
@@ -230,7 +237,7 @@ fn Model.refresh_screen(edit self) -> Call? {
 
 fn Model.is_right(self, call: Call) -> Bool {
   stick = @sticks[call.wood.tag]
-  if stick.place != :rack { return false }
+  if stick.place != :rack or call.number == @outdated_trim { return false }
   (start, piece) = match call.action {
     :cut(first) | :hand_over(first) => (0, first)
     :trim(trim) => (trim.mark, trim.piece)
