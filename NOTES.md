@@ -30,7 +30,7 @@
     asked for. With one board fewer, one of those ways or leaving it undone would leave a piece
     uncut. Asking changes nothing.
 13. A trim is only ever called for a flaw, with its mark at most a blade's width past it. That's the
-    blade that's set now, even for a call that was first made with another.
+    blade that's set now: whenever its width changes, a trim on the screen is worked out afresh.
 14. Changing the settings loses no order and no label, and alters no board's ledger.
 15. If the rack has a separate board or offcut for each waiting piece of a material, no new call
     leaves one of them without wood, however long the queue.
@@ -73,8 +73,8 @@
   the same ones again is harmless. Orders keep their places and their counts, and scrap stays scrap.
 - A cut or a trim loses the blade's width that's set when it's reported finished.
 - A call stands through a change of settings, even if there's now a better one, unless it's now out
-  of turn, discards wood that's now worth racking, or is a trim that would break rule 13. So a trim
-  that stands takes a wider blade's extra width from the labeled end's side of its mark.
+  of turn, discards wood that's now worth racking, or is a trim and the blade's width has changed.
+  The trim's replacement has a new number even if its mark is the same, or the width is changed back.
 - No record is ever dropped, since a piece may come back at any time.
 - `restore` catches damage, and not a save that's edited on purpose and given a right checksum.
 - An agreement to wait lasts until it's withdrawn, even if a piece comes back later. Recording or

@@ -82,6 +82,8 @@ pub type Yard {
   // may have been partway through an older one when it was revised.
   open_calls: List<Call> = [],
   last_call: Size = 0,
+  // Whether the blade's width has changed since the newest call was made.
+  has_new_blade: Bool = false,
 }
   // **A customer gets what they ordered.**
   claim every board in @stock.boards {
@@ -133,6 +135,12 @@ pub type Yard {
   // The settings change only when that's asked for.
   claim every method except [change_settings] {
     @saw == old @saw and @queue.max_overtakes == old @queue.max_overtakes
+  }
+  // A change of blade is remembered until there's a new call.
+  claim every pub method {
+    if @last_call == old @last_call {
+      @has_new_blade == (old @has_new_blade or @saw.kerf != old @saw.kerf)
+    }
   }
   // **Only a call puts the stop somewhere.** A report may come late, so it can't say where that is.
   claim every pub method except [next] { @stop is none or @stop == old @stop }
@@ -215,8 +223,9 @@ export fn Yard.settings(self) -> Settings {
 }
 
 // Replaces all three settings. It's harmless to give the same ones again. A cut loses the width
-// that's set when it's reported, so report those that were made with the old blade first. Orders
-// keep their counts, and one that's at or above the new limit isn't overtaken while it waits.
+// that's set when it's reported, so report those that were made with the old blade first. If the
+// width changes, a trim that's on the screen is revised. Orders keep their counts, and one that's
+// at or above the new limit isn't overtaken while it waits.
 export fn Yard.change_settings(edit self, settings: Settings) fails Problem {
   claim succeeds == are_sound(settings)
   claim if succeeds { @has_settings(settings) }
@@ -227,6 +236,7 @@ export fn Yard.change_settings(edit self, settings: Settings) fails Problem {
   claim @stop == old @stop and @open_calls == old @open_calls
 
   (saw, max_overtakes) = checked_settings(settings)
+  if saw.kerf != @saw.kerf { @has_new_blade = true }
   @saw = saw
   @queue.set_max_overtakes(max_overtakes)
 }
@@ -339,6 +349,11 @@ export fn Yard.next(edit self) -> Next {
   // so even if the call was first made with another blade.
   claim if result is :call(call) and call.action is :trim(trim) {
     @stock.is_past_flaw(call.wood.tag, trim.mark, @saw.kerf)
+  }
+
+  // **A trim never stands through a change of blade.**
+  claim if old @has_new_blade and result is :call(call) and call.action is :trim(_) {
+    call.number > old @last_call
   }
 
   // **Orders behind a shortage are served in turn,** since the saw may stop at any time for it.
@@ -623,6 +638,7 @@ export fn Yard.restore(saved: [u8]) -> Yard fails Problem {
         and identical(result.queue, was.queue)
         and identical(result.stock, was.stock)
         and result.last_call == was.last_call
+        and result.has_new_blade == was.has_new_blade
         and result.open_calls.size == was.open_calls.size
         and every at, call in result.open_calls {
           call.wood == was.open_calls[at].wood and call.action == was.open_calls[at].action
@@ -696,6 +712,7 @@ fn Yard.open_call(edit self, wood: Label, action: Action) -> Call {
   before = @sure_stop()
   @stop = if action is :cut(piece) { piece.length } else { before }
   @last_call += 1
+  @has_new_blade = false
   call = Call { number: @last_call, wood, action, moves_stop: @stop != before }
   @open_calls.push(call)
   call
@@ -715,8 +732,10 @@ fn Yard.is_on_rack(self, wood: Label) -> Bool {
 fn Yard.is_still_right(self, call: Call) -> Bool {
   if not @is_on_rack(call.wood) { return false }
 
-  // The mark may have left room for a wider blade than there is now.
-  if call.action is :trim(trim) and not @stock.has_flaw_near(call.wood.tag, trim.mark, @saw.kerf) {
+  // A mark is worked out for one blade. An earlier release's save doesn't say whether that has
+  // changed, but the mark may show it.
+  if call.action is :trim(trim)
+      and (@has_new_blade or not @stock.has_flaw_near(call.wood.tag, trim.mark, @saw.kerf)) {
     return false
   }
 

@@ -733,9 +733,10 @@ fn trim_with_blade(kerf: Int) -> Text {
 test trim_with_blade {
   0   => "call 2, trim 1.1 at 101: scrap 101, rack 2299"
   1   => "call 2, trim 1.1 at 101: scrap 100, rack 2299"
-  2   => "call 1, trim 1.1 at 103: scrap 101, rack 2297"
-  5   => "call 1, trim 1.1 at 103: scrap 98, rack 2297"
-  200 => "call 1, trim 1.1 at 103: rack 2297"
+  2   => "call 2, trim 1.1 at 102: scrap 100, rack 2298"
+  3   => "call 1, trim 1.1 at 103: scrap 100, rack 2297"
+  5   => "call 2, trim 1.1 at 105: scrap 100, rack 2295"
+  200 => "call 2, trim 1.1 at 300: scrap 100, rack 2100"
 }
 
 test "a trim that's revised for a narrower blade can still be reported, and loses that width" {

@@ -5,7 +5,7 @@ import crc
 
 import /saw { Line, Settings, Yard }
 import /src/board { LineId, Origin, Place }
-import /src/call { Action, Piece }
+import /src/call { Action, Piece, Trim }
 import /src/stock { Label, Tag }
 
 // A yard's records, with the same names and none of the rules.
@@ -16,6 +16,7 @@ data RawYard is Bytes {
   stop: Int?,
   open_calls: List<RawCall>,
   last_call: Int,
+  has_new_blade: Bool,
 }
 
 data RawSaw { kerf: Int, min_offcut: Int }
@@ -123,6 +124,14 @@ test "a save may have a count above the limit, which could have been lowered, bu
   _ = yard.place_order([Line { material: 2, length: 600, count: 1 }])
   expect yard.next() is :needs_wood(want) and want.line.order == 1
   expect yard.order(1).times_overtaken == count
+}
+
+test "a trim that's too far past its flaw is revised, even if the save tells of no new blade" {
+  piece = Piece { line: LineId { order: 1, index: 0 }, length: 600 }
+  (mark, number) = each((1103, 2), (1104, 3))
+  var yard =
+    Yard.restore(forged((edit raw) => raw.open_calls[0].action = :trim(Trim { mark, piece })))
+  expect yard.next() is :call(call) and call.number == number
 }
 
 test "a save is refused if it would give a call's number out twice" {
