@@ -20,6 +20,10 @@ const with_back_orders: [u8] = embed "saves/2027-01-08-back-orders.yard"
 // count.
 const with_lowered_limit: [u8] = embed "saves/2027-01-08-lowered-limit.yard"
 
+// The release that works a trim out afresh saved this, with a trim at 503 on the screen, just after
+// the blade went from 3 to 5.
+const with_new_blade: [u8] = embed "saves/2027-01-08-new-blade.yard"
+
 fn tag(board: Int, part: Int = 1) -> Tag { Tag { board, part } }
 
 fn first_line(order: Int) -> LineId { LineId { order, index: 0 } }
@@ -103,4 +107,12 @@ test "a save that has a count above the limit carries on with it" {
   expect yard.settings() == Settings { kerf: 5, min_offcut: 400, max_overtakes: 1 }
   expect yard.order(1) == Order { lines: owed(oak, 900, 1), times_overtaken: 3 }
   expect yard.next() is :needs_wood(want) and want.line == first_line(1)
+}
+
+test "a save from just after a change of blade has its trim worked out afresh" {
+  var yard = Yard.restore(with_new_blade)
+  expect yard.next() is :call(call)
+    and call.number == 2
+    and call.action is :trim(trim)
+    and trim.mark == 505
 }
