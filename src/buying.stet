@@ -191,5 +191,5 @@ fn Yard.without_history(self) -> Yard {
     }
   }
 
-  Yard { ..self, queue: @queue.only_open(), stock: @stock.only_racks_of(usable) }
+  Yard { saw: @saw, queue: @queue.only_open(), stock: @stock.only_racks_of(usable), stop: @stop }
 }
