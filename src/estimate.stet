@@ -5,12 +5,15 @@ import ./span { Distance, Length }
 // Returns none if no number of these boards would do. The pieces are of one material, and `runs`
 // has the length of each of its clear runs on the rack.
 pub fn fewest_boards(pieces: [Length], runs: [Distance], board: Length, kerf: Distance) -> Int? {
+  (in_order, runs_in_order) = (pieces.sorted(), runs.sorted())
   var fewest = 0
-  for shortest in Set.of(pieces) {
+  for at, shortest in in_order {
+    if in_order.get(at - 1) == shortest { continue }
+    long_runs = runs_in_order[runs_in_order.partition_point(run => run < shortest)..]
     for unit in [1, i128(shortest) + kerf] {
       ruler = Ruler { shortest, unit, kerf }
-      var lacking = pieces.sum(piece => ruler.measure(piece))
-      for run in runs {
+      var lacking = in_order[at..].sum(piece => ruler.measure(piece))
+      for run in reverse long_runs {
         if lacking <= 0 { break }
         lacking -= ruler.measure(run)
       }
@@ -29,5 +32,9 @@ pub fn fewest_boards(pieces: [Length], runs: [Distance], board: Length, kerf: Di
 data Ruler { shortest: Length, unit: i128, kerf: Distance } where 1 <= unit <= i128(shortest) + kerf
 
 fn Ruler.measure(self, length: Distance) -> i128 {
-  if length < @shortest { 0 } else { (i128(length) + @kerf) / @unit }
+  if length < @shortest { return 0 }
+
+  // Division is slow, and most lengths don't need it.
+  spaced = i128(length) + @kerf
+  if @unit == 1 { spaced } else if spaced < 2 * @unit { 1 } else { spaced / @unit }
 }
