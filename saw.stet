@@ -17,6 +17,7 @@ import ./src/forecast { Saw, Watch }
 import ./src/planner { Choice }
 import ./src/queue { Count, Order, OwedLine, Queue, Want }
 import ./src/reach { Reach }
+import ./src/reserve
 import ./src/span { Distance, Length, Span }
 import ./src/stock { Label, Stock, Tag }
 

@@ -38,7 +38,8 @@ export fn Yard.boards_to_buy(self, material: Material, length: Int) -> Int fails
 
   ample = @rehearse(material, board, plenty)
   if ample.is_filled {
-    return @just_enough(material, board, plenty, ample.boards_opened)
+    guess = @with_delivery(material, board, plenty).boards_opened(material, board)
+    return @just_enough(material, board, plenty, guess)
   }
 
   // More boards can lead the saw to spoil long wood on the rack, so a smaller count may still do.
@@ -86,17 +87,13 @@ fn Yard.fewest_boards(self, material: Material, board: Length) -> Int? {
 // What came of buying some boards, and then carrying out the saw's calls.
 data Rehearsal {
   is_filled: Bool,
-  boards_opened: Count,
   // How many of the boards weren't wanted by any cut, even one that was only considered.
   boards_spare: Size,
 }
 
 // Rehearses each way that the call on the screen could go, until one leaves a piece uncut.
 fn Yard.rehearse(self, material: Material, board: Length, count: Size) -> Rehearsal {
-  var yard = copy self
-  for number in 1..=yard.queue.orders.size { yard.queue.set_agrees_to_wait(number, true) }
-  for _ in 0..count { _ = yard.stock.add(material, board, :new) }
-
+  yard = @with_delivery(material, board, count)
   var watch: Watch? = Watch { material, length: board, fewest_left: count }
   var ways = List<Yard>()
   if @open_calls.last() is some(call)
@@ -107,17 +104,20 @@ fn Yard.rehearse(self, material: Material, board: Length, count: Size) -> Rehear
   }
 
   ways.insert(0, yard)
-  var is_filled = true, boards_opened = 0
+  var is_filled = true
   for way in take ways {
-    opened = way.fill(material, board, edit watch) else {
-      is_filled = false
-      break
-    }
-
-    boards_opened = max(boards_opened, opened)
+    is_filled = is_filled and way.fills(material, board, edit watch)
   }
 
-  Rehearsal { is_filled, boards_opened, boards_spare: watch?.fewest_left else 0 }
+  Rehearsal { is_filled, boards_spare: watch?.fewest_left else 0 }
+}
+
+// Returns a copy in which every customer agrees to wait, and the boards have come.
+fn Yard.with_delivery(self, material: Material, board: Length, count: Size) -> Yard {
+  var yard = copy self
+  for number in 1..=yard.queue.orders.size { yard.queue.set_agrees_to_wait(number, true) }
+  for _ in 0..count { _ = yard.stock.add(material, board, :new) }
+  yard
 }
 
 // The newest call is no longer on the screen if it was called off with none in its place.
@@ -136,32 +136,51 @@ fn Yard.after_finishing(self, call: Call, edit watch: Watch?) -> List<Yard> {
   if after_next.stop == at_once.stop { [at_once] } else { [at_once, after_next] }
 }
 
-// Carries out the saw's calls, and returns how many of these boards they open, or none if a piece
-// of the material is left uncut.
-fn Yard.fill(take self, material: Material, board: Length, edit watch: Watch?) -> Count? {
-  var yard = self, calls = 0, last_estimate = 0, boards_opened = 0
+// Returns whether the saw's calls cut every piece of this material.
+fn Yard.fills(take self, material: Material, board: Length, edit watch: Watch?) -> Bool {
+  var yard = self, calls = 0, last_estimate = 0
   while yard.owes_any(material) {
-    call = try yard.standing_or_chosen_call(edit watch)
-    if call.wood.material == material
-        and call.wood.length == board
-        and yard.stock.is_whole_board(call.wood.tag) {
-      boards_opened += 1
-    }
-
+    call = yard.standing_or_chosen_call(edit watch) else return false
     yard.carry_out(call)
     if calls == 0 { yard = yard.without_history() }
 
-    // Stop once the wood that's left can't be enough. That's slow to tell, so ask less and less
-    // often.
+    // Stop once the wood that's left can't be enough, or is sure to be. That's slow to tell, so ask
+    // less and less often.
     if calls - last_estimate >= calls / 5 {
-      if yard.fewest_boards(material, board) != 0 { return none }
+      if yard.has_wood_for_each(material) { return true }
+      if yard.fewest_boards(material, board) != 0 { return false }
       last_estimate = calls
     }
 
     calls += 1
   }
 
-  boards_opened
+  true
+}
+
+// Returns how many of these boards the saw's calls open.
+fn Yard.boards_opened(take self, material: Material, board: Length) -> Count {
+  var yard = self, calls = 0, opened = 0
+  var no_watch: Watch? = none
+  while yard.owes_any(material) and yard.standing_or_chosen_call(edit no_watch) is some(call) {
+    wood = call.wood
+    if wood.material == material and wood.length == board and yard.stock.is_whole_board(wood.tag) {
+      opened += 1
+    }
+
+    yard.carry_out(call)
+    if calls == 0 { yard = yard.without_history() }
+    calls += 1
+  }
+
+  opened
+}
+
+// Returns whether each piece that's owed has its own board or offcut, which new calls then keep so.
+fn Yard.has_wood_for_each(self, material: Material) -> Bool {
+  runs = @stock.runs().filter(run => run.wood.material == material)
+  wants = @queue.wants().filter(want => want.material == material)
+  reserve.scarce_lengths(runs.chunks_by(run => run.wood.tag), wants, 1) is not none
 }
 
 fn Yard.carry_out(edit self, call: Call) {

@@ -179,7 +179,7 @@ fn ways_to_cut(
   kerf: Distance,
 ) -> (List<Way>, List<Way>) {
   labels = runs.chunks_by(run => run.wood.tag)
-  scarce = reserve.scarce_lengths(labels, wants, piece)
+  scarce = reserve.scarce_lengths(labels, wants, piece) else []
   var careful = List<Way>(), tight = List<Way>()
   for label in labels {
     for at, run in label {

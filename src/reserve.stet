@@ -6,18 +6,18 @@ import ./span { Distance, Length, Span }
 import ./stock { Run }
 
 // Returns the lengths above `piece` that have no wood to spare, longest first: just as many labels
-// would give that length as there are pieces that need it or more. It's empty if the pieces can't
+// would give that length as there are pieces that need it or more. Returns none if the pieces can't
 // all have their own wood. `labels` has each label's runs, and all is of one material.
-pub fn scarce_lengths(labels: [[Run]], wants: [Want], piece: Length) -> List<Length> {
+pub fn scarce_lengths(labels: [[Run]], wants: [Want], piece: Length) -> List<Length>? {
   var woods = labels.map(longest_of)
   woods.sort_by_int(length => -length)
 
   // The longest pieces are paired off with the longest wood.
   var scarce = List<Length>(), paired = 0
   for want in wants.sorted_by(want => -want.length) {
-    if want.count > woods.size - paired { return [] }
+    if want.count > woods.size - paired { return none }
     paired += want.count
-    if woods.get(paired - 1) is some(last) and last < want.length { return [] }
+    if woods.get(paired - 1) is some(last) and last < want.length { return none }
     if woods.get(paired) is some(next) and piece <= next < want.length { scarce.push(want.length) }
   }
 
