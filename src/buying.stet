@@ -178,9 +178,9 @@ fn Yard.boards_opened(take self, material: Material, board: Length) -> Count {
 
 // Returns whether each piece that's owed has its own board or offcut, which new calls then keep so.
 fn Yard.has_wood_for_each(self, material: Material) -> Bool {
-  runs = @stock.runs().filter(run => run.wood.material == material)
+  runs = @stock.runs()
   wants = @queue.wants().filter(want => want.material == material)
-  reserve.scarce_lengths(runs.chunks_by(run => run.wood.tag), wants, 1) is not none
+  reserve.scarce_lengths(reserve.labels_of(runs, material), wants, 1) is not none
 }
 
 fn Yard.carry_out(edit self, call: Call) {

@@ -14,7 +14,11 @@ const offcut_discount = 0.5
 pub data Saw { kerf: Distance, min_offcut: Length }
 
 // One way to cut a piece: from this run, starting `margin` into it.
-pub data Way { run: Run, margin: Distance }
+pub data Way { run: Run, margin: Distance } where margin <= run.span.length()
+
+pub fn Way.past_margin(self) -> Run {
+  Run { ..@run, span: Span { ..@run.span, start: @run.span.start + @margin } }
+}
 
 // Clear wood. Which board it's in only matters if it's one of the supply's `crowded` runs.
 data Source { is_whole_board: Bool, length: Distance, crowded: Size? = none }
@@ -62,7 +66,10 @@ pub type Supply {
 }
 
 pub fn Supply.new(saw: Saw, material: Material, runs: [Run], shortest: Length) -> Supply {
-  usable = runs.filter(run => run.is_whole_board or run.span.length() >= shortest)
+  usable = runs.filter(run => {
+    run.wood.material == material and (run.is_whole_board or run.span.length() >= shortest)
+  })
+
   var offcuts = List<Distance>(), boards = List<Distance>(), crowded = List<Crowded>()
   for at, run in usable {
     if run.is_whole_board {
@@ -260,6 +267,7 @@ fn Supply.margin_for(self, source: Source, piece: Length) -> Distance {
 // Cuts a piece from a source that has been taken, and returns how much less the rack is worth for
 // it.
 fn Supply.cut(edit self, source: Source, margin: Distance, piece: Length) -> F64 {
+  if piece > source.length - margin { panic("a piece fits its source") }
   if source.crowded is some(at) { @cut_crowded(at, margin, piece) }
   spare = source.length - margin - piece
   if spare <= @saw.kerf { return @worth(source) }
@@ -272,6 +280,7 @@ fn Supply.cut(edit self, source: Source, margin: Distance, piece: Length) -> F64
 // The blade takes its width on both sides of the piece, from whichever runs lie there.
 fn Supply.cut_crowded(edit self, at: Size, margin: Distance, length: Length) {
   Crowded { wood, span } = @crowded_run(at)
+  if length > span.length() - margin { panic("a piece fits its source") }
   piece = Span { start: span.start + margin, end: span.start + margin + length }
   @crowded[at].span = span.past(piece, @saw.kerf)
   for before in reverse 0..at {
@@ -286,6 +295,9 @@ fn Supply.cut_crowded(edit self, at: Size, margin: Distance, length: Length) {
 }
 
 fn Supply.shorten(edit self, at: Size, span: Span) {
+  proved require at < @crowded.size
+  claim @crowded.size == old @crowded.size
+
   was = Source { is_whole_board: false, length: @crowded[at].span.length(), crowded: at }
   if span.length() == was.length or was.length < @shortest { return }
   @crowded[at].span = span

@@ -1,14 +1,57 @@
 // While the rack has a separate board or offcut for each waiting piece of a material, this keeps it
 // so. It goes by counts, so unlike a forecast it sees the whole queue.
 
+import ./board { Material }
 import ./queue { Want }
 import ./span { Distance, Length, Span }
-import ./stock { Run }
+import ./stock { Run, are_in_order }
+
+// Returns the runs of each of a material's labels.
+pub fn labels_of(runs: [Run], material: Material) -> List<[Run]> {
+  proved require are_in_order(runs)
+  claim every label in result { is_one_label(label, runs, material) }
+  claim every run in runs {
+    if run.wood.material == material {
+      any label in result { label.has(run) }
+    }
+  }
+
+  var labels = List<[Run]>(), first = 0
+  for at, run in runs {
+    invariant first <= at
+      and every same in runs[first..min(at + 1, runs.size)] { same.wood == runs[first].wood }
+    invariant at < runs.size or first == at
+    invariant every label in labels { is_one_label(label, runs, material) }
+    invariant every done in runs[..first] {
+      if done.wood.material == material {
+        any label in labels { label.has(done) }
+      }
+    }
+
+    if runs.get(at + 1)?.wood == run.wood { continue }
+    if run.wood.material == material { labels.push(runs[first..at + 1]) }
+    first = at + 1
+  }
+
+  labels
+}
+
+pub spec fn is_one_label(label: [Run], runs: [Run], material: Material) -> Bool {
+  (every run in label { runs.has(run) and run.wood.material == material })
+    and every at in 1..label.size { 0 < label[at - 1].span.end <= label[at].span.start }
+}
 
 // Returns the lengths above `piece` that have no wood to spare, longest first: just as many labels
 // would give that length as there are pieces that need it or more. Returns none if the pieces can't
 // all have their own wood. `labels` has each label's runs, and all is of one material.
 pub fn scarce_lengths(labels: [[Run]], wants: [Want], piece: Length) -> List<Length>? {
+  // Some label is always free for the piece.
+  claim if result is some(scarce) and not scarce.is_empty() {
+    any label in labels {
+      piece <= longest_of(label) and every length in scarce { longest_of(label) < length }
+    }
+  }
+
   var woods = labels.map(longest_of)
   woods.sort_by_int(length => -length)
 
@@ -27,6 +70,9 @@ pub fn scarce_lengths(labels: [[Run]], wants: [Want], piece: Length) -> List<Len
 // Returns whether a piece can be cut from the start of this span, so that the label with these runs
 // still gives every scarce length that it does now.
 pub fn may_cut(length: Length, span: Span, runs: [Run], kerf: Distance, scarce: [Length]) -> Bool {
+  claim if result { length <= span.length() }
+  claim if length <= span.length() and every other in scarce { longest_of(runs) < other } { result }
+
   if span.length() < length { return false }
   if scarce.is_empty() { return true }
   longest = longest_of(runs)
@@ -37,4 +83,8 @@ pub fn may_cut(length: Length, span: Span, runs: [Run], kerf: Distance, scarce: 
   })
 }
 
-fn longest_of(runs: [Run]) -> Distance { runs.map(run => run.span.length()).max() else 0 }
+pub fn longest_of(runs: [Run]) -> Distance {
+  claim result == 0 or any run in runs { run.span.length() == result }
+
+  runs.max_by(run => run.span.length())?.span.length() else 0
+}
