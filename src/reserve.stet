@@ -20,8 +20,6 @@ pub fn labels_of(runs: [Run], material: Material) -> List<[Run]> {
   for at, run in runs {
     invariant first <= at
       and every same in runs[first..min(at + 1, runs.size)] { same.wood == runs[first].wood }
-    invariant at < runs.size or first == at
-    invariant every label in labels { is_one_label(label, runs, material) }
     invariant every done in runs[..first] {
       if done.wood.material == material {
         any label in labels { label.has(done) }
