@@ -876,3 +876,25 @@ test "after a change of blade, a trim is what it would have been with that blade
   expect (call.number == under_way.number) == (first == second)
   expect yard.finish(under_way.number).rest is not none
 }
+
+test "finishing after the next call is rehearsed too, if asking for that loses the stop's position" {
+  var yard = yard_with([2400], limit(0))
+  yard.place_agreed([oak_pieces(900)])
+  _ = yard.place_order([pieces(600, 2)])
+  _ = yard.finish(yard.call().number)
+  under_way = yard.call()
+  _ = yard.add_board(oak, 2400)
+  var no_watch: Watch? = none
+  expect yard.after_finishing(under_way, edit no_watch).map(after => after.stop) == [600, none]
+}
+
+test "what to buy doesn't allow for a call that was called off with none in its place" {
+  var yard = yard_with([4800], limit(3))
+  for line in [oak_pieces(900), pieces(600)] { _ = yard.place_order([line]) }
+  _ = yard.call()
+  _ = yard.place_order([pieces(4800)])
+  yard.cancel_order(2)
+  expect yard.boards_to_buy(pine, 4800) == 1
+  yard.set_limit(0)
+  expect yard.next() is :needs_wood(_) and yard.boards_to_buy(pine, 4800) == 0
+}

@@ -43,12 +43,14 @@ static void work(saw_Yard *yard) {
   }
 }
 
-// No call has set the stop to a length that's owed, so a restored copy makes the same calls.
-static bool is_filled(const saw_Yard *yard, int64_t length, int64_t count) {
+// No finished call has set the stop to a length that's owed, so a restored copy makes the same
+// calls. `begun` is a call to finish first if it's open, or 0.
+static bool is_filled_after(const saw_Yard *yard, int64_t length, int64_t count, int64_t begun) {
   saw_U8List saved = saw_Yard_save(yard);
   saw_Yard copy = saw_Yard_restore((saw_Bytes){saved.data, saved.size}).ok;
   saw_drop_U8List(&saved);
   for (int64_t i = 0; i < count; i++) saw_Yard_add_board(&copy, PINE, length);
+  saw_Yard_finish(&copy, begun);
   work(&copy);
 
   saw_WantList left = saw_Yard_back_orders(&copy);
@@ -56,6 +58,11 @@ static bool is_filled(const saw_Yard *yard, int64_t length, int64_t count) {
   saw_drop_WantList(&left);
   saw_drop_Yard(&copy);
   return is_empty;
+}
+
+// If there's a call on the screen, it's the first.
+static bool is_filled(const saw_Yard *yard, int64_t length, int64_t count) {
+  return is_filled_after(yard, length, count, 0) && is_filled_after(yard, length, count, 1);
 }
 
 // Frees the yard, and returns the answer, or -1 if the board is too short.
@@ -90,6 +97,15 @@ int main(int argc, char **argv) {
   fill_rack(&yard, 300, 1800);
   order_many(&yard, 200, 400, 3000);
   assert(ask("a rack of short wood", yard, 4800, limit) > 0);
+
+  // The delivery revises the call on the screen, so each count is rehearsed in several ways.
+  yard = new_yard();
+  saw_Yard_change_settings(&yard, &(saw_Settings){.kerf = 3, .min_offcut = 300});
+  fill_rack(&yard, 300, 1800);
+  order(&yard, 4000);
+  order_many(&yard, 199, 400, 3000);
+  assert(saw_Yard_next(&yard).kind == saw_Next_call);
+  assert(ask("a call that's revised", yard, 4800, limit) > 0);
 
   // The boards are too short for the last piece, so the saw has to keep the long offcut for it.
   yard = new_yard();
