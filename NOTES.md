@@ -1,12 +1,7 @@
 # Notes
 
 ## Open questions
-- **May the limit be lowered below a count that an order already has?** It may. The order keeps its
-  count, which is then above the limit, and no later order gets a piece while it waits. Rule 3 used
-  to say that the count never passes the limit, and now says that no piece takes it past. The other
-  way is to refuse the change. But that would leave the higher limit in force against that very
-  customer, and since even a complete order keeps its count and may wait again, one busy Saturday
-  would rule out Monday's limit for good.
+None.
 
 ## Rules that must always hold
 1. Every board adds up: its pieces, blade losses, scrap and remainder are exactly its original
@@ -71,6 +66,8 @@
   it stays canceled.
 - A change of settings gives all three, and is refused whole if a new yard would refuse them. Giving
   the same ones again is harmless. Orders keep their places and their counts, and scrap stays scrap.
+- The limit may be lowered below a count that an order already has. The order keeps its count, and
+  no later order gets a piece while it waits.
 - A cut or a trim loses the blade's width that's set when it's reported finished.
 - A call stands through a change of settings, even if there's now a better one, unless it's now out
   of turn, discards wood that's now worth racking, or is a trim and the blade's width has changed.
