@@ -71,7 +71,7 @@ None.
 - A cut or a trim loses the blade's width that's set when it's reported finished.
 - A call stands through a change of settings, even if there's now a better one, unless it's now out
   of turn, discards wood that's now worth racking, or is a trim and the blade's width has changed.
-  The trim's replacement has a new number even if its mark is the same, or the width is changed back.
+  Its replacement has a new number even if the mark is the same, or the width is changed back.
 - No record is ever dropped, since a piece may come back at any time.
 - `restore` catches damage, and not a save that's edited on purpose and given a right checksum.
 - An agreement to wait lasts until it's withdrawn, even if a piece comes back later. Recording or

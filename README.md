@@ -77,8 +77,8 @@ dist/c/saw.h has the details.
 same ones again is harmless. Ask for `next` afterward, since the call on the screen may now be
 wrong, and then save. In the small caller, `settings` reads them, and `settings 5 400 1` sets them.
 - **The blade.** A cut or a trim loses the width that's set when it's reported finished, so report
-  the old blade's cuts before you change it. A trim whose mark is now more than a blade's width past
-  its flaw is revised.
+  the old blade's cuts before you change it. Whenever the width changes, a trim on the screen is
+  worked out afresh, under a new number. The old one can still be reported finished.
 - **The shortest offcut.** Racked wood that's no longer worth keeping gets a `discard` call once
   there's nothing to cut. Scrap stays scrap.
 - **The limit.** Orders keep their places and their counts, so a count may be above a lowered limit.
@@ -101,6 +101,10 @@ with that many boards, and not with one fewer, **on these terms:**
 2. The boards are all taken in before the next call is asked for. So don't call `next` between them.
 3. From then on, only finished calls are reported.
 
+If the delivery revises the call on the screen, the count is enough whether the sawyer leaves that
+call or finishes it, before or after the next is asked for. With one board fewer, at least one of
+those ways leaves a piece uncut.
+
 Any other report after you ask, a change of settings or a restart can change the answer, so ask
 again. So can a call that's asked for in the meantime. The small caller asks for one after every
 command, so there, record the agreements first, then ask with `buy`, and take the delivery in with
@@ -111,20 +115,25 @@ It refuses a length below 1 (`bad_length`), asking while over 2,000 pieces are o
 the saw's own calls, and a cleverer plan might need fewer. Very rarely, extra boards lead the saw to
 spoil a long length on the rack, so take in just the count that it gives.
 
-It rehearses the calls on a copy of the yard. With 1,000 boards racked and 200 pieces owed, 3,599 of
+It rehearses the calls on a copy of the yard. With 1,000 boards racked and 200 pieces owed, all of
 3,600 drawn yards were answered within a second, and most within 0.1 s. With 2,000 pieces owed it
 takes seconds, and can take half a minute.
 
-**The "too short" refusal is exact, even where that takes over a second.** In about 1 drawn yard in
-6,000 a few boards work where plenty don't, so it may have to rehearse each count. The slowest of
-those 3,600 yards took 4 s for that reason, and with 2,000 pieces owed it could take minutes.
+**The "too short" refusal is exact, even where that takes over a second.** Very rarely, a few boards
+work where plenty don't, so it may have to rehearse each count. With 200 pieces owed that can take
+some seconds, and with 2,000 it could take minutes.
 
 ## How it chooses
 
 The oldest order that has wood goes first, but a later line goes ahead if it can be cut with the
-stop where it is and the limit allows. For the wood, it tries the likely offcuts and boards against
-the next 256 waiting pieces of that material, and takes the one that costs the rack least. That's a
-good choice, and not always the best.
+stop where it is and the limit allows. No line goes ahead like that past an order that's listed in
+`shortages`. The orders behind that one are served in turn, up to the limit.
+
+For the wood, it tries the likely offcuts and boards against the next 256 waiting pieces of that
+material. It takes the one that finds wood for the earliest pieces, allowing for a blade that
+reaches across a narrow flaw, and then the one that costs the rack least. That's a good choice, and
+not always the best. But **if the rack has a separate board or offcut for each waiting piece of a
+material, no new call leaves one of them without wood,** however long the queue.
 
 Five simulated seasons compare it with a sawyer who takes orders as they come, from the tightest
 offcut or else the tightest board. It sells over 96% of the wood that it opens, against under 93%.
@@ -134,6 +143,26 @@ third as many offcuts, and moves the stop at least 5% less.
 
 A call takes about 2 ms with 10,000 boards and 1,000 orders, and 50 ms with 200,000 boards on the
 rack. Records of used boards and old orders are never dropped, so time and memory grow with them.
+
+## When a customer can still go without
+
+- **A call that's on the screen stands when an order comes,** even if it cuts up the only wood for
+  the new order. A revised call that's finished anyway can use up someone's wood too.
+- **Where pieces have to share wood, a long one can still lose its only length.** That's when an
+  earlier piece has no other wood, when the long one is over 256 pieces back in its material's
+  queue, or when it would take a cleverer plan than the saw's. What to buy then gives a higher
+  count, or says "too short".
+- **A passed customer can still wait behind an order with no wood,** if that order wasn't listed in
+  `shortages` when the line that went ahead was called. It may have had wood for only some of its
+  pieces, or a flaw may have turned up since, or its agreement to wait been withdrawn.
+- **What to buy doesn't allow for a call that was revised before you asked.** If the sawyer may have
+  begun one, get it reported first, and then ask.
+- **A later order can still, rarely, cost an earlier one its wood,** where pieces share wood and the
+  earlier ones only just fit. In small, tight drawn yards that was about 3 in 10,000 with flaws
+  narrower than the blade, and 2 in 10,000 with wider flaws or none.
+- **A wider blade can still spoil an exact fit** if the old trim is finished all the same, or if the
+  call on the screen is a cut, which stands. A trim also stands if the blade was widened under an
+  earlier release, before the save that you restore.
 
 ## What's proved, and what's tested
 
@@ -153,7 +182,7 @@ These are proved, whatever is reported and in whatever order.
 - No customer's piece includes a reported flaw, and no call asks for a piece that would.
 - A flaw is recorded where it was reported, and is never forgotten or made up.
 - A trim is only called for a flaw in that wood, with its mark at most the present blade's width
-  past the flaw.
+  past the flaw. No trim stands through a change of the blade's width, even across a restart.
 
 **Orders**
 - A customer's piece has the material and the length that they ordered, and stays theirs until a
@@ -172,6 +201,7 @@ These are proved, whatever is reported and in whatever order.
 **Calls**
 - If there's wood for an order whose turn it may be, `next` calls a cut, a trim or a hand-over,
   unless a discard is already on the screen.
+- A new call for an order that's behind a shortage passes no order that has wood.
 - The sawyer is told to leave the stop alone only if a finished call set it to that length, with no
   restart and no call to move it since.
 - A report that's refused changes nothing, and a cut that's reported twice counts once. Asking what
@@ -183,42 +213,45 @@ These are proved, whatever is reported and in whatever order.
 - Nothing else changes the settings, and `settings` reads them as they are.
 - Restoring what the same build saved gives back the same settings, wood, orders and open calls.
 
-**It isn't proved that an order gets filled, even if the rack has enough wood.** The saw may cut up
-wood that another waiting order needed, and [REVIEWS.md](REVIEWS.md) has cases where it does.
+**It isn't proved that an order gets filled, even if the rack has enough wood.** That's only tested,
+and the section above says when it can fail.
 
 The proofs are about the records, and stop at the C interface. They assume that the sawyer does what
 was called, that nobody else moves the stop while the counter is running, that the program restores
 the yard as it last was, and that memory doesn't run out.
 
 What to buy is checked each time that it's asked. A count is given only if a rehearsal passes with
-that many boards, and fails with one fewer and with none. Nothing is proved of the rehearsal itself.
+that many boards, and fails with one fewer and with none. Nothing is proved of the rehearsal itself,
+which passes as soon as each piece that's still owed has its own board or offcut.
 
 These are only tested, by examples, by random days against a model that really cuts its wood up, and
 from C:
 - The choice of wood and of order, including the seasons' figures.
-- Buying what `boards_to_buy` says fills the lines, and one board fewer doesn't. A board is too
-  short only if no count would do, and asking is refused from 2,001 pieces.
+- Buying what `boards_to_buy` says fills the lines whatever becomes of the call on the screen, and
+  one board fewer doesn't always. A board is too short only if no count would do, and asking is
+  refused from 2,001 pieces.
 - Where nobody agrees to wait, the calls are those that the tests from before back orders expect.
 - If the rack has a separate board or offcut for each waiting piece of a material, it still has
   after any new call, and all of them get cut.
 - Back orders are listed by order number and then line.
-- An order that's passed for the stop's sake still gets its pieces, unless more flaws turn up or
-  the settings change. That's tested only where all the wood and orders come before the first call.
-  If more come later, it can fail beside a flaw that's narrower than the blade (see REVIEWS.md).
+- An order that's passed for the stop's sake still gets its pieces, even if more orders come, unless
+  more flaws turn up or the settings change. That's tested only in small yards whose wood all comes
+  before the first call.
+- In the drawn yards with narrow flaws, orders that are filled alone are still filled with later
+  ones waiting.
 - In the seasons, a trim is followed by the cut that it was for. That isn't always so beside a flaw
   that's narrower than the blade.
 - A call stands until a report or a change of settings makes it wrong.
 - `needs_wood` names the line that's holding up the saw.
 - A tag is refused for good once its wood is cut.
 - The saves kept in [tests/saves](tests/saves), from the first release on, restore and carry on. A
-  release from before back orders refuses a newer save, and one from before settings could be
-  changed refuses a save in which a count is above the limit.
+  release from before trims were worked out afresh refuses a newer save.
 - A damaged save is refused, and so is one with a right checksum that fails the checks below.
 
 At run time, `restore` checks a checksum, and that each board adds up with no overlap, each
 customer's piece is clear and as ordered, and no recorded tag or open call has a number that's still
 to be given out. It can't check how many pieces an order is owed, since the count that was ordered
 isn't saved, or how often it was overtaken, since the limit may have been higher then. Five internal
-assumptions, each a `panic` in the source, are also checked, as are five counters for overflow. Any
+assumptions, marked by `panic` in the source, are also checked, as are six counters for overflow. Any
 of those would abort the program if it broke, and a save that's forged with a counter at its limit
 could break one.

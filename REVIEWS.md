@@ -1,5 +1,9 @@
 # Reviews
 
+Bugs 1 to 3 have since been fixed. So have the trim that stood for a wider blade, going ahead past
+an order with no wood, and the large order that hid others though each piece had its own board.
+README.md says what can still happen. The other points stand.
+
 ## 2027-01-08, at b36020f
 
 Two bugs, both in the choice of wood. Each leaves a customer without a piece that the rack had wood

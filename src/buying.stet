@@ -43,7 +43,8 @@ export fn Yard.boards_to_buy(self, material: Material, length: Int) -> Int fails
   }
 
   // More boards can lead the saw to spoil long wood on the rack, so a smaller count may still do.
-  // Any count that leaves one of the spare boards would go just as `plenty` did.
+  // Any count that leaves one of the spare boards would go just as `plenty` did. The wood
+  // that's reserved for long pieces does depend on the count, but only once no more can go short.
   for count in max(fewest, 1)..=plenty - ample.boards_spare {
     if @rehearse(material, board, count).is_filled {
       return @just_enough(material, board, count, count)
