@@ -1,16 +1,4 @@
-const pine = 1
-const oak = 2
-const usual = Settings { kerf: 3, min_offcut: 300, max_overtakes: 2 }
-
-fn yard_with(boards: [Int], settings: Settings = usual) -> Yard {
-  var yard = Yard.new(settings)
-  for length in boards { _ = yard.add_board(pine, length) }
-  yard
-}
-
-fn pieces(length: Int, count: Int = 1) -> Line { Line { material: pine, length, count } }
-
-fn tag(board: Int, part: Int = 1) -> Tag { Tag { board, part } }
+import /tests/helpers { limit, oak, oak_pieces, pieces, pine, tag, usual, yard_with }
 
 fn Yard.call(edit self) -> Call {
   :call(call) = @next() else panic("expected a call")
@@ -147,8 +135,8 @@ test "a cut that was under way when its order was canceled goes on the rack" {
 }
 
 test "an order with no wood is overtaken up to the limit, and then holds up the saw" {
-  var yard = yard_with([2400])
-  _ = yard.place_order([Line { material: oak, length: 500, count: 1 }])
+  var yard = yard_with([2400], limit(2))
+  _ = yard.place_order([oak_pieces(500)])
   _ = yard.place_order([pieces(600, 3)])
   expect yard.work().size == 2
   expect yard.next() is :needs_wood(want) and want.line.order == 1 and want.material == oak
@@ -326,7 +314,7 @@ test "orders for another material don't sway the choice of wood" {
   var yard = yard_with([1600, 3000])
   _ = yard.add_board(oak, 1400)
   _ = yard.place_order([pieces(1500)])
-  _ = yard.place_order([Line { material: oak, length: 1400, count: 1 }])
+  _ = yard.place_order([oak_pieces(1400)])
   expect describe_call(yard.call()) == "set and cut 1500 from 1.1"
 }
 
@@ -341,7 +329,7 @@ test "the largest numbers work" {
 
 // Returns each piece as order:length, with a star where the stop is set for it.
 fn sequence(boards: [Int], orders: [List<Line>], max_overtakes: Int = 2) -> Text {
-  var yard = yard_with(boards, Settings { ..usual, max_overtakes }), cuts = List<Text>()
+  var yard = yard_with(boards, limit(max_overtakes)), cuts = List<Text>()
   for lines in orders { _ = yard.place_order(lines) }
   while yard.next() is :call(call) and call.action is :cut(piece) {
     cuts.push("{if call.moves_stop { "*" } else { "" }}{piece.line.order}:{piece.length}")
@@ -383,7 +371,7 @@ test "a later order doesn't go ahead with a trim whose blade would spoil an earl
 }
 
 test "after a revised call, the stop is set again, since it may or may not have been moved" {
-  var yard = yard_with([4800], Settings { ..usual, max_overtakes: 0 })
+  var yard = yard_with([4800], limit(0))
   for length in [600, 900, each(600, 900)] { _ = yard.place_order([pieces(length)]) }
   _ = yard.finish(yard.call().number)
   expect describe_call(yard.call()) == "set and cut 900 from 1.3"
@@ -443,10 +431,6 @@ test "an agreement can't be changed for an unknown, complete or canceled order" 
   expect yard.set_agrees_to_wait(each(0, 3, Int.min_value()), agrees) fails :unknown_order
 }
 
-fn limit(max_overtakes: Int) -> Settings { Settings { ..usual, max_overtakes } }
-
-fn oak_pieces(length: Int, count: Int = 1) -> Line { Line { material: oak, length, count } }
-
 fn Yard.place_agreed(edit self, lines: [Line]) { @set_agrees_to_wait(@place_order(lines), true) }
 
 fn wanted(order: Int, line: Line, index: Int = 0) -> Want {
@@ -465,7 +449,7 @@ fn Yard.serve_all(edit self) -> List<Int> {
 }
 
 test "a back order stops holding up the saw, and has its old place and count when wood comes" {
-  var yard = yard_with([4800, 4800, 4800], limit(3))
+  var yard = yard_with([4800, 4800, 4800])
   for line in [oak_pieces(900), pieces(600, 2), pieces(900, 4)] { _ = yard.place_order([line]) }
   expect yard.serve_all() == [2, 2, 3]
   expect yard.next() == :needs_wood(wanted(1, oak_pieces(900)))
@@ -506,7 +490,7 @@ test "an order's other lines are cut, and it's open until its back order is cut 
 }
 
 test "a line goes on back order each time that its wood runs out, and stays on across a restart" {
-  var yard = yard_with([2400], limit(3))
+  var yard = yard_with([2400])
   yard.place_agreed([pieces(1000, 10)])
   expect yard.back_orders().is_empty() and yard.serve_all().size == 2
   expect yard.back_orders() == [wanted(1, pieces(1000, 8))]
@@ -519,7 +503,7 @@ test "a line goes on back order each time that its wood runs out, and stays on a
 }
 
 test "a short offcut is racked if a back order could use it" {
-  var yard = yard_with([], limit(3))
+  var yard = yard_with([])
   yard.place_agreed([pieces(200)])
   expect yard.add_offcut(pine, 150).place == :scrap
   expect yard.back_orders() == [wanted(1, pieces(200))]
@@ -528,7 +512,7 @@ test "a short offcut is racked if a back order could use it" {
 }
 
 test "a piece that comes back may be the wood for a back order" {
-  var yard = yard_with([2400], limit(3))
+  var yard = yard_with([2400])
   _ = yard.place_order([pieces(2400)])
   expect yard.work() == ["hand over 1.1: 2400 to order 1"]
   yard.place_agreed([pieces(1000)])
@@ -596,7 +580,7 @@ fn Yard.set_limit(edit self, max_overtakes: Int) {
 }
 
 test "settings are changed all together or not at all, and last across a restart" {
-  var yard = Yard.new(limit(3))
+  var yard = Yard.new(usual)
   expect yard.settings() == Settings { kerf: 3, min_offcut: 300, max_overtakes: 3 }
   changed = Settings { kerf: 5, min_offcut: 400, max_overtakes: 1 }
   yard.change_settings(changed)
@@ -607,16 +591,16 @@ test "settings are changed all together or not at all, and last across a restart
 }
 
 test "giving the same settings again leaves the call, and all else, as it was" {
-  var yard = yard_with([2400], limit(3))
+  var yard = yard_with([2400])
   _ = yard.place_order([pieces(900)])
   call = yard.call()
   before = yard.save()
-  yard.change_settings(limit(3))
+  yard.change_settings(usual)
   expect yard.call() == call and yard.save() == before
 }
 
 test "later cuts lose the new blade's width, and earlier ones keep their losses" {
-  var yard = yard_with([2400], limit(3))
+  var yard = yard_with([2400])
   _ = yard.place_order([pieces(900)])
   expect yard.work() == ["set and cut 900 from 1.1: 900 to order 1, rack 1497"]
   yard.set_kerf(5)
@@ -637,7 +621,7 @@ test "a cut that's on the screen stands, and loses the width that's set when it'
 }
 
 test "an offcut that's now too short is discarded, and stays scrap" {
-  var yard = yard_with([], limit(3))
+  var yard = yard_with([])
   for length in [350, 600] { _ = yard.add_offcut(pine, length) }
   yard.set_min_offcut(500)
   expect yard.rack().map(wood => wood.length) == [350, 600]
@@ -648,7 +632,7 @@ test "an offcut that's now too short is discarded, and stays scrap" {
 }
 
 test "an offcut that's now too short is still used for an order that it would do for" {
-  var yard = yard_with([], limit(3))
+  var yard = yard_with([])
   _ = yard.add_offcut(pine, 350)
   _ = yard.place_order([pieces(320)])
   yard.set_min_offcut(500)
@@ -667,7 +651,7 @@ test "a discard is called off if its wood is worth racking again, but can still 
 
 // Order 1 has no wood, and order 2 has plenty.
 fn yard_without_oak() -> Yard {
-  var yard = yard_with([4800, 4800, 4800], limit(3))
+  var yard = yard_with([4800, 4800, 4800])
   for line in [oak_pieces(900), pieces(600, 6)] { _ = yard.place_order([line]) }
   yard
 }
@@ -753,7 +737,7 @@ fn Yard.is_filled(self, orders: [Int]) -> Bool {
 
 test "short pieces leave the only long offcut to the piece that needs it" {
   (boards, short) = each((10, pieces(1500, 3)), (3, pieces(1100, 6)))
-  var yard = yard_with(List.filled(boards, 2400), limit(3))
+  var yard = yard_with(List.filled(boards, 2400))
   _ = yard.add_offcut(pine, 4000)
   for line in [short, pieces(3600)] { _ = yard.place_order([line]) }
   expect yard.boards_to_buy(pine, 2400) == 0
@@ -762,7 +746,7 @@ test "short pieces leave the only long offcut to the piece that needs it" {
 }
 
 test "the only long board is kept for a piece that's far back in the queue" {
-  var yard = yard_with(List.filled(300, 2400) + [4800], limit(3))
+  var yard = yard_with(List.filled(300, 2400) + [4800])
   for line in [pieces(900, 257), pieces(4800)] { _ = yard.place_order([line]) }
   expect yard.boards_to_buy(pine, 2400) == 0
   _ = yard.work()
@@ -778,7 +762,7 @@ test "the only long offcut is still used for a short piece, if that leaves enoug
 }
 
 test "no line goes ahead for the stop's sake past an order that's short of wood" {
-  var yard = yard_with([4800, 4800, 4800], limit(3))
+  var yard = yard_with([4800, 4800, 4800])
   _ = yard.place_order([pieces(600), oak_pieces(900)])
   for line in [pieces(1500), pieces(600, 3)] { _ = yard.place_order([line]) }
   expect yard.serve_all() == [1, 2, 3, 3]
@@ -787,7 +771,7 @@ test "no line goes ahead for the stop's sake past an order that's short of wood"
 }
 
 test "a line may go ahead past a back order, even if its own order is short of wood" {
-  var yard = yard_with([4800], limit(3))
+  var yard = yard_with([4800])
   for length in [600, 1500] { _ = yard.place_order([pieces(length)]) }
   yard.place_agreed([oak_pieces(900)])
   _ = yard.place_order([pieces(600), oak_pieces(900)])
@@ -795,7 +779,7 @@ test "a line may go ahead past a back order, even if its own order is short of w
 }
 
 test "an order behind a shortage starts with the length that the stop is at" {
-  var yard = yard_with([4800], limit(3))
+  var yard = yard_with([4800])
   _ = yard.place_order([pieces(600), oak_pieces(900)])
   _ = yard.serve_all()
   _ = yard.place_order([pieces(1500), pieces(600)])
@@ -803,7 +787,7 @@ test "an order behind a shortage starts with the length that the stop is at" {
 }
 
 test "what to buy is enough whatever the sawyer does with the call that the delivery revises" {
-  var yard = yard_with([], limit(3))
+  var yard = yard_with([])
   _ = yard.add_offcut(pine, 1600)
   for line in [pieces(3000), pieces(500, 4)] { _ = yard.place_order([line]) }
   expect yard.serve_all() == [2, 2, 2] and yard.next() == :needs_wood(wanted(1, pieces(3000)))
@@ -822,7 +806,7 @@ test "what to buy is enough whatever the sawyer does with the call that the deli
 }
 
 test "a later order doesn't get a trim that spoils an earlier one's wood" {
-  var yard = yard_with([4807], limit(3))
+  var yard = yard_with([4807])
   for (start, end) in [(1502, 1505), (3905, 3907)] { _ = yard.report_flaw(tag(1), start, end) }
   for length in [900, 2400, 1200] { _ = yard.place_order([pieces(length)]) }
   _ = yard.work()
@@ -830,7 +814,7 @@ test "a later order doesn't get a trim that spoils an earlier one's wood" {
 }
 
 test "an order that comes later doesn't cost a passed one its wood beside a narrow flaw" {
-  var yard = yard_with([3003, 6007], limit(3))
+  var yard = yard_with([3003, 6007])
   for (board, start, end) in [(1, 2400, 2402), (2, 2402, 2404), (2, 4505, 4506)] {
     _ = yard.report_flaw(tag(board), start, end)
   }
@@ -848,7 +832,7 @@ test "an order that comes later doesn't cost a passed one its wood beside a narr
 }
 
 test "a trim is worked out afresh for a wider blade, which spares an exact fit" {
-  var yard = yard_with([2400], limit(3))
+  var yard = yard_with([2400])
   _ = yard.report_flaw(tag(1), 500, 503)
   for length in [1500, 500] { _ = yard.place_order([pieces(length)]) }
   expect describe_call(yard.call()) == "trim 1.1 at 503"
@@ -889,7 +873,7 @@ test "finishing after the next call is rehearsed too, if asking for that loses t
 }
 
 test "what to buy doesn't allow for a call that was called off with none in its place" {
-  var yard = yard_with([4800], limit(3))
+  var yard = yard_with([4800])
   for line in [oak_pieces(900), pieces(600)] { _ = yard.place_order([line]) }
   _ = yard.call()
   _ = yard.place_order([pieces(4800)])

@@ -2,17 +2,7 @@
 import random
 
 import /saw { Line, Settings, Yard }
-
-const pine = 1
-const oak = 2
-
-fn yard_with(boards: [Int]) -> Yard {
-  var yard = Yard.new(Settings { kerf: 3, min_offcut: 300, max_overtakes: 3 })
-  for length in boards { _ = yard.add_board(pine, length) }
-  yard
-}
-
-fn pieces(length: Int, count: Int = 1) -> Line { Line { material: pine, length, count } }
+import ./helpers { drawn_settings, oak, oak_pieces, pieces, pine, yard_with }
 
 // Returns the number of the newest call, unless it can't be finished or the screen would be blank.
 fn call_on_screen(yard: Yard) -> Int? {
@@ -90,7 +80,7 @@ test "what to buy goes by the blade that's set now" {
 test "asking is refused while over 2,000 pieces are owed, and a canceled order is owed none" {
   var yard = yard_with([])
   _ = yard.place_order([pieces(1200, 2)])
-  _ = yard.place_order([Line { material: oak, length: 500, count: 1998 }])
+  _ = yard.place_order([oak_pieces(500, 1998)])
   expect yard.boards_to_buy(pine, 2400) == 2
   yard.cancel_order(2)
 
@@ -137,13 +127,9 @@ test "the largest numbers work" {
   expect yard.boards_to_buy(pine, most - 1) fails :board_too_short
 }
 
-fn drawn_settings(edit rng: random.Rng) -> Settings {
-  Settings { kerf: rng.below(4), min_offcut: 1 + rng.below(12), max_overtakes: rng.below(4) }
-}
-
 // A yard partway through its day, with flaws, two materials, used wood and calls that are open.
 fn drawn_yard(edit rng: random.Rng) -> Yard {
-  var yard = Yard.new(drawn_settings(edit rng)), orders = 0
+  var yard = Yard.new(drawn_settings(edit rng, widest_blade: 3)), orders = 0
   for _ in 0..8 + rng.below(24) {
     material = if rng.below(4) == 0 { oak } else { pine }
     match rng.below(15) {
@@ -208,7 +194,7 @@ test "that's so after a change of settings too, with a call from before it on th
     var rng = random.new(seed)
     var yard = drawn_yard(edit rng)
     _ = yard.next()
-    yard.change_settings(drawn_settings(edit rng))
+    yard.change_settings(drawn_settings(edit rng, widest_blade: 3))
     answers.push(checked_answer(yard, 12 + rng.below(36)))
   }
 
@@ -218,7 +204,7 @@ test "that's so after a change of settings too, with a call from before it on th
 // The first order is at its limit and on back order, so its wood will revise the call on the
 // screen.
 fn yard_with_back_order(edit rng: random.Rng) -> Yard {
-  var yard = Yard.new(Settings { ..drawn_settings(edit rng), max_overtakes: 0 })
+  var yard = Yard.new(Settings { ..drawn_settings(edit rng, widest_blade: 3), max_overtakes: 0 })
   for _ in 0..1 + rng.below(4) { _ = yard.add_offcut(pine, 12 + rng.below(18)) }
   yard.set_agrees_to_wait(yard.place_order([pieces(30)]), true)
   for _ in 0..2 + rng.below(4) {

@@ -1,18 +1,8 @@
 // Draws yards that plainly have enough wood, and checks that the saw's calls cut every piece.
 import random
 
-import /saw { Line, Problem, Settings, Yard }
-
-const pine = 1
-const oak = 2
-
-fn empty_yard(edit rng: random.Rng) -> Yard {
-  Yard.new(Settings {
-    kerf: rng.below(5),
-    min_offcut: 1 + rng.below(12),
-    max_overtakes: rng.below(4),
-  })
-}
+import /saw { Line, Problem, Yard }
+import ./helpers { drawn_settings, limit, oak, pieces, pine }
 
 // Takes in a board or an offcut that has this much clear wood, perhaps beside flaws.
 fn Yard.add_wood_for(edit self, line: Line, edit rng: random.Rng) {
@@ -69,13 +59,15 @@ fn seeds_left_short(seeds: Int, draw: fn(edit random.Rng) -> Yard fails Problem)
 
 test "if each piece has its own board or offcut, they're all cut" {
   set_time_limit(120s)
-  expect seeds_left_short(3000, rng => with_wood_for_each(empty_yard(edit rng), edit rng)) == []
+  short =
+    seeds_left_short(3000, rng => with_wood_for_each(Yard.new(drawn_settings(edit rng)), edit rng))
+  expect short == []
 }
 
 // The first order is for more short pieces than a forecast looks at, and each has a board.
 fn crowded_yard(edit rng: random.Rng) -> Yard {
-  var yard = empty_yard(edit rng)
-  line = Line { material: pine, length: 4 + rng.below(8), count: 260 + rng.below(40) }
+  var yard = Yard.new(drawn_settings(edit rng))
+  line = pieces(4 + rng.below(8), 260 + rng.below(40))
   _ = yard.place_order([line])
   for _ in 0..line.count { _ = yard.add_board(pine, line.length + rng.below(4)) }
   yard
@@ -88,10 +80,10 @@ test "that's so however long the queue" {
 
 // Short pieces have to share boards, and only one length of wood would do for the last piece.
 fn yard_with_one_long_length(edit rng: random.Rng) -> Yard {
-  var yard = Yard.new(Settings { kerf: 3, min_offcut: 300, max_overtakes: rng.below(4) })
+  var yard = Yard.new(limit(rng.below(4)))
   var short_count = 0
   for _ in 0..1 + rng.below(5) {
-    line = Line { material: pine, length: 300 + 50 * rng.below(18), count: 1 + rng.below(4) }
+    line = pieces(300 + 50 * rng.below(18), 1 + rng.below(4))
     _ = yard.place_order([line])
     short_count += line.count
   }
@@ -100,7 +92,7 @@ fn yard_with_one_long_length(edit rng: random.Rng) -> Yard {
   for _ in 0..short_count.ceil_div(2) { _ = yard.add_board(pine, 2400) }
   long = 3000 + 100 * rng.below(19)
   _ = if rng.below(4) == 0 { yard.add_board(pine, long) } else { yard.add_offcut(pine, long) }
-  _ = yard.place_order([Line { material: pine, length: long - rng.below(500), count: 1 }])
+  _ = yard.place_order([pieces(long - rng.below(500))])
   yard
 }
 

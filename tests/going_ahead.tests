@@ -3,14 +3,12 @@
 // stop's sake, but never goes without.
 import random
 
-import /saw { Line, Settings, Yard }
-
-const pine = 1
+import /saw { Yard }
+import ./helpers { drawn_settings, pieces, pine }
 
 // Each board is made of stretches that fit a piece exactly, or nearly, with flaws between them.
 fn tight_rack(edit rng: random.Rng) -> Yard {
-  var yard =
-    Yard.new(Settings { kerf: rng.below(5), min_offcut: 1 + rng.below(12), max_overtakes: 20 })
+  var yard = Yard.new(drawn_settings(edit rng, max_overtakes: 20))
   for _ in 0..2 + rng.below(3) {
     var length = any_length(edit rng) + rng.below(3), flaws = List<(Int, Int)>()
     for _ in 0..rng.below(3) {
@@ -27,8 +25,7 @@ fn tight_rack(edit rng: random.Rng) -> Yard {
 }
 
 fn Yard.place_any(edit self, edit rng: random.Rng, most_pieces: Int = 2) -> Int {
-  length = any_length(edit rng)
-  @place_order([Line { material: pine, length, count: 1 + rng.below(most_pieces) }])
+  @place_order([pieces(any_length(edit rng), 1 + rng.below(most_pieces))])
 }
 
 fn any_length(edit rng: random.Rng) -> Int { 8 + 6 * rng.below(3) }

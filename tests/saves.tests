@@ -1,13 +1,11 @@
 // Restores bytes that an earlier build saved. Never regenerate a file in saves/: a counter may
 // still have one like it. When the format changes, add another.
-import /saw { Line, Settings, Yard }
+import /saw { Settings, Yard }
 import /src/board { Ledger, LineId }
 import /src/call { Call, Piece, Trim }
 import /src/queue { Order, OwedLine }
-import /src/stock { Label, Tag }
-
-const pine = 1
-const oak = 2
+import /src/stock { Label }
+import ./helpers { oak, pine, tag }
 
 // The first release saved this from C, with a kerf of 3, a min_offcut of 300 and a max_overtakes of
 // 2. It has every kind of wood, order and call.
@@ -23,8 +21,6 @@ const with_lowered_limit: [u8] = embed "saves/2027-01-08-lowered-limit.yard"
 // The release that works a trim out afresh saved this, with a trim at 503 on the screen, just after
 // the blade went from 3 to 5.
 const with_new_blade: [u8] = embed "saves/2027-01-08-new-blade.yard"
-
-fn tag(board: Int, part: Int = 1) -> Tag { Tag { board, part } }
 
 fn first_line(order: Int) -> LineId { LineId { order, index: 0 } }
 
