@@ -1,41 +1,6 @@
-import /tests/helpers { limit, oak, oak_pieces, pieces, pine, tag, usual, yard_with }
-
-fn Yard.call(edit self) -> Call {
-  :call(call) = @next() else panic("expected a call")
-  call
-}
-
-fn describe_call(call: Call) -> Text {
-  wood = "{call.wood.tag.board}.{call.wood.tag.part}"
-  verb = if call.moves_stop { "set and cut" } else { "cut" }
-  match call.action {
-    :cut(piece) => "{verb} {piece.length} from {wood}"
-    :trim(trim) => "trim {wood} at {trim.mark}"
-    :hand_over(_) => "hand over {wood}"
-    :discard => "discard {wood}"
-  }
-}
-
-fn describe_label(label: Label) -> Text {
-  match label.place {
-    :customer(line) => "{label.length} to order {line.order}"
-    :rack => "rack {label.length}"
-    :scrap => "scrap {label.length}"
-  }
-}
-
-fn describe(outcome: Outcome) -> Text {
-  [outcome.front, outcome.rest].filter_map(label => describe_label(try label)).join(", ")
-}
-
-// Carries out calls until there are no more, and returns a line for each.
-fn Yard.work(edit self) -> List<Text> {
-  var log = List<Text>()
-  while @next() is :call(call) {
-    log.push("{describe_call(call)}: {describe(@finish(call.number))}")
-  }
-
-  log
+import /tests/helpers {
+  describe, describe_call, has_filled, limit, next_call, oak, oak_pieces, pieces, pine,
+  place_agreed, serve_all, tag, usual, wanted, work, yard_with,
 }
 
 test "a new board is all remainder" {
@@ -75,7 +40,7 @@ test "numbers that make no sense are refused" {
 test "long remainders are racked and used, and short ones are scrapped" {
   var yard = yard_with([2400, 2400])
   _ = yard.place_order([pieces(400), pieces(900, 2)])
-  expect yard.work() == [
+  expect work(edit yard) == [
     "set and cut 900 from 1.1: 900 to order 1, rack 1497",
     "cut 900 from 1.3: 900 to order 1, rack 594",
     "set and cut 400 from 1.5: 400 to order 1, scrap 191",
@@ -88,7 +53,7 @@ test "long remainders are racked and used, and short ones are scrapped" {
 fn cut_600_from(length: Int) -> Text {
   var yard = yard_with([length])
   _ = yard.place_order([pieces(600)])
-  "{yard.work().join("; ")}; lose {yard.ledger(1).blade_loss}"
+  "{work(edit yard).join("; ")}; lose {yard.ledger(1).blade_loss}"
 }
 
 test cut_600_from {
@@ -103,14 +68,14 @@ test cut_600_from {
 test "a call stands while wood and customers arrive, and is finished only once" {
   var yard = yard_with([2400])
   _ = yard.place_order([pieces(600, 2)])
-  call = yard.call()
+  call = next_call(edit yard)
   _ = yard.add_board(pine, 600)
   _ = yard.place_order([pieces(2400)])
-  expect yard.call() == call
+  expect next_call(edit yard) == call
   expect yard.finish(call.number + 1) fails :closed_call
   expect not yard.finish(call.number).completes_order
 
-  second = yard.call()
+  second = next_call(edit yard)
   expect yard.finish(call.number) fails :closed_call
   expect yard.finish(second.number).completes_order
 }
@@ -118,40 +83,40 @@ test "a call stands while wood and customers arrive, and is finished only once" 
 test "a short remainder is racked for a waiting order, and discarded if that's canceled" {
   var yard = yard_with([1000])
   for length in [800, 150] { _ = yard.place_order([pieces(length)]) }
-  expect describe(yard.finish(yard.call().number)) == "800 to order 1, rack 197"
+  expect describe(yard.finish(next_call(edit yard).number)) == "800 to order 1, rack 197"
   yard.cancel_order(2)
-  expect yard.work() == ["discard 1.3: scrap 197"]
+  expect work(edit yard) == ["discard 1.3: scrap 197"]
 }
 
 test "a cut that was under way when its order was canceled goes on the rack" {
   var yard = yard_with([2400])
   for length in [600, 900] { _ = yard.place_order([pieces(length)]) }
-  under_way = yard.call()
+  under_way = next_call(edit yard)
   yard.cancel_order(1)
-  revised = yard.call()
+  revised = next_call(edit yard)
   expect describe(yard.finish(under_way.number)) == "rack 600, rack 1797"
   expect yard.finish(revised.number) fails :closed_call
-  expect yard.work() == ["set and cut 900 from 1.3: 900 to order 2, rack 894"]
+  expect work(edit yard) == ["set and cut 900 from 1.3: 900 to order 2, rack 894"]
 }
 
 test "an order with no wood is overtaken up to the limit, and then holds up the saw" {
   var yard = yard_with([2400], limit(2))
   _ = yard.place_order([oak_pieces(500)])
   _ = yard.place_order([pieces(600, 3)])
-  expect yard.work().size == 2
+  expect work(edit yard).size == 2
   expect yard.next() is :needs_wood(want) and want.line.order == 1 and want.material == oak
 
   _ = yard.add_board(oak, 500)
-  expect yard.work()
+  expect work(edit yard)
     == ["hand over 2.1: 500 to order 1", "cut 600 from 1.5: 600 to order 2, rack 591"]
 }
 
 test "a split in the called piece is trimmed off, with the blade in the bad wood" {
   var yard = yard_with([2400])
   _ = yard.place_order([pieces(1200)])
-  expect describe_call(yard.call()) == "set and cut 1200 from 1.1"
+  expect describe_call(next_call(edit yard)) == "set and cut 1200 from 1.1"
   expect yard.report_flaw(tag(1), 500, 620).place == :rack
-  expect yard.work() == [
+  expect work(edit yard) == [
     "trim 1.1 at 620: rack 617, rack 1780",
     "set and cut 1200 from 1.3: 1200 to order 1, rack 577",
   ]
@@ -160,17 +125,17 @@ test "a split in the called piece is trimmed off, with the blade in the bad wood
 test "a split that leaves no room moves the call to another board" {
   var yard = yard_with([2000, 2400])
   _ = yard.place_order([pieces(1900)])
-  expect yard.call().wood.tag == tag(1)
+  expect next_call(edit yard).wood.tag == tag(1)
   _ = yard.report_flaw(tag(1), 1899, 1900)
-  expect yard.work() == ["set and cut 1900 from 2.1: 1900 to order 1, rack 497"]
+  expect work(edit yard) == ["set and cut 1900 from 2.1: 1900 to order 1, rack 497"]
 }
 
 test "a split just past the piece leaves the call alone, and spoils the remainder" {
   var yard = yard_with([1500])
   _ = yard.place_order([pieces(1000)])
-  call = yard.call()
+  call = next_call(edit yard)
   _ = yard.report_flaw(tag(1), 1000, 1201)
-  expect yard.call() == call
+  expect next_call(edit yard) == call
   expect describe(yard.finish(call.number)) == "1000 to order 1, scrap 497"
 }
 
@@ -178,15 +143,15 @@ test "a flaw at the very end may be narrower than the blade" {
   var yard = yard_with([602])
   _ = yard.report_flaw(tag(1), 0, 2)
   _ = yard.place_order([pieces(600)])
-  expect yard.work() == ["trim 1.1 at 2: rack 600", "hand over 1.2: 600 to order 1"]
+  expect work(edit yard) == ["trim 1.1 at 2: rack 600", "hand over 1.2: 600 to order 1"]
 }
 
 test "a split in a finished piece has it cut again, with the stop where it was" {
   var yard = yard_with([2400])
   _ = yard.place_order([pieces(500)])
-  _ = yard.work()
+  _ = work(edit yard)
   for _ in 0..2 { expect yard.report_flaw(tag(1, 2), 240, 260).place == :scrap }
-  expect yard.work() == ["cut 500 from 1.3: 500 to order 1, rack 1394"]
+  expect work(edit yard) == ["cut 500 from 1.3: 500 to order 1, rack 1394"]
   expect yard.ledger(1)
     == Ledger { original: 2400, pieces: 500, blade_loss: 6, scrap: 500, remainder: 1394 }
 }
@@ -194,17 +159,17 @@ test "a split in a finished piece has it cut again, with the stop where it was" 
 test "a split that's reported during the cut keeps the piece from the customer" {
   var yard = yard_with([1000, 2400])
   _ = yard.place_order([pieces(900)])
-  under_way = yard.call()
+  under_way = next_call(edit yard)
   _ = yard.report_flaw(tag(1), 850, 950)
-  expect yard.call().wood.tag == tag(2)
+  expect next_call(edit yard).wood.tag == tag(2)
   expect describe(yard.finish(under_way.number)) == "rack 900, scrap 97"
-  expect yard.work() == ["set and cut 900 from 2.1: 900 to order 1, rack 1497"]
+  expect work(edit yard) == ["set and cut 900 from 2.1: 900 to order 1, rack 1497"]
 }
 
 test "wood that's written off closes its call, and shows as a shortage" {
   var yard = yard_with([2400])
   _ = yard.place_order([pieces(900, 2)])
-  call = yard.call()
+  call = next_call(edit yard)
   expect yard.shortages().is_empty()
   expect yard.report_flaw(tag(1), 0, 2400).place == :scrap
   expect yard.finish(call.number) fails :closed_call
@@ -218,7 +183,7 @@ test "a flaw is refused if it's off the wood, or measured from a label that's ou
   (start, end) = each((-1, 5), (5, 5), (6, 5), (2399, 2401), (Int.min_value(), Int.max_value()))
   expect yard.report_flaw(tag(1), start, end) fails :bad_flaw
   _ = yard.place_order([pieces(500)])
-  _ = yard.work()
+  _ = work(edit yard)
   expect yard.report_flaw(tag(1), 0, 5) fails :unknown_tag
 }
 
@@ -226,7 +191,7 @@ test "an offcut is used ahead of a whole board that fits better" {
   var yard = yard_with([1200])
   _ = yard.add_offcut(pine, 1700)
   _ = yard.place_order([pieces(1150)])
-  expect yard.work() == ["set and cut 1150 from 2.1: 1150 to order 1, rack 547"]
+  expect work(edit yard) == ["set and cut 1150 from 2.1: 1150 to order 1, rack 547"]
 }
 
 test "a short offcut is scrap, but a short whole board is kept" {
@@ -239,7 +204,7 @@ test "a short offcut is scrap, but a short whole board is kept" {
 test "one longer board is opened for two orders, and not a shorter one for each" {
   var yard = yard_with([2400, 2400, 3000])
   for length in [1500, 1400] { _ = yard.place_order([pieces(length)]) }
-  expect yard.work() == [
+  expect work(edit yard) == [
     "set and cut 1500 from 3.1: 1500 to order 1, rack 1497",
     "set and cut 1400 from 3.3: 1400 to order 2, scrap 94",
   ]
@@ -248,30 +213,30 @@ test "one longer board is opened for two orders, and not a shorter one for each"
 test "the tightest board is passed over if that would leave a later order short" {
   var yard = yard_with([1003, 1400])
   for line in [pieces(700), pieces(500, 2), pieces(690)] { _ = yard.place_order([line]) }
-  expect yard.call().wood.tag == tag(2)
-  expect yard.work().size == 4 and yard.next() == :idle
+  expect next_call(edit yard).wood.tag == tag(2)
+  expect work(edit yard).size == 4 and yard.next() == :idle
 }
 
 test "when one order must go short anyway, the wood is chosen so that no more do" {
   var yard = yard_with([500, 2000])
   _ = yard.add_offcut(pine, 900)
   for line in [pieces(400), pieces(2000, 2), pieces(900)] { _ = yard.place_order([line]) }
-  expect describe_call(yard.call()) == "set and cut 400 from 1.1"
-  expect yard.work().size == 3
+  expect describe_call(next_call(edit yard)) == "set and cut 400 from 1.1"
+  expect work(edit yard).size == 3
 }
 
 test "a split board is used ahead of a whole one that fits better" {
   var yard = yard_with([1200, 2400])
   _ = yard.report_flaw(tag(2), 1700, 1800)
   _ = yard.place_order([pieces(1150)])
-  expect yard.work() == ["set and cut 1150 from 2.1: 1150 to order 1, rack 1247"]
+  expect work(edit yard) == ["set and cut 1150 from 2.1: 1150 to order 1, rack 1247"]
 }
 
 test "a tight run past a split is used, which keeps the long one for a later order" {
   var yard = yard_with([2400])
   _ = yard.report_flaw(tag(1), 1700, 1790)
   for length in [600, 1700] { _ = yard.place_order([pieces(length)]) }
-  expect yard.work() == [
+  expect work(edit yard) == [
     "trim 1.1 at 1790: rack 1787, rack 610",
     "set and cut 600 from 1.3: 600 to order 1, scrap 7",
     "set and cut 1700 from 1.2: 1700 to order 2, scrap 84",
@@ -283,7 +248,7 @@ test "a trim at a crack that's narrower than the blade spares the side that's ne
   crack = each(1700, 699)
   _ = yard.report_flaw(tag(1), crack, crack + 1)
   for length in [600, 1700] { _ = yard.place_order([pieces(length)]) }
-  _ = yard.work()
+  _ = work(edit yard)
   expect yard.next() == :idle
 }
 
@@ -291,7 +256,7 @@ fn mark_past_crack(width: Int) -> Int {
   var yard = yard_with([2400])
   _ = yard.report_flaw(tag(1), 100, 100 + width)
   _ = yard.place_order([pieces(2000)])
-  :trim(trim) = yard.call().action else panic("expected a trim")
+  :trim(trim) = next_call(edit yard).action else panic("expected a trim")
   trim.mark
 }
 
@@ -307,7 +272,7 @@ test "of two equal runs, the one that needs no trim is used" {
   _ = yard.report_flaw(tag(near), 0, 100)
   _ = yard.report_flaw(tag(far), 900, 1000)
   _ = yard.place_order([pieces(800)])
-  expect describe_call(yard.call()) == "set and cut 800 from {far}.1"
+  expect describe_call(next_call(edit yard)) == "set and cut 800 from {far}.1"
 }
 
 test "orders for another material don't sway the choice of wood" {
@@ -315,7 +280,7 @@ test "orders for another material don't sway the choice of wood" {
   _ = yard.add_board(oak, 1400)
   _ = yard.place_order([pieces(1500)])
   _ = yard.place_order([oak_pieces(1400)])
-  expect describe_call(yard.call()) == "set and cut 1500 from 1.1"
+  expect describe_call(next_call(edit yard)) == "set and cut 1500 from 1.1"
 }
 
 test "the largest numbers work" {
@@ -323,7 +288,7 @@ test "the largest numbers work" {
   var yard = yard_with([most, most], Settings { kerf: most, min_offcut: most, max_overtakes: most })
   _ = yard.place_order([pieces(1, most), pieces(most - 1, most)])
   _ = yard.report_flaw(tag(1), 0, most - 1)
-  expect yard.work().size == 3
+  expect work(edit yard).size == 3
   expect yard.ledger(1).blade_loss == most - 1 and yard.ledger(2).pieces == most - 1
 }
 
@@ -363,29 +328,29 @@ test "a later order doesn't go ahead with wood that an earlier one needs" {
 test "a later order doesn't go ahead with a trim whose blade would spoil an earlier one's wood" {
   var yard = yard_with([603])
   for length in [600, 1700, 600] { _ = yard.place_order([pieces(length)]) }
-  _ = yard.finish(yard.call().number)
+  _ = yard.finish(next_call(edit yard).number)
   _ = yard.add_board(pine, 2400)
   _ = yard.report_flaw(tag(2), 1700, 1701)
-  _ = yard.work()
+  _ = work(edit yard)
   expect yard.next() == :idle
 }
 
 test "after a revised call, the stop is set again, since it may or may not have been moved" {
   var yard = yard_with([4800], limit(0))
   for length in [600, 900, each(600, 900)] { _ = yard.place_order([pieces(length)]) }
-  _ = yard.finish(yard.call().number)
-  expect describe_call(yard.call()) == "set and cut 900 from 1.3"
+  _ = yard.finish(next_call(edit yard).number)
+  expect describe_call(next_call(edit yard)) == "set and cut 900 from 1.3"
   yard.cancel_order(2)
-  expect yard.call().moves_stop
+  expect next_call(edit yard).moves_stop
 }
 
 test "a restored yard carries on with the same call, but has the stop set again" {
   var yard = yard_with([2400])
   _ = yard.place_order([pieces(600, 2)])
-  _ = yard.finish(yard.call().number)
-  call = yard.call()
+  _ = yard.finish(next_call(edit yard).number)
+  call = next_call(edit yard)
   var restored = Yard.restore(yard.save())
-  expect not call.moves_stop and restored.call() == Call { ..call, moves_stop: true }
+  expect not call.moves_stop and next_call(edit restored) == Call { ..call, moves_stop: true }
   expect restored.finish(call.number) == yard.finish(call.number)
   expect restored == Yard { ..yard, stop: none }
 }
@@ -393,11 +358,11 @@ test "a restored yard carries on with the same call, but has the stop set again"
 test "a cut that's made before a restart, and reported after it, doesn't say where the stop is" {
   var yard = yard_with([2400])
   _ = yard.place_order([pieces(600, 2)])
-  made = yard.call()
+  made = next_call(edit yard)
   var restored = Yard.restore(yard.save())
-  if each(false, true) { expect restored.call().number == made.number }
+  if each(false, true) { expect next_call(edit restored).number == made.number }
   _ = restored.finish(made.number)
-  expect describe_call(restored.call()) == "set and cut 600 from 1.3"
+  expect describe_call(next_call(edit restored)) == "set and cut 600 from 1.3"
 }
 
 test "a save that's cut short or damaged is refused" {
@@ -424,59 +389,42 @@ test "an agreement to wait is recorded and withdrawn, and repeating either is ha
 test "an agreement can't be changed for an unknown, complete or canceled order" {
   var yard = yard_with([600])
   for _ in 0..2 { _ = yard.place_order([pieces(600)]) }
-  _ = yard.work()
+  _ = work(edit yard)
   yard.cancel_order(2)
   agrees = each(true, false)
   expect yard.set_agrees_to_wait(each(1, 2), agrees) fails :not_waiting
   expect yard.set_agrees_to_wait(each(0, 3, Int.min_value()), agrees) fails :unknown_order
 }
 
-fn Yard.place_agreed(edit self, lines: [Line]) { @set_agrees_to_wait(@place_order(lines), true) }
-
-fn wanted(order: Int, line: Line, index: Int = 0) -> Want {
-  id = LineId { order, index }
-  Want { line: id, material: line.material, length: line.length, count: line.count }
-}
-
-// Carries out calls until there are no more, and returns the order that got each piece.
-fn Yard.serve_all(edit self) -> List<Int> {
-  var served = List<Int>()
-  while @next() is :call(call) {
-    if @finish(call.number).front?.place is some(:customer(line)) { served.push(line.order) }
-  }
-
-  served
-}
-
 test "a back order stops holding up the saw, and has its old place and count when wood comes" {
   var yard = yard_with([4800, 4800, 4800])
   for line in [oak_pieces(900), pieces(600, 2), pieces(900, 4)] { _ = yard.place_order([line]) }
-  expect yard.serve_all() == [2, 2, 3]
+  expect serve_all(edit yard) == [2, 2, 3]
   expect yard.next() == :needs_wood(wanted(1, oak_pieces(900)))
   expect yard.order(1).times_overtaken == 3
 
   yard.set_agrees_to_wait(1, true)
-  expect yard.serve_all() == [3, 3, 3] and yard.next() == :idle
+  expect serve_all(edit yard) == [3, 3, 3] and yard.next() == :idle
   expect yard.shortages().is_empty() and yard.back_orders() == [wanted(1, oak_pieces(900))]
   expect yard.order(1).times_overtaken == 3
 
   _ = yard.place_order([pieces(600)])
-  out_of_turn = yard.call()
+  out_of_turn = next_call(edit yard)
   _ = yard.add_board(oak, 2400)
-  revised = yard.call()
+  revised = next_call(edit yard)
   expect yard.back_orders().is_empty() and revised.number != out_of_turn.number
   outcome = yard.finish(revised.number)
   expect describe(outcome) == "900 to order 1, rack 1497" and outcome.completes_order
-  expect yard.serve_all() == [4]
+  expect serve_all(edit yard) == [4]
 }
 
 test "an order's other lines are cut, and it's open until its back order is cut or canceled" {
   var yard = yard_with([2400], limit(0))
-  yard.place_agreed([pieces(600), oak_pieces(900)])
+  place_agreed(edit yard, [pieces(600), oak_pieces(900)])
   _ = yard.place_order([pieces(500)])
-  outcome = yard.finish(yard.call().number)
+  outcome = yard.finish(next_call(edit yard).number)
   expect describe(outcome) == "600 to order 1, rack 1797" and not outcome.completes_order
-  expect yard.serve_all() == [2] and yard.order(1).times_overtaken == 0
+  expect serve_all(edit yard) == [2] and yard.order(1).times_overtaken == 0
 
   yard.set_agrees_to_wait(1, false)
   lacking = wanted(1, oak_pieces(900), index: 1)
@@ -491,43 +439,43 @@ test "an order's other lines are cut, and it's open until its back order is cut 
 
 test "a line goes on back order each time that its wood runs out, and stays on across a restart" {
   var yard = yard_with([2400])
-  yard.place_agreed([pieces(1000, 10)])
-  expect yard.back_orders().is_empty() and yard.serve_all().size == 2
+  place_agreed(edit yard, [pieces(1000, 10)])
+  expect yard.back_orders().is_empty() and serve_all(edit yard).size == 2
   expect yard.back_orders() == [wanted(1, pieces(1000, 8))]
 
   yard = Yard.restore(yard.save())
   expect yard.back_orders() == [wanted(1, pieces(1000, 8))]
   _ = yard.add_board(pine, 4800)
-  expect yard.serve_all().size == 4
+  expect serve_all(edit yard).size == 4
   expect yard.back_orders() == [wanted(1, pieces(1000, 4))] and yard.next() == :idle
 }
 
 test "a short offcut is racked if a back order could use it" {
   var yard = yard_with([])
-  yard.place_agreed([pieces(200)])
+  place_agreed(edit yard, [pieces(200)])
   expect yard.add_offcut(pine, 150).place == :scrap
   expect yard.back_orders() == [wanted(1, pieces(200))]
   expect yard.add_offcut(pine, 250).place == :rack
-  expect yard.work() == ["set and cut 200 from 2.1: 200 to order 1, scrap 47"]
+  expect work(edit yard) == ["set and cut 200 from 2.1: 200 to order 1, scrap 47"]
 }
 
 test "a piece that comes back may be the wood for a back order" {
   var yard = yard_with([2400])
   _ = yard.place_order([pieces(2400)])
-  expect yard.work() == ["hand over 1.1: 2400 to order 1"]
-  yard.place_agreed([pieces(1000)])
+  expect work(edit yard) == ["hand over 1.1: 2400 to order 1"]
+  place_agreed(edit yard, [pieces(1000)])
   expect yard.back_orders() == [wanted(2, pieces(1000))]
 
   _ = yard.report_flaw(tag(1), 2300, 2400)
   expect yard.back_orders().is_empty() and yard.shortages() == [wanted(1, pieces(2400))]
-  expect yard.work() == ["set and cut 1000 from 1.1: 1000 to order 2, rack 1397"]
+  expect work(edit yard) == ["set and cut 1000 from 1.1: 1000 to order 2, rack 1397"]
   expect yard.order(1).times_overtaken == 1
 }
 
 test "an agreement outlasts the order's completion, if a piece comes back" {
   var yard = yard_with([600])
-  yard.place_agreed([pieces(600)])
-  _ = yard.work()
+  place_agreed(edit yard, [pieces(600)])
+  _ = work(edit yard)
   _ = yard.report_flaw(tag(1), 0, 600)
   expect yard.back_orders() == [wanted(1, pieces(600))] and yard.next() == :idle
 }
@@ -535,9 +483,9 @@ test "an agreement outlasts the order's completion, if a piece comes back" {
 test "a cut that's under way when a back order's wood comes is counted, or else goes on the rack" {
   max_overtakes = each(0, 1)
   var yard = yard_with([2400], limit(max_overtakes))
-  yard.place_agreed([oak_pieces(900)])
+  place_agreed(edit yard, [oak_pieces(900)])
   _ = yard.place_order([pieces(2000)])
-  under_way = yard.call()
+  under_way = next_call(edit yard)
   _ = yard.add_board(oak, 900)
   expect describe(yard.finish(under_way.number))
     == if max_overtakes == 0 { "rack 2000, rack 397" } else { "2000 to order 2, rack 397" }
@@ -546,22 +494,22 @@ test "a cut that's under way when a back order's wood comes is counted, or else 
 
 test "a cut that takes the last wood for an order still counts against it" {
   var yard = yard_with([2400, 2400])
-  yard.place_agreed([pieces(2000)])
+  place_agreed(edit yard, [pieces(2000)])
   _ = yard.place_order([pieces(600)])
-  _ = yard.finish(yard.call().number)
-  expect yard.call().wood.tag == tag(2)
+  _ = yard.finish(next_call(edit yard).number)
+  expect next_call(edit yard).wood.tag == tag(2)
 
   // Order 1's piece comes back while the only long board is on the saw for order 2.
   _ = yard.report_flaw(tag(1, 2), 0, 2000)
-  expect describe(yard.finish(yard.call().number)) == "600 to order 2, rack 1797"
+  expect describe(yard.finish(next_call(edit yard).number)) == "600 to order 2, rack 1797"
   expect yard.order(1).times_overtaken == 1 and yard.back_orders() == [wanted(1, pieces(2000))]
 }
 
 test "back orders are listed by order and then line, whatever their lengths" {
   var yard = yard_with([])
-  yard.place_agreed([pieces(500), oak_pieces(900, 2)])
+  place_agreed(edit yard, [pieces(500), oak_pieces(900, 2)])
   _ = yard.place_order([pieces(700)])
-  yard.place_agreed([pieces(2000)])
+  place_agreed(edit yard, [pieces(2000)])
   expect yard.back_orders()
     == [wanted(1, pieces(500)), wanted(1, oak_pieces(900, 2), index: 1), wanted(3, pieces(2000))]
   expect yard.next() == :needs_wood(wanted(2, pieces(700)))
@@ -593,19 +541,19 @@ test "settings are changed all together or not at all, and last across a restart
 test "giving the same settings again leaves the call, and all else, as it was" {
   var yard = yard_with([2400])
   _ = yard.place_order([pieces(900)])
-  call = yard.call()
+  call = next_call(edit yard)
   before = yard.save()
   yard.change_settings(usual)
-  expect yard.call() == call and yard.save() == before
+  expect next_call(edit yard) == call and yard.save() == before
 }
 
 test "later cuts lose the new blade's width, and earlier ones keep their losses" {
   var yard = yard_with([2400])
   _ = yard.place_order([pieces(900)])
-  expect yard.work() == ["set and cut 900 from 1.1: 900 to order 1, rack 1497"]
+  expect work(edit yard) == ["set and cut 900 from 1.1: 900 to order 1, rack 1497"]
   yard.set_kerf(5)
   _ = yard.place_order([pieces(600)])
-  expect yard.work() == ["set and cut 600 from 1.3: 600 to order 2, rack 892"]
+  expect work(edit yard) == ["set and cut 600 from 1.3: 600 to order 2, rack 892"]
   expect yard.ledger(1)
     == Ledger { original: 2400, pieces: 1500, blade_loss: 8, scrap: 0, remainder: 892 }
 }
@@ -613,10 +561,10 @@ test "later cuts lose the new blade's width, and earlier ones keep their losses"
 test "a cut that's on the screen stands, and loses the width that's set when it's reported" {
   var yard = yard_with([2400])
   _ = yard.place_order([pieces(900)])
-  call = yard.call()
+  call = next_call(edit yard)
   (kerf, lost) = each((0, 0), (5, 5), (Int.max_value(), 1500))
   yard.set_kerf(kerf)
-  expect yard.call() == call and yard.finish(call.number).completes_order
+  expect next_call(edit yard) == call and yard.finish(call.number).completes_order
   expect yard.ledger(1).blade_loss == lost and yard.ledger(1).remainder == 1500 - lost
 }
 
@@ -625,7 +573,7 @@ test "an offcut that's now too short is discarded, and stays scrap" {
   for length in [350, 600] { _ = yard.add_offcut(pine, length) }
   yard.set_min_offcut(500)
   expect yard.rack().map(wood => wood.length) == [350, 600]
-  expect yard.work() == ["discard 1.1: scrap 350"] and yard.next() == :idle
+  expect work(edit yard) == ["discard 1.1: scrap 350"] and yard.next() == :idle
 
   yard.set_min_offcut(200)
   expect yard.label(tag(1)).place == :scrap and yard.add_offcut(pine, 250).place == :rack
@@ -636,14 +584,14 @@ test "an offcut that's now too short is still used for an order that it would do
   _ = yard.add_offcut(pine, 350)
   _ = yard.place_order([pieces(320)])
   yard.set_min_offcut(500)
-  expect yard.work() == ["set and cut 320 from 1.1: 320 to order 1, scrap 27"]
+  expect work(edit yard) == ["set and cut 320 from 1.1: 320 to order 1, scrap 27"]
 }
 
 test "a discard is called off if its wood is worth racking again, but can still be reported" {
   var yard = yard_with([])
   _ = yard.add_offcut(pine, 350)
   yard.set_min_offcut(500)
-  under_way = yard.call()
+  under_way = next_call(edit yard)
   yard.set_min_offcut(350)
   expect yard.next() == :idle and yard.label(tag(1)).place == :rack
   expect describe(yard.finish(under_way.number)) == "scrap 350"
@@ -662,9 +610,9 @@ fn Yard.is_held_up_at(edit self, count: Int) -> Bool {
 
 test "a higher limit lets more pieces go ahead" {
   var yard = yard_without_oak()
-  expect yard.serve_all() == [2, 2, 2] and yard.is_held_up_at(3)
+  expect serve_all(edit yard) == [2, 2, 2] and yard.is_held_up_at(3)
   yard.set_limit(5)
-  expect yard.serve_all() == [2, 2] and yard.is_held_up_at(5)
+  expect serve_all(edit yard) == [2, 2] and yard.is_held_up_at(5)
 }
 
 test "a limit of 0 holds up the saw at once" {
@@ -675,12 +623,12 @@ test "a limit of 0 holds up the saw at once" {
 
 test "a limit below an order's count holds up the saw until it's served, even after a restart" {
   var yard = yard_without_oak()
-  _ = yard.serve_all()
+  _ = serve_all(edit yard)
   yard.set_limit(1)
   if each(false, true) { yard = Yard.restore(yard.save()) }
   expect yard.is_held_up_at(3)
   _ = yard.add_board(oak, 900)
-  expect yard.serve_all() == [1, 2, 2, 2] and yard.order(1).times_overtaken == 3
+  expect serve_all(edit yard) == [1, 2, 2, 2] and yard.order(1).times_overtaken == 3
 
   // Its piece comes back, and it still has its count.
   _ = yard.report_flaw(tag(4), 0, 900)
@@ -690,8 +638,8 @@ test "a limit below an order's count holds up the saw until it's served, even af
 
 test "a cut that a lower limit puts out of turn is called off, and goes on the rack if it's made" {
   var yard = yard_without_oak()
-  for _ in 0..2 { _ = yard.finish(yard.call().number) }
-  under_way = yard.call()
+  for _ in 0..2 { _ = yard.finish(next_call(edit yard).number) }
+  under_way = next_call(edit yard)
   yard.set_limit(each(1, 2))
   if each(false, true) { expect yard.is_held_up_at(2) }
   expect describe(yard.finish(under_way.number)) == "rack 600, rack 2991"
@@ -703,14 +651,14 @@ fn yard_at_trim() -> Yard {
   var yard = yard_with([2400])
   _ = yard.report_flaw(tag(1), 100, 101)
   _ = yard.place_order([pieces(2000)])
-  expect describe_call(yard.call()) == "trim 1.1 at 103"
+  expect describe_call(next_call(edit yard)) == "trim 1.1 at 103"
   yard
 }
 
 fn trim_with_blade(kerf: Int) -> Text {
   var yard = yard_at_trim()
   yard.set_kerf(kerf)
-  call = yard.call()
+  call = next_call(edit yard)
   "call {call.number}, {describe_call(call)}: {describe(yard.finish(call.number))}"
 }
 
@@ -727,12 +675,8 @@ test "a trim that's revised for a narrower blade can still be reported, and lose
   var yard = yard_at_trim()
   yard.set_kerf(1)
   if each(false, true) { yard = Yard.restore(yard.save()) }
-  expect yard.call().number == 2
+  expect next_call(edit yard).number == 2
   expect describe(yard.finish(1)) == "scrap 102, rack 2297" and yard.ledger(1).blade_loss == 1
-}
-
-fn Yard.is_filled(self, orders: [Int]) -> Bool {
-  orders.all(number => not @order(number).is_open())
 }
 
 test "short pieces leave the only long offcut to the piece that needs it" {
@@ -741,23 +685,23 @@ test "short pieces leave the only long offcut to the piece that needs it" {
   _ = yard.add_offcut(pine, 4000)
   for line in [short, pieces(3600)] { _ = yard.place_order([line]) }
   expect yard.boards_to_buy(pine, 2400) == 0
-  _ = yard.work()
-  expect yard.is_filled([1, 2])
+  _ = work(edit yard)
+  expect has_filled(yard, [1, 2])
 }
 
 test "the only long board is kept for a piece that's far back in the queue" {
   var yard = yard_with(List.filled(300, 2400) + [4800])
   for line in [pieces(900, 257), pieces(4800)] { _ = yard.place_order([line]) }
   expect yard.boards_to_buy(pine, 2400) == 0
-  _ = yard.work()
-  expect yard.is_filled([1, 2])
+  _ = work(edit yard)
+  expect has_filled(yard, [1, 2])
 }
 
 test "the only long offcut is still used for a short piece, if that leaves enough of it" {
   var yard = yard_with([2400])
   _ = yard.add_offcut(pine, 4503)
   for length in [900, 3600] { _ = yard.place_order([pieces(length)]) }
-  expect yard.work()
+  expect work(edit yard)
     == ["set and cut 900 from 2.1: 900 to order 1, rack 3600", "hand over 2.3: 3600 to order 2"]
 }
 
@@ -765,7 +709,7 @@ test "no line goes ahead for the stop's sake past an order that's short of wood"
   var yard = yard_with([4800, 4800, 4800])
   _ = yard.place_order([pieces(600), oak_pieces(900)])
   for line in [pieces(1500), pieces(600, 3)] { _ = yard.place_order([line]) }
-  expect yard.serve_all() == [1, 2, 3, 3]
+  expect serve_all(edit yard) == [1, 2, 3, 3]
   expect yard.next() == :needs_wood(wanted(1, oak_pieces(900), index: 1))
   expect yard.order(1).times_overtaken == 3
 }
@@ -773,44 +717,44 @@ test "no line goes ahead for the stop's sake past an order that's short of wood"
 test "a line may go ahead past a back order, even if its own order is short of wood" {
   var yard = yard_with([4800])
   for length in [600, 1500] { _ = yard.place_order([pieces(length)]) }
-  yard.place_agreed([oak_pieces(900)])
+  place_agreed(edit yard, [oak_pieces(900)])
   _ = yard.place_order([pieces(600), oak_pieces(900)])
-  expect yard.serve_all() == [1, 4, 2]
+  expect serve_all(edit yard) == [1, 4, 2]
 }
 
 test "an order behind a shortage starts with the length that the stop is at" {
   var yard = yard_with([4800])
   _ = yard.place_order([pieces(600), oak_pieces(900)])
-  _ = yard.serve_all()
+  _ = serve_all(edit yard)
   _ = yard.place_order([pieces(1500), pieces(600)])
-  expect describe_call(yard.call()) == "cut 600 from 1.3"
+  expect describe_call(next_call(edit yard)) == "cut 600 from 1.3"
 }
 
 test "what to buy is enough whatever the sawyer does with the call that the delivery revises" {
   var yard = yard_with([])
   _ = yard.add_offcut(pine, 1600)
   for line in [pieces(3000), pieces(500, 4)] { _ = yard.place_order([line]) }
-  expect yard.serve_all() == [2, 2, 2] and yard.next() == :needs_wood(wanted(1, pieces(3000)))
+  expect serve_all(edit yard) == [2, 2, 2] and yard.next() == :needs_wood(wanted(1, pieces(3000)))
   _ = yard.add_offcut(pine, 1500)
   _ = yard.place_order([pieces(1500)])
   for number in 1..=3 { yard.set_agrees_to_wait(number, true) }
-  under_way = yard.call()
+  under_way = next_call(edit yard)
   expect describe_call(under_way) == "cut 500 from 2.1"
 
   expect yard.boards_to_buy(pine, 3600) == 2
   for _ in 0..2 { _ = yard.add_board(pine, 3600) }
-  if each(false, true) { expect yard.call().number != under_way.number }
+  if each(false, true) { expect next_call(edit yard).number != under_way.number }
   if each(false, true) { _ = yard.finish(under_way.number) }
-  _ = yard.work()
-  expect yard.is_filled([1, 2, 3])
+  _ = work(edit yard)
+  expect has_filled(yard, [1, 2, 3])
 }
 
 test "a later order doesn't get a trim that spoils an earlier one's wood" {
   var yard = yard_with([4807])
   for (start, end) in [(1502, 1505), (3905, 3907)] { _ = yard.report_flaw(tag(1), start, end) }
   for length in [900, 2400, 1200] { _ = yard.place_order([pieces(length)]) }
-  _ = yard.work()
-  expect yard.is_filled([1, 2]) and yard.next() == :needs_wood(wanted(3, pieces(1200)))
+  _ = work(edit yard)
+  expect has_filled(yard, [1, 2]) and yard.next() == :needs_wood(wanted(3, pieces(1200)))
 }
 
 test "an order that comes later doesn't cost a passed one its wood beside a narrow flaw" {
@@ -824,23 +768,23 @@ test "an order that comes later doesn't cost a passed one its wood beside a narr
     _ = yard.next()
   }
 
-  for _ in 0..2 { _ = yard.finish(yard.call().number) }
+  for _ in 0..2 { _ = yard.finish(next_call(edit yard).number) }
   _ = yard.next()
   _ = yard.place_order([pieces(1500)])
-  _ = yard.work()
-  expect yard.is_filled([1, 2, 3, 4])
+  _ = work(edit yard)
+  expect has_filled(yard, [1, 2, 3, 4])
 }
 
 test "a trim is worked out afresh for a wider blade, which spares an exact fit" {
   var yard = yard_with([2400])
   _ = yard.report_flaw(tag(1), 500, 503)
   for length in [1500, 500] { _ = yard.place_order([pieces(length)]) }
-  expect describe_call(yard.call()) == "trim 1.1 at 503"
+  expect describe_call(next_call(edit yard)) == "trim 1.1 at 503"
   yard.set_kerf(5)
   if each(false, true) { yard = Yard.restore(yard.save()) }
-  expect describe_call(yard.call()) == "trim 1.1 at 505"
-  _ = yard.work()
-  expect yard.is_filled([1, 2])
+  expect describe_call(next_call(edit yard)) == "trim 1.1 at 505"
+  _ = work(edit yard)
+  expect has_filled(yard, [1, 2])
   expect yard.ledger(1)
     == Ledger { original: 2400, pieces: 2000, blade_loss: 10, scrap: 0, remainder: 390 }
 }
@@ -853,20 +797,20 @@ test "after a change of blade, a trim is what it would have been with that blade
   var from_start = copy yard
   from_start.set_kerf(second)
 
-  under_way = yard.call()
+  under_way = next_call(edit yard)
   yard.set_kerf(second)
-  call = yard.call()
-  expect call.action == from_start.call().action and yard.call() == call
+  call = next_call(edit yard)
+  expect call.action == next_call(edit from_start).action and next_call(edit yard) == call
   expect (call.number == under_way.number) == (first == second)
   expect yard.finish(under_way.number).rest is not none
 }
 
 test "finishing after the next call is rehearsed too, if asking for that loses the stop's position" {
   var yard = yard_with([2400], limit(0))
-  yard.place_agreed([oak_pieces(900)])
+  place_agreed(edit yard, [oak_pieces(900)])
   _ = yard.place_order([pieces(600, 2)])
-  _ = yard.finish(yard.call().number)
-  under_way = yard.call()
+  _ = yard.finish(next_call(edit yard).number)
+  under_way = next_call(edit yard)
   _ = yard.add_board(oak, 2400)
   var no_watch: Watch? = none
   expect yard.after_finishing(under_way, edit no_watch).map(after => after.stop) == [600, none]
@@ -875,7 +819,7 @@ test "finishing after the next call is rehearsed too, if asking for that loses t
 test "what to buy doesn't allow for a call that was called off with none in its place" {
   var yard = yard_with([4800])
   for line in [oak_pieces(900), pieces(600)] { _ = yard.place_order([line]) }
-  _ = yard.call()
+  _ = next_call(edit yard)
   _ = yard.place_order([pieces(4800)])
   yard.cancel_order(2)
   expect yard.boards_to_buy(pine, 4800) == 1

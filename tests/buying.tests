@@ -18,14 +18,14 @@ fn call_on_screen(yard: Yard) -> Int? {
 }
 
 // What becomes of the call that's on the screen when the boards come.
-type Way = left_if_revised | finished_at_once | finished_after_next
+type Ending = left_if_revised | finished_at_once | finished_after_next
 
-// Keeps to the terms, and returns whether every piece of pine was cut whichever way it went.
-fn is_filled(yard: Yard, length: Int, count: Int) -> Bool {
-  Way.all.all(way => is_filled_if(way, yard, length, count))
+// Buys the boards on the terms, and returns whether every piece of pine is cut with each ending.
+fn is_enough(yard: Yard, length: Int, count: Int) -> Bool {
+  Ending.all.all(ending => is_enough_if(ending, yard, length, count))
 }
 
-fn is_filled_if(way: Way, take yard: Yard, length: Int, count: Int) -> Bool {
+fn is_enough_if(ending: Ending, take yard: Yard, length: Int, count: Int) -> Bool {
   under_way = call_on_screen(yard)
   var orders = 0
   loop {
@@ -37,8 +37,8 @@ fn is_filled_if(way: Way, take yard: Yard, length: Int, count: Int) -> Bool {
   }
 
   for _ in 0..count { _ = yard.add_board(pine, length) }
-  if way is :finished_after_next { _ = yard.next() }
-  if way is not :left_if_revised and under_way is some(number) { _ = yard.finish(number) }
+  if ending is :finished_after_next { _ = yard.next() }
+  if ending is not :left_if_revised and under_way is some(number) { _ = yard.finish(number) }
   while yard.next() is :call(call) { _ = yard.finish(call.number) }
   for number in 1..=orders {
     order = yard.order(number)
@@ -94,9 +94,9 @@ test "asking is refused while over 2,000 pieces are owed, and a canceled order i
 test "a short board will do if it frees the long one on the rack" {
   var yard = yard_with([4800])
   for length in [2000, 4800] { _ = yard.place_order([pieces(length)]) }
-  expect yard.boards_to_buy(pine, 2400) == 1 and is_filled(yard, 2400, 1)
+  expect yard.boards_to_buy(pine, 2400) == 1 and is_enough(yard, 2400, 1)
   _ = yard.add_board(pine, 2400)
-  expect yard.boards_to_buy(pine, 2400) == 0 and is_filled(yard, 2400, 0)
+  expect yard.boards_to_buy(pine, 2400) == 0 and is_enough(yard, 2400, 0)
 }
 
 test "a call that's on the screen stands, so it can make the board too short" {
@@ -114,7 +114,7 @@ test "a board isn't too short if just one count of them does" {
     _ = yard.place_order([pieces(length, count)])
   }
 
-  for count in 0..12 { expect is_filled(yard, 1600, count) == (count == 2) }
+  for count in 0..12 { expect is_enough(yard, 1600, count) == (count == 2) }
   expect yard.boards_to_buy(pine, 1600) == 2
 }
 
@@ -161,13 +161,13 @@ fn drawn_yard(edit rng: random.Rng) -> Yard {
 // Returns the answer, or none if the board is too short, once it has tried that out.
 fn checked_answer(yard: Yard, length: Int) -> Int? {
   count = yard.boards_to_buy(pine, length) catch :board_too_short {
-    for bought in 0..=40 { expect not is_filled(yard, length, bought) }
+    for bought in 0..=40 { expect not is_enough(yard, length, bought) }
     return none
   }
 
-  expect is_filled(yard, length, count)
+  expect is_enough(yard, length, count)
   if count > 0 {
-    expect not is_filled(yard, length, count - 1) and not is_filled(yard, length, 0)
+    expect not is_enough(yard, length, count - 1) and not is_enough(yard, length, 0)
   }
 
   count
@@ -228,7 +228,7 @@ test "and when the delivery revises the call on the screen, whether or not that'
     yard = yard_with_back_order(edit rng)
     length = 30 + rng.below(30)
     count = checked_answer(yard, length) else panic("any piece fits a board")
-    one_fewer_might_do += Int(is_filled_if(:left_if_revised, yard, length, count - 1))
+    one_fewer_might_do += Int(is_enough_if(:left_if_revised, yard, length, count - 1))
   }
 
   expect one_fewer_might_do > 30

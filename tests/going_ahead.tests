@@ -34,7 +34,7 @@ fn Yard.is_owed(self, order: Int) -> Bool { @order(order).lines[0].owed > 0 }
 
 // Carries out every call, and returns the orders that were passed while there was wood for them.
 // A latecomer places an order during each of the first few calls.
-fn Yard.work(edit self, edit rng: random.Rng, latecomers: Int = 0) -> Set<Int> {
+fn Yard.cut_all(edit self, edit rng: random.Rng, latecomers: Int = 0) -> Set<Int> {
   var passed = Set<Int>()
   while @next() is :call(call) {
     if call.number <= latecomers { _ = @place_any(edit rng) }
@@ -59,7 +59,7 @@ test "an order that's passed for the stop's sake still gets all of its pieces" {
     var rng = random.new(seed)
     var yard = tight_rack(edit rng)
     for _ in 0..4 { _ = yard.place_any(edit rng) }
-    passed = yard.work(edit rng, latecomers)
+    passed = yard.cut_all(edit rng, latecomers)
     passed_count += passed.size
     if passed.any(order => yard.is_owed(order)) { cheated.push(seed) }
   }
@@ -69,7 +69,7 @@ test "an order that's passed for the stop's sake still gets all of its pieces" {
 }
 
 fn fills_first(orders: Int, take yard: Yard, edit rng: random.Rng) -> Bool {
-  _ = yard.work(edit rng)
+  _ = yard.cut_all(edit rng)
   for order in 1..=orders {
     if yard.is_owed(order) { return false }
   }
