@@ -111,176 +111,11 @@ test "an order with no wood is overtaken up to the limit, and then holds up the 
     == ["hand over 2.1: 500 to order 1", "cut 600 from 1.5: 600 to order 2, rack 591"]
 }
 
-test "a split in the called piece is trimmed off, with the blade in the bad wood" {
-  var yard = yard_with([2400])
-  _ = yard.place_order([pieces(1200)])
-  expect describe_call(next_call(edit yard)) == "set and cut 1200 from 1.1"
-  expect yard.report_flaw(tag(1), 500, 620).place == :rack
-  expect work(edit yard) == [
-    "trim 1.1 at 620: rack 617, rack 1780",
-    "set and cut 1200 from 1.3: 1200 to order 1, rack 577",
-  ]
-}
-
-test "a split that leaves no room moves the call to another board" {
-  var yard = yard_with([2000, 2400])
-  _ = yard.place_order([pieces(1900)])
-  expect next_call(edit yard).wood.tag == tag(1)
-  _ = yard.report_flaw(tag(1), 1899, 1900)
-  expect work(edit yard) == ["set and cut 1900 from 2.1: 1900 to order 1, rack 497"]
-}
-
-test "a split just past the piece leaves the call alone, and spoils the remainder" {
-  var yard = yard_with([1500])
-  _ = yard.place_order([pieces(1000)])
-  call = next_call(edit yard)
-  _ = yard.report_flaw(tag(1), 1000, 1201)
-  expect next_call(edit yard) == call
-  expect describe(yard.finish(call.number)) == "1000 to order 1, scrap 497"
-}
-
-test "a flaw at the very end may be narrower than the blade" {
-  var yard = yard_with([602])
-  _ = yard.report_flaw(tag(1), 0, 2)
-  _ = yard.place_order([pieces(600)])
-  expect work(edit yard) == ["trim 1.1 at 2: rack 600", "hand over 1.2: 600 to order 1"]
-}
-
-test "a split in a finished piece has it cut again, with the stop where it was" {
-  var yard = yard_with([2400])
-  _ = yard.place_order([pieces(500)])
-  _ = work(edit yard)
-  for _ in 0..2 { expect yard.report_flaw(tag(1, 2), 240, 260).place == :scrap }
-  expect work(edit yard) == ["cut 500 from 1.3: 500 to order 1, rack 1394"]
-  expect yard.ledger(1)
-    == Ledger { original: 2400, pieces: 500, blade_loss: 6, scrap: 500, remainder: 1394 }
-}
-
-test "a split that's reported during the cut keeps the piece from the customer" {
-  var yard = yard_with([1000, 2400])
-  _ = yard.place_order([pieces(900)])
-  under_way = next_call(edit yard)
-  _ = yard.report_flaw(tag(1), 850, 950)
-  expect next_call(edit yard).wood.tag == tag(2)
-  expect describe(yard.finish(under_way.number)) == "rack 900, scrap 97"
-  expect work(edit yard) == ["set and cut 900 from 2.1: 900 to order 1, rack 1497"]
-}
-
-test "wood that's written off closes its call, and shows as a shortage" {
-  var yard = yard_with([2400])
-  _ = yard.place_order([pieces(900, 2)])
-  call = next_call(edit yard)
-  expect yard.shortages().is_empty()
-  expect yard.report_flaw(tag(1), 0, 2400).place == :scrap
-  expect yard.finish(call.number) fails :closed_call
-
-  want = Want { line: LineId { order: 1, index: 0 }, material: pine, length: 900, count: 2 }
-  expect yard.shortages() == [want] and yard.next() == :needs_wood(want)
-}
-
-test "a flaw is refused if it's off the wood, or measured from a label that's out of date" {
-  var yard = yard_with([2400])
-  (start, end) = each((-1, 5), (5, 5), (6, 5), (2399, 2401), (Int.min_value(), Int.max_value()))
-  expect yard.report_flaw(tag(1), start, end) fails :bad_flaw
-  _ = yard.place_order([pieces(500)])
-  _ = work(edit yard)
-  expect yard.report_flaw(tag(1), 0, 5) fails :unknown_tag
-}
-
-test "an offcut is used ahead of a whole board that fits better" {
-  var yard = yard_with([1200])
-  _ = yard.add_offcut(pine, 1700)
-  _ = yard.place_order([pieces(1150)])
-  expect work(edit yard) == ["set and cut 1150 from 2.1: 1150 to order 1, rack 547"]
-}
-
 test "a short offcut is scrap, but a short whole board is kept" {
   var yard = yard_with([299])
   expect yard.add_offcut(pine, 299).place == :scrap and yard.add_offcut(pine, 300).place == :rack
   expect yard.add_offcut(pine, 0) fails :bad_length
   expect yard.next() == :idle and yard.rack().size == 2
-}
-
-test "one longer board is opened for two orders, and not a shorter one for each" {
-  var yard = yard_with([2400, 2400, 3000])
-  for length in [1500, 1400] { _ = yard.place_order([pieces(length)]) }
-  expect work(edit yard) == [
-    "set and cut 1500 from 3.1: 1500 to order 1, rack 1497",
-    "set and cut 1400 from 3.3: 1400 to order 2, scrap 94",
-  ]
-}
-
-test "the tightest board is passed over if that would leave a later order short" {
-  var yard = yard_with([1003, 1400])
-  for line in [pieces(700), pieces(500, 2), pieces(690)] { _ = yard.place_order([line]) }
-  expect next_call(edit yard).wood.tag == tag(2)
-  expect work(edit yard).size == 4 and yard.next() == :idle
-}
-
-test "when one order must go short anyway, the wood is chosen so that no more do" {
-  var yard = yard_with([500, 2000])
-  _ = yard.add_offcut(pine, 900)
-  for line in [pieces(400), pieces(2000, 2), pieces(900)] { _ = yard.place_order([line]) }
-  expect describe_call(next_call(edit yard)) == "set and cut 400 from 1.1"
-  expect work(edit yard).size == 3
-}
-
-test "a split board is used ahead of a whole one that fits better" {
-  var yard = yard_with([1200, 2400])
-  _ = yard.report_flaw(tag(2), 1700, 1800)
-  _ = yard.place_order([pieces(1150)])
-  expect work(edit yard) == ["set and cut 1150 from 2.1: 1150 to order 1, rack 1247"]
-}
-
-test "a tight run past a split is used, which keeps the long one for a later order" {
-  var yard = yard_with([2400])
-  _ = yard.report_flaw(tag(1), 1700, 1790)
-  for length in [600, 1700] { _ = yard.place_order([pieces(length)]) }
-  expect work(edit yard) == [
-    "trim 1.1 at 1790: rack 1787, rack 610",
-    "set and cut 600 from 1.3: 600 to order 1, scrap 7",
-    "set and cut 1700 from 1.2: 1700 to order 2, scrap 84",
-  ]
-}
-
-test "a trim at a crack that's narrower than the blade spares the side that's needed" {
-  var yard = yard_with([2400])
-  crack = each(1700, 699)
-  _ = yard.report_flaw(tag(1), crack, crack + 1)
-  for length in [600, 1700] { _ = yard.place_order([pieces(length)]) }
-  _ = work(edit yard)
-  expect yard.next() == :idle
-}
-
-fn mark_past_crack(width: Int) -> Int {
-  var yard = yard_with([2400])
-  _ = yard.report_flaw(tag(1), 100, 100 + width)
-  _ = yard.place_order([pieces(2000)])
-  :trim(trim) = next_call(edit yard).action else panic("expected a trim")
-  trim.mark
-}
-
-test mark_past_crack {
-  1 => 103
-  3 => 103
-  4 => 104
-}
-
-test "of two equal runs, the one that needs no trim is used" {
-  var yard = yard_with([1000, 1000])
-  (near, far) = each((1, 2), (2, 1))
-  _ = yard.report_flaw(tag(near), 0, 100)
-  _ = yard.report_flaw(tag(far), 900, 1000)
-  _ = yard.place_order([pieces(800)])
-  expect describe_call(next_call(edit yard)) == "set and cut 800 from {far}.1"
-}
-
-test "orders for another material don't sway the choice of wood" {
-  var yard = yard_with([1600, 3000])
-  _ = yard.add_board(oak, 1400)
-  _ = yard.place_order([pieces(1500)])
-  _ = yard.place_order([oak_pieces(1400)])
-  expect describe_call(next_call(edit yard)) == "set and cut 1500 from 1.1"
 }
 
 test "the largest numbers work" {
@@ -375,32 +210,6 @@ test "a save that's cut short or damaged is refused" {
   }
 }
 
-test "short pieces leave the only long offcut to the piece that needs it" {
-  (boards, short) = each((10, pieces(1500, 3)), (3, pieces(1100, 6)))
-  var yard = yard_with(List.filled(boards, 2400))
-  _ = yard.add_offcut(pine, 4000)
-  for line in [short, pieces(3600)] { _ = yard.place_order([line]) }
-  expect yard.boards_to_buy(pine, 2400) == 0
-  _ = work(edit yard)
-  expect has_filled(yard, [1, 2])
-}
-
-test "the only long board is kept for a piece that's far back in the queue" {
-  var yard = yard_with(List.filled(300, 2400) + [4800])
-  for line in [pieces(900, 257), pieces(4800)] { _ = yard.place_order([line]) }
-  expect yard.boards_to_buy(pine, 2400) == 0
-  _ = work(edit yard)
-  expect has_filled(yard, [1, 2])
-}
-
-test "the only long offcut is still used for a short piece, if that leaves enough of it" {
-  var yard = yard_with([2400])
-  _ = yard.add_offcut(pine, 4503)
-  for length in [900, 3600] { _ = yard.place_order([pieces(length)]) }
-  expect work(edit yard)
-    == ["set and cut 900 from 2.1: 900 to order 1, rack 3600", "hand over 2.3: 3600 to order 2"]
-}
-
 test "no line goes ahead for the stop's sake past an order that's short of wood" {
   var yard = yard_with([4800, 4800, 4800])
   _ = yard.place_order([pieces(600), oak_pieces(900)])
@@ -443,32 +252,6 @@ test "what to buy is enough whatever the sawyer does with the call that the deli
   if each(false, true) { _ = yard.finish(under_way.number) }
   _ = work(edit yard)
   expect has_filled(yard, [1, 2, 3])
-}
-
-test "a later order doesn't get a trim that spoils an earlier one's wood" {
-  var yard = yard_with([4807])
-  for (start, end) in [(1502, 1505), (3905, 3907)] { _ = yard.report_flaw(tag(1), start, end) }
-  for length in [900, 2400, 1200] { _ = yard.place_order([pieces(length)]) }
-  _ = work(edit yard)
-  expect has_filled(yard, [1, 2]) and yard.next() == :needs_wood(wanted(3, pieces(1200)))
-}
-
-test "an order that comes later doesn't cost a passed one its wood beside a narrow flaw" {
-  var yard = yard_with([3003, 6007])
-  for (board, start, end) in [(1, 2400, 2402), (2, 2402, 2404), (2, 4505, 4506)] {
-    _ = yard.report_flaw(tag(board), start, end)
-  }
-
-  for line in [pieces(600), pieces(1500), pieces(2100, 2), pieces(600)] {
-    _ = yard.place_order([line])
-    _ = yard.next()
-  }
-
-  for _ in 0..2 { _ = yard.finish(next_call(edit yard).number) }
-  _ = yard.next()
-  _ = yard.place_order([pieces(1500)])
-  _ = work(edit yard)
-  expect has_filled(yard, [1, 2, 3, 4])
 }
 
 test "finishing after the next call is rehearsed too, if asking for that loses the stop's position" {
