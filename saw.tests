@@ -1,6 +1,6 @@
+// Wood, orders, calls and restarts at their plainest. Each larger subject has a file in tests/.
 import /tests/helpers {
-  describe, describe_call, has_filled, limit, next_call, oak, oak_pieces, pieces, pine,
-  place_agreed, serve_all, tag, usual, wanted, work, yard_with,
+  describe, describe_call, limit, next_call, oak, pieces, pine, tag, usual, work, yard_with,
 }
 
 test "a new board is all remainder" {
@@ -99,18 +99,6 @@ test "a cut that was under way when its order was canceled goes on the rack" {
   expect work(edit yard) == ["set and cut 900 from 1.3: 900 to order 2, rack 894"]
 }
 
-test "an order with no wood is overtaken up to the limit, and then holds up the saw" {
-  var yard = yard_with([2400], limit(2))
-  _ = yard.place_order([oak_pieces(500)])
-  _ = yard.place_order([pieces(600, 3)])
-  expect work(edit yard).size == 2
-  expect yard.next() is :needs_wood(want) and want.line.order == 1 and want.material == oak
-
-  _ = yard.add_board(oak, 500)
-  expect work(edit yard)
-    == ["hand over 2.1: 500 to order 1", "cut 600 from 1.5: 600 to order 2, rack 591"]
-}
-
 test "a short offcut is scrap, but a short whole board is kept" {
   var yard = yard_with([299])
   expect yard.add_offcut(pine, 299).place == :scrap and yard.add_offcut(pine, 300).place == :rack
@@ -125,49 +113,6 @@ test "the largest numbers work" {
   _ = yard.report_flaw(tag(1), 0, most - 1)
   expect work(edit yard).size == 3
   expect yard.ledger(1).blade_loss == most - 1 and yard.ledger(2).pieces == most - 1
-}
-
-// Returns each piece as order:length, with a star where the stop is set for it.
-fn sequence(boards: [Int], orders: [List<Line>], max_overtakes: Int = 2) -> Text {
-  var yard = yard_with(boards, limit(max_overtakes)), cuts = List<Text>()
-  for lines in orders { _ = yard.place_order(lines) }
-  while yard.next() is :call(call) and call.action is :cut(piece) {
-    cuts.push("{if call.moves_stop { "*" } else { "" }}{piece.line.order}:{piece.length}")
-    _ = yard.finish(call.number)
-  }
-
-  cuts.join(" ")
-}
-
-test "later orders go ahead to keep the stop where it is, up to the limit" {
-  orders = [600, 900, 600, 600, 600].map(length => [pieces(length)].list())
-  expect sequence([4800], orders, 0) == "*1:600 *2:900 *3:600 4:600 5:600"
-  expect sequence([4800], orders, 2) == "*1:600 3:600 4:600 *2:900 *5:600"
-  expect sequence([4800], orders, 3) == "*1:600 3:600 4:600 5:600 *2:900"
-}
-
-test "nobody is overtaken for a line that couldn't be completed" {
-  expect sequence([4800], [[pieces(600)], [pieces(900)], [pieces(600, 3)]])
-    == "*1:600 *2:900 *3:600 3:600 3:600"
-}
-
-test "an order ends on the length that the next one needs" {
-  expect sequence([4800], [[pieces(900), pieces(600)], [pieces(1000), pieces(900)]], 0)
-    == "*1:600 *1:900 2:900 *2:1000"
-}
-
-test "a later order doesn't go ahead with wood that an earlier one needs" {
-  expect sequence([610, 1000], [[pieces(600)], [pieces(900)], [pieces(600)]]) == "*1:600 *2:900"
-}
-
-test "a later order doesn't go ahead with a trim whose blade would spoil an earlier one's wood" {
-  var yard = yard_with([603])
-  for length in [600, 1700, 600] { _ = yard.place_order([pieces(length)]) }
-  _ = yard.finish(next_call(edit yard).number)
-  _ = yard.add_board(pine, 2400)
-  _ = yard.report_flaw(tag(2), 1700, 1701)
-  _ = work(edit yard)
-  expect yard.next() == :idle
 }
 
 test "after a revised call, the stop is set again, since it may or may not have been moved" {
@@ -208,70 +153,4 @@ test "a save that's cut short or damaged is refused" {
     damaged[at] ^= 1
     expect Yard.restore(damaged) fails :bad_save
   }
-}
-
-test "no line goes ahead for the stop's sake past an order that's short of wood" {
-  var yard = yard_with([4800, 4800, 4800])
-  _ = yard.place_order([pieces(600), oak_pieces(900)])
-  for line in [pieces(1500), pieces(600, 3)] { _ = yard.place_order([line]) }
-  expect serve_all(edit yard) == [1, 2, 3, 3]
-  expect yard.next() == :needs_wood(wanted(1, oak_pieces(900), index: 1))
-  expect yard.order(1).times_overtaken == 3
-}
-
-test "a line may go ahead past a back order, even if its own order is short of wood" {
-  var yard = yard_with([4800])
-  for length in [600, 1500] { _ = yard.place_order([pieces(length)]) }
-  place_agreed(edit yard, [oak_pieces(900)])
-  _ = yard.place_order([pieces(600), oak_pieces(900)])
-  expect serve_all(edit yard) == [1, 4, 2]
-}
-
-test "an order behind a shortage starts with the length that the stop is at" {
-  var yard = yard_with([4800])
-  _ = yard.place_order([pieces(600), oak_pieces(900)])
-  _ = serve_all(edit yard)
-  _ = yard.place_order([pieces(1500), pieces(600)])
-  expect describe_call(next_call(edit yard)) == "cut 600 from 1.3"
-}
-
-test "what to buy is enough whatever the sawyer does with the call that the delivery revises" {
-  var yard = yard_with([])
-  _ = yard.add_offcut(pine, 1600)
-  for line in [pieces(3000), pieces(500, 4)] { _ = yard.place_order([line]) }
-  expect serve_all(edit yard) == [2, 2, 2] and yard.next() == :needs_wood(wanted(1, pieces(3000)))
-  _ = yard.add_offcut(pine, 1500)
-  _ = yard.place_order([pieces(1500)])
-  for number in 1..=3 { yard.set_agrees_to_wait(number, true) }
-  under_way = next_call(edit yard)
-  expect describe_call(under_way) == "cut 500 from 2.1"
-
-  expect yard.boards_to_buy(pine, 3600) == 2
-  for _ in 0..2 { _ = yard.add_board(pine, 3600) }
-  if each(false, true) { expect next_call(edit yard).number != under_way.number }
-  if each(false, true) { _ = yard.finish(under_way.number) }
-  _ = work(edit yard)
-  expect has_filled(yard, [1, 2, 3])
-}
-
-test "finishing after the next call is rehearsed too, if asking for that loses the stop's position" {
-  var yard = yard_with([2400], limit(0))
-  place_agreed(edit yard, [oak_pieces(900)])
-  _ = yard.place_order([pieces(600, 2)])
-  _ = yard.finish(next_call(edit yard).number)
-  under_way = next_call(edit yard)
-  _ = yard.add_board(oak, 2400)
-  var no_watch: Watch? = none
-  expect yard.after_finishing(under_way, edit no_watch).map(after => after.stop) == [600, none]
-}
-
-test "what to buy doesn't allow for a call that was called off with none in its place" {
-  var yard = yard_with([4800])
-  for line in [oak_pieces(900), pieces(600)] { _ = yard.place_order([line]) }
-  _ = next_call(edit yard)
-  _ = yard.place_order([pieces(4800)])
-  yard.cancel_order(2)
-  expect yard.boards_to_buy(pine, 4800) == 1
-  yard.change_settings(limit(0))
-  expect yard.next() is :needs_wood(_) and yard.boards_to_buy(pine, 4800) == 0
 }

@@ -2,7 +2,10 @@
 import random
 
 import /saw { Line, Settings, Yard }
-import ./helpers { drawn_settings, oak, oak_pieces, pieces, pine, yard_with }
+import ./helpers {
+  describe_call, drawn_settings, has_filled, limit, next_call, oak, oak_pieces, pieces, pine,
+  place_agreed, serve_all, wanted, work, yard_with,
+}
 
 // Returns the number of the newest call, unless it can't be finished or the screen would be blank.
 fn call_on_screen(yard: Yard) -> Int? {
@@ -51,7 +54,7 @@ fn is_enough_if(ending: Ending, take yard: Yard, length: Int, count: Int) -> Boo
 
 test "what to buy depends on the board, and asking changes nothing" {
   var yard = yard_with([2400])
-  yard.set_agrees_to_wait(yard.place_order([pieces(1000, 10)]), true)
+  place_agreed(edit yard, [pieces(1000, 10)])
   before = yard.save()
   expect yard.boards_to_buy(pine, 2400) == 4 and yard.boards_to_buy(pine, 4800) == 2
   expect yard.boards_to_buy(pine, 900) fails :board_too_short
@@ -105,6 +108,36 @@ test "a call that's on the screen stands, so it can make the board too short" {
   _ = yard.next()
   expect yard.boards_to_buy(pine, 2400) fails :board_too_short
   expect yard.boards_to_buy(pine, 4800) == 1
+}
+
+test "what to buy is enough whatever the sawyer does with the call that the delivery revises" {
+  var yard = yard_with([])
+  _ = yard.add_offcut(pine, 1600)
+  for line in [pieces(3000), pieces(500, 4)] { _ = yard.place_order([line]) }
+  expect serve_all(edit yard) == [2, 2, 2] and yard.next() == :needs_wood(wanted(1, pieces(3000)))
+  _ = yard.add_offcut(pine, 1500)
+  _ = yard.place_order([pieces(1500)])
+  for number in 1..=3 { yard.set_agrees_to_wait(number, true) }
+  under_way = next_call(edit yard)
+  expect describe_call(under_way) == "cut 500 from 2.1"
+
+  expect yard.boards_to_buy(pine, 3600) == 2
+  for _ in 0..2 { _ = yard.add_board(pine, 3600) }
+  if each(false, true) { expect next_call(edit yard).number != under_way.number }
+  if each(false, true) { _ = yard.finish(under_way.number) }
+  _ = work(edit yard)
+  expect has_filled(yard, [1, 2, 3])
+}
+
+test "what to buy doesn't allow for a call that was called off with none in its place" {
+  var yard = yard_with([4800])
+  for line in [oak_pieces(900), pieces(600)] { _ = yard.place_order([line]) }
+  _ = next_call(edit yard)
+  _ = yard.place_order([pieces(4800)])
+  yard.cancel_order(2)
+  expect yard.boards_to_buy(pine, 4800) == 1
+  yard.change_settings(limit(0))
+  expect yard.next() is :needs_wood(_) and yard.boards_to_buy(pine, 4800) == 0
 }
 
 test "a board isn't too short if just one count of them does" {
@@ -173,6 +206,25 @@ fn checked_answer(yard: Yard, length: Int) -> Int? {
   count
 }
 
+// The first order is at its limit and on back order, so its wood will revise the call on the
+// screen.
+fn yard_with_back_order(edit rng: random.Rng) -> Yard {
+  var yard = Yard.new(Settings { ..drawn_settings(edit rng, widest_blade: 3), max_overtakes: 0 })
+  for _ in 0..1 + rng.below(4) { _ = yard.add_offcut(pine, 12 + rng.below(18)) }
+  place_agreed(edit yard, [pieces(30)])
+  for _ in 0..2 + rng.below(4) {
+    lines = List.filled_by(1 + rng.below(2), _ => pieces(4 + 4 * rng.below(5), 1 + rng.below(2)))
+    place_agreed(edit yard, lines)
+  }
+
+  for _ in 0..rng.below(3) {
+    if yard.next() is :call(call) { _ = yard.finish(call.number) }
+  }
+
+  _ = yard.next()
+  yard
+}
+
 test "in drawn yards, that many boards fill the lines, and one fewer doesn't" {
   set_time_limit(120s)
   var answers = List<Int?>()
@@ -199,25 +251,6 @@ test "that's so after a change of settings too, with a call from before it on th
   }
 
   expect answers.count(answer => answer is some(count) and count > 2) > 60
-}
-
-// The first order is at its limit and on back order, so its wood will revise the call on the
-// screen.
-fn yard_with_back_order(edit rng: random.Rng) -> Yard {
-  var yard = Yard.new(Settings { ..drawn_settings(edit rng, widest_blade: 3), max_overtakes: 0 })
-  for _ in 0..1 + rng.below(4) { _ = yard.add_offcut(pine, 12 + rng.below(18)) }
-  yard.set_agrees_to_wait(yard.place_order([pieces(30)]), true)
-  for _ in 0..2 + rng.below(4) {
-    lines = List.filled_by(1 + rng.below(2), _ => pieces(4 + 4 * rng.below(5), 1 + rng.below(2)))
-    yard.set_agrees_to_wait(yard.place_order(lines), true)
-  }
-
-  for _ in 0..rng.below(3) {
-    if yard.next() is :call(call) { _ = yard.finish(call.number) }
-  }
-
-  _ = yard.next()
-  yard
 }
 
 test "and when the delivery revises the call on the screen, whether or not that's finished" {
