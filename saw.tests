@@ -106,7 +106,7 @@ test "a short offcut is scrap, but a short whole board is kept" {
   expect yard.next() == :idle and yard.rack().size == 2
 }
 
-test "the largest numbers work" {
+test "wood is cut and booked with the largest numbers" {
   most = Int.max_value()
   var yard = yard_with([most, most], Settings { kerf: most, min_offcut: most, max_overtakes: most })
   _ = yard.place_order([pieces(1, most), pieces(most - 1, most)])

@@ -1,7 +1,7 @@
 // Looks inside the rehearsals. tests/buying.tests checks the answers by really buying the boards.
 import /tests/helpers { limit, next_call, oak, oak_pieces, pieces, place_agreed, yard_with }
 
-test "finishing after the next call is rehearsed too, if asking for that loses the stop's position" {
+test "a revised call is rehearsed as finished after the next, if that loses the stop's position" {
   var yard = yard_with([2400], limit(0))
   place_agreed(edit yard, [oak_pieces(900)])
   _ = yard.place_order([pieces(600, 2)])

@@ -61,7 +61,7 @@ test "what to buy depends on the board, and asking changes nothing" {
   expect yard.save() == before
 }
 
-test "the blade is allowed for, and a customer who hasn't agreed is counted" {
+test "what to buy allows for the blade, and counts a customer who hasn't agreed to wait" {
   var yard = yard_with([])
   _ = yard.place_order([pieces(1200, 2)])
   expect yard.boards_to_buy(pine, 2400) == 2 and yard.boards_to_buy(pine, 2403) == 1
@@ -80,7 +80,7 @@ test "what to buy goes by the blade that's set now" {
   expect yard.boards_to_buy(pine, 2400) == 1
 }
 
-test "asking is refused while over 2,000 pieces are owed, and a canceled order is owed none" {
+test "what to buy is refused while over 2,000 pieces are owed, and a canceled order is owed none" {
   var yard = yard_with([])
   _ = yard.place_order([pieces(1200, 2)])
   _ = yard.place_order([oak_pieces(500, 1998)])
@@ -151,7 +151,7 @@ test "a board isn't too short if just one count of them does" {
   expect yard.boards_to_buy(pine, 1600) == 2
 }
 
-test "the largest numbers work" {
+test "what to buy is worked out with the largest numbers" {
   most = Int.max_value()
   var yard = Yard.new(Settings { kerf: most, min_offcut: most, max_overtakes: most })
   _ = yard.add_board(pine, most)
@@ -225,7 +225,7 @@ fn yard_with_back_order(edit rng: random.Rng) -> Yard {
   yard
 }
 
-test "in drawn yards, that many boards fill the lines, and one fewer doesn't" {
+test "in drawn yards, the count to buy fills the lines, and one fewer doesn't" {
   set_time_limit(120s)
   var answers = List<Int?>()
   for seed in 0..600 {
@@ -239,7 +239,7 @@ test "in drawn yards, that many boards fill the lines, and one fewer doesn't" {
   expect answers.count(answer => answer is some(count) and count > 2) > 100
 }
 
-test "that's so after a change of settings too, with a call from before it on the screen" {
+test "the count to buy is just enough when the settings have changed since the call on the screen" {
   set_time_limit(120s)
   var answers = List<Int?>()
   for seed in 0..400 {
@@ -253,7 +253,7 @@ test "that's so after a change of settings too, with a call from before it on th
   expect answers.count(answer => answer is some(count) and count > 2) > 60
 }
 
-test "and when the delivery revises the call on the screen, whether or not that's finished" {
+test "the count to buy is just enough when the delivery revises the call, finished or not" {
   set_time_limit(120s)
   var one_fewer_might_do = 0
   for seed in 0..3000 {

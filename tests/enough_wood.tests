@@ -65,7 +65,7 @@ test "if each piece has its own board or offcut, they're all cut" {
 }
 
 // The first order is for more short pieces than a forecast looks at, and each has a board.
-fn crowded_yard(edit rng: random.Rng) -> Yard {
+fn yard_with_long_queue(edit rng: random.Rng) -> Yard {
   var yard = Yard.new(drawn_settings(edit rng))
   line = pieces(4 + rng.below(8), 260 + rng.below(40))
   _ = yard.place_order([line])
@@ -73,9 +73,10 @@ fn crowded_yard(edit rng: random.Rng) -> Yard {
   yard
 }
 
-test "that's so however long the queue" {
+test "pieces that each have their own wood are all cut, however long the queue" {
   set_time_limit(120s)
-  expect seeds_left_short(10, rng => with_wood_for_each(crowded_yard(edit rng), edit rng)) == []
+  expect seeds_left_short(10, rng => with_wood_for_each(yard_with_long_queue(edit rng), edit rng))
+    == []
 }
 
 // Short pieces have to share boards, and only one length of wood would do for the last piece.

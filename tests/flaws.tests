@@ -1,8 +1,7 @@
 // What becomes of the call, the wood and the order when a flaw is reported.
-import /src/board { Ledger, LineId }
-import /src/queue { Want }
+import /src/board { Ledger }
 import ./helpers {
-  describe, describe_call, has_filled, next_call, pieces, pine, tag, wanted, work, yard_with,
+  describe, describe_call, has_filled, next_call, pieces, tag, wanted, work, yard_with,
 }
 
 test "a split in the called piece is trimmed off, with the blade in the bad wood" {
@@ -61,7 +60,7 @@ test "wood that's written off closes its call, and shows as a shortage" {
   expect yard.report_flaw(tag(1), 0, 2400).place == :scrap
   expect yard.finish(call.number) fails :closed_call
 
-  want = Want { line: LineId { order: 1, index: 0 }, material: pine, length: 900, count: 2 }
+  want = wanted(1, pieces(900, 2))
   expect yard.shortages() == [want] and yard.next() == :needs_wood(want)
 }
 

@@ -2,7 +2,7 @@
 // really cut up. The model only follows the calls and the labels, and shares no logic with them.
 import random
 
-import /saw { Line, Outcome, Settings, Yard }
+import /saw { Line, Outcome, Problem, Settings, Yard }
 import /src/board { Ledger, LineId, Place }
 import /src/call { Call }
 import /src/queue { Want }
@@ -393,44 +393,46 @@ fn Model.step(edit self) {
   }
 }
 
+fn Model.step_or_agree(edit self) {
+  if @rng.below(5) == 0 { @change_mind() } else { @step() }
+}
+
+fn Model.step_agree_or_change_settings(edit self) {
+  match @rng.below(12) {
+    0 => @change_mind()
+    1..=2 => @change_settings()
+    else => @step()
+  }
+}
+
+// Plays a day, and checks the rules after each of its steps.
+fn check_day(seed: u32, settings: Settings, steps: Int, step: fn(edit Model) fails Problem) {
+  var model = Model { settings, yard: Yard.new(settings), rng: random.new(seed) }
+  for _ in 0..steps {
+    step(edit model)
+    model.check_rules()
+  }
+}
+
 type Few = Int where 0 <= it <= 3
+data Setup { kerf: Few, fussiness: Few, max_overtakes: Few }
 
-test "the rules hold all day" (seed: u32, kerf: Few, fussiness: Few, max_overtakes: Few) {
-  set_time_limit(120s)
-  settings = Settings { kerf, min_offcut: 1 + 3 * fussiness, max_overtakes }
-  var model = Model { settings, yard: Yard.new(settings), rng: random.new(seed) }
-  for _ in 0..120 {
-    model.step()
-    model.check_rules()
-  }
+fn Setup.settings(self) -> Settings {
+  Settings { kerf: @kerf, min_offcut: 1 + 3 * @fussiness, max_overtakes: @max_overtakes }
 }
 
-test "they hold when customers agree to wait" (
-  seed: u32,
-  kerf: Few,
-  fussiness: Few,
-  max_overtakes: Few,
-) {
+test "the rules hold all day when nobody agrees to wait" (seed: u32, setup: Setup) {
   set_time_limit(120s)
-  settings = Settings { kerf, min_offcut: 1 + 3 * fussiness, max_overtakes }
-  var model = Model { settings, yard: Yard.new(settings), rng: random.new(seed) }
-  for _ in 0..120 {
-    if model.rng.below(5) == 0 { model.change_mind() } else { model.step() }
-    model.check_rules()
-  }
+  check_day(seed, setup.settings(), 120, (edit model) => model.step())
 }
 
-test "they hold when the settings change during the day" (seed: u32) {
+test "the rules hold all day when customers agree to wait" (seed: u32, setup: Setup) {
+  set_time_limit(120s)
+  check_day(seed, setup.settings(), 120, (edit model) => model.step_or_agree())
+}
+
+test "the rules hold all day when the settings change" (seed: u32) {
   set_time_limit(120s)
   settings = Settings { kerf: 3, min_offcut: 4, max_overtakes: 3 }
-  var model = Model { settings, yard: Yard.new(settings), rng: random.new(seed) }
-  for _ in 0..150 {
-    match model.rng.below(12) {
-      0 => model.change_mind()
-      1..=2 => model.change_settings()
-      else => model.step()
-    }
-
-    model.check_rules()
-  }
+  check_day(seed, settings, 150, (edit model) => model.step_agree_or_change_settings())
 }

@@ -153,7 +153,7 @@ test "the library opens less wood, leaves fewer offcuts and moves the stop less"
   expect called.stop_moves * 100 <= without.stop_moves * 90
 }
 
-test "it still does better with three materials, when splits turn up" {
+test "the library beats the sawyer by hand with three materials, when splits turn up" {
   season = split_season(each(1..6))
   (without, called, sold) = (by_hand(season), by_library(season), season.sold())
   expect sold * 100 >= called.wood_opened * 91 and sold * 100 < without.wood_opened * 83
