@@ -1,6 +1,7 @@
 // Wood, orders, calls and restarts at their plainest. Each larger subject has a file in tests/.
 import /tests/helpers {
-  describe, describe_call, limit, next_call, oak, pieces, pine, tag, usual, work, yard_with,
+  describe, describe_call, limit, next_call, oak, oak_pieces, pieces, pine, tag, usual, work,
+  yard_with,
 }
 
 test "a new board is all remainder" {
@@ -97,6 +98,23 @@ test "a cut that was under way when its order was canceled goes on the rack" {
   expect describe(yard.finish(under_way.number)) == "rack 600, rack 1797"
   expect yard.finish(revised.number) fails :closed_call
   expect work(edit yard) == ["set and cut 900 from 1.3: 900 to order 2, rack 894"]
+}
+
+test "finishing a revised call closes its replacement, which is called again under a new number" {
+  var yard = yard_with([2400])
+  _ = yard.add_board(oak, 2400)
+  for line in [pieces(900), oak_pieces(600)] { _ = yard.place_order([line]) }
+  _ = next_call(edit yard)
+  yard.cancel_order(1)
+  replacement = next_call(edit yard)
+  expect replacement.number == 2 and describe_call(replacement) == "set and cut 600 from 2.1"
+
+  expect describe(yard.finish(1)) == "rack 900, rack 1497"
+  expect yard.finish(2) fails :closed_call
+  expect yard.ledger(2)
+    == Ledger { original: 2400, pieces: 0, blade_loss: 0, scrap: 0, remainder: 2400 }
+  again = next_call(edit yard)
+  expect again.number == 3 and describe_call(again) == "set and cut 600 from 2.1"
 }
 
 test "a short offcut is scrap, but a short whole board is kept" {

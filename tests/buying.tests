@@ -94,6 +94,16 @@ test "what to buy is refused while over 2,000 pieces are owed, and a canceled or
   expect yard.boards_to_buy(pine, 2400) == 2 and yard.boards_to_buy(pine, 2403) == 1
 }
 
+test "what to buy is refused for a bad length, then for too many pieces, then for a short board" {
+  var yard = yard_with([])
+  for line in [pieces(3000), oak_pieces(500, 2000)] { _ = yard.place_order([line]) }
+  expect yard.boards_to_buy(pine, 0) fails :bad_length
+  expect yard.boards_to_buy(pine, 2400) fails :too_many_pieces
+  yard.cancel_order(2)
+  expect yard.boards_to_buy(pine, 2400) fails :board_too_short
+  expect yard.boards_to_buy(pine, 3000) == 1
+}
+
 test "a short board will do if it frees the long one on the rack" {
   var yard = yard_with([4800])
   for length in [2000, 4800] { _ = yard.place_order([pieces(length)]) }

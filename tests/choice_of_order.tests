@@ -1,9 +1,10 @@
 // Whose piece is cut next, and when a line goes ahead to keep the stop where it is.
 // going_ahead.tests tries drawn yards.
 import /saw { Line }
+import /src/board { Ledger }
 import ./helpers {
-  describe_call, limit, next_call, oak, oak_pieces, pieces, pine, place_agreed, serve_all, tag,
-  wanted, work, yard_with,
+  describe, describe_call, limit, next_call, oak, oak_pieces, pieces, pine, place_agreed, serve_all,
+  tag, wanted, work, yard_with,
 }
 
 // Returns each piece as order:length, with a star where the stop is set for it.
@@ -59,6 +60,23 @@ test "an order with no wood is overtaken up to the limit, and then holds up the 
   _ = yard.add_board(oak, 500)
   expect work(edit yard)
     == ["hand over 2.1: 500 to order 1", "cut 600 from 1.5: 600 to order 2, rack 591"]
+}
+
+test "a trim doesn't count as overtaking, or move the stop" {
+  var yard = yard_with([1400])
+  for line in [oak_pieces(900), pieces(600, 2)] { _ = yard.place_order([line]) }
+  expect describe(yard.finish(next_call(edit yard).number)) == "600 to order 2, rack 797"
+  _ = yard.report_flaw(tag(1, 3), 0, 100)
+
+  trim = next_call(edit yard)
+  _ = yard.finish(trim.number)
+  expect describe_call(trim) == "trim 1.3 at 100" and yard.order(1).times_overtaken == 1
+
+  cut = next_call(edit yard)
+  _ = yard.finish(cut.number)
+  expect describe_call(cut) == "cut 600 from 1.5" and yard.order(1).times_overtaken == 2
+  expect yard.ledger(1)
+    == Ledger { original: 1400, pieces: 1200, blade_loss: 9, scrap: 191, remainder: 0 }
 }
 
 test "no line goes ahead for the stop's sake past an order that's short of wood" {

@@ -1,6 +1,6 @@
 // Which board or offcut a piece is cut from. enough_wood.tests and season.tests try larger yards.
 import ./helpers {
-  describe_call, has_filled, next_call, oak, oak_pieces, pieces, pine, tag, work, yard_with,
+  describe_call, has_filled, next_call, oak, oak_pieces, pieces, pine, tag, wanted, work, yard_with,
 }
 
 test "an offcut is used ahead of a whole board that fits better" {
@@ -85,6 +85,13 @@ test "the only long board is kept for a piece that's far back in the queue" {
   expect yard.boards_to_buy(pine, 2400) == 0
   _ = work(edit yard)
   expect has_filled(yard, [1, 2])
+}
+
+test "the only long board is kept for its piece, even if another line has no wood at all" {
+  var yard = yard_with(List.filled(300, 2400) + [4800])
+  for line in [pieces(900, 257), pieces(4800), pieces(6000)] { _ = yard.place_order([line]) }
+  _ = work(edit yard)
+  expect has_filled(yard, [1, 2]) and yard.next() == :needs_wood(wanted(3, pieces(6000)))
 }
 
 test "the only long offcut is still used for a short piece, if that leaves enough of it" {

@@ -42,6 +42,17 @@ test "a split in a finished piece has it cut again, with the stop where it was" 
     == Ledger { original: 2400, pieces: 500, blade_loss: 6, scrap: 500, remainder: 1394 }
 }
 
+test "a flaw in a canceled order's piece has it racked, and not cut again" {
+  var yard = yard_with([2400])
+  _ = yard.place_order([pieces(900, 2)])
+  _ = yard.finish(next_call(edit yard).number)
+  yard.cancel_order(1)
+  expect yard.report_flaw(tag(1, 2), 0, 100).place == :rack
+  expect yard.order(1).is_canceled and yard.next() == :idle
+  expect yard.ledger(1)
+    == Ledger { original: 2400, pieces: 0, blade_loss: 3, scrap: 0, remainder: 2397 }
+}
+
 test "a split that's reported during the cut keeps the piece from the customer" {
   var yard = yard_with([1000, 2400])
   _ = yard.place_order([pieces(900)])

@@ -79,6 +79,16 @@ test "a cut that's on the screen stands, and loses the width that's set when it'
   expect yard.ledger(1).blade_loss == lost and yard.ledger(1).remainder == 1500 - lost
 }
 
+test "a cut stands for a wider blade, even if that spoils an exact fit" {
+  var yard = yard_with([1803])
+  _ = yard.place_order([pieces(900, 2)])
+  call = next_call(edit yard)
+  yard.set_kerf(5)
+  expect next_call(edit yard) == call
+  expect describe(yard.finish(call.number)) == "900 to order 1, rack 898"
+  expect yard.next() == :needs_wood(wanted(1, pieces(900)))
+}
+
 fn trim_with_blade(kerf: Int) -> Text {
   var yard = yard_at_trim()
   yard.set_kerf(kerf)
@@ -101,6 +111,15 @@ test "a trim that's revised for a narrower blade can still be reported, and lose
   if each(false, true) { yard = Yard.restore(yard.save()) }
   expect next_call(edit yard).number == 2
   expect describe(yard.finish(1)) == "scrap 102, rack 2297" and yard.ledger(1).blade_loss == 1
+}
+
+test "a trim gets a new number even if the blade is changed straight back" {
+  var yard = yard_at_trim()
+  for kerf in [5, 3] { yard.set_kerf(kerf) }
+  call = next_call(edit yard)
+  expect call.number == 2 and describe_call(call) == "trim 1.1 at 103"
+  expect describe(yard.finish(1)) == "scrap 100, rack 2297"
+  expect yard.finish(2) fails :closed_call
 }
 
 test "a trim is worked out afresh for a wider blade, which spares an exact fit" {
