@@ -181,7 +181,7 @@ fn Yard.boards_opened(take self, material: Material, board: Length) -> Count {
 fn Yard.has_wood_for_each(self, material: Material) -> Bool {
   runs = @stock.runs()
   wants = @queue.wants().filter(want => want.material == material)
-  reserve.scarce_lengths(reserve.labels_of(runs, material), wants, 1) is not none
+  reserve.has_wood_for_each(reserve.labels_of(runs, material), wants)
 }
 
 fn Yard.carry_out(edit self, call: Call) {

@@ -173,7 +173,7 @@ fn ways_to_cut(want: Want, runs: [Run], wants: [Want], kerf: Distance) -> (List<
   claim if has_wood(runs, want.material, want.length) { result.0.size + result.1.size > 0 }
 
   labels = reserve.labels_of(runs, want.material)
-  scarce = reserve.scarce_lengths(labels, wants, want.length) else []
+  scarce = reserve.scarce_lengths(labels, wants, want.length)
   var careful = List<Way>(), tight = List<Way>()
   for done, label in labels {
     invariant every way in careful { is_way_for(want, way, runs, kerf) }

@@ -39,30 +39,61 @@ pub spec fn is_one_label(label: [Run], runs: [Run], material: Material) -> Bool 
     and every at in 1..label.size { 0 < label[at - 1].span.end <= label[at].span.start }
 }
 
+// Returns whether each piece could have a board or an offcut to itself. `labels` has each label's
+// runs, and all is of one material.
+pub fn has_wood_for_each(labels: [[Run]], wants: [Want]) -> Bool {
+  can_pair_off(wood_longest_first(labels), wants.sorted_by(want => -want.length))
+}
+
 // Returns the lengths above `piece` that have no wood to spare, longest first: just as many labels
-// would give that length as there are pieces that need it or more. Returns none if the pieces can't
-// all have their own wood. `labels` has each label's runs, and all is of one material.
-pub fn scarce_lengths(labels: [[Run]], wants: [Want], piece: Length) -> List<Length>? {
+// would give that length as there are pieces that need it or more.
+pub fn scarce_lengths(labels: [[Run]], wants: [Want], piece: Length) -> List<Length> {
   // Some label is always free for the piece.
-  claim if result is some(scarce) and not scarce.is_empty() {
+  claim if not result.is_empty() {
     any label in labels {
-      piece <= longest_of(label) and every length in scarce { longest_of(label) < length }
+      piece <= longest_of(label) and every length in result { longest_of(label) < length }
     }
   }
 
-  var woods = labels.map(longest_of)
-  woods.sort_by_int(length => -length)
+  woods = wood_longest_first(labels)
+  longest_first = wants.sorted_by(want => -want.length)
 
-  // The longest pieces are paired off with the longest wood.
+  // Once pieces have to share wood, counts can't say which of it to keep, and the forecasts decide.
+  if not can_pair_off(woods, longest_first) { return [] }
+
   var scarce = List<Length>(), paired = 0
-  for want in wants.sorted_by(want => -want.length) {
-    if want.count > woods.size - paired { return none }
+  for at, want in longest_first {
+    invariant paired == longest_first[..at].sum(done => done.count)
+
     paired += want.count
-    if woods.get(paired - 1) is some(last) and last < want.length { return none }
     if woods.get(paired) is some(next) and piece <= next < want.length { scarce.push(want.length) }
   }
 
   scarce
+}
+
+// Returns the longest piece that each label would give.
+inline fn wood_longest_first(labels: [[Run]]) -> List<Distance> {
+  var woods = labels.map(longest_of)
+  woods.sort_by_int(length => -length)
+  woods
+}
+
+// Pairs off the longest pieces with the longest wood, and returns whether they all fit. Both lists
+// are longest first.
+fn can_pair_off(woods: [Distance], wants: [Want]) -> Bool {
+  claim if result { wants.sum(want => want.count) <= woods.size }
+
+  var paired = 0
+  for at, want in wants {
+    invariant paired == wants[..at].sum(done => done.count)
+
+    if want.count > woods.size - paired { return false }
+    paired += want.count
+    if woods.get(paired - 1) is some(last) and last < want.length { return false }
+  }
+
+  true
 }
 
 // Returns whether a piece can be cut from the start of this span, so that the label with these runs
