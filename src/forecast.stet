@@ -4,6 +4,7 @@
 import ./board { Material }
 import ./span { Distance, Length, Span }
 import ./stock { Run, Tag }
+import ./way { Way }
 
 // How many sources of offcut are tried for a piece, and how many of whole board, tightest first.
 const sources_to_try = 16
@@ -12,13 +13,6 @@ const sources_to_try = 16
 const offcut_discount = 0.5
 
 pub data Saw { kerf: Distance, min_offcut: Length }
-
-// One way to cut a piece: from this run, starting `margin` into it.
-pub data Way { run: Run, margin: Distance } where margin <= run.span.length()
-
-pub fn Way.past_margin(self) -> Run {
-  Run { ..@run, span: Span { ..@run.span, start: @run.span.start + @margin } }
-}
 
 // Clear wood. Which board it's in only matters if it's one of the supply's `crowded` runs.
 data Source { is_whole_board: Bool, length: Distance, crowded: Size? = none }

@@ -2,12 +2,12 @@
 // none to repair when a customer arrives or a split turns up.
 
 import ./board { LineId }
-import ./forecast { Forecast, Saw, Supply, Watch, Way }
+import ./forecast { Forecast, Saw, Supply, Watch }
 import ./queue { Queue, Want }
 import ./reach { Reach, has_wood }
-import ./reserve
 import ./span { Distance, Length, Span }
 import ./stock { Run, are_in_order }
+import ./way { Ways }
 
 // How many waiting pieces of a material are looked at when its wood is chosen. This bounds the time
 // that a call takes, and not the queue.
@@ -146,81 +146,21 @@ fn find_wood(saw: Saw, want: Want, wants: [Want], runs: [Run], edit watch: Watch
   chosen = try pieces.find(want)
   waiting = pieces.map(piece => piece.length)
 
-  (careful, tight) = ways_to_cut(want, runs, own_wants, saw.kerf)
+  ways = Ways.to_cut(want, runs, own_wants, saw.kerf)
   supply = Supply.new(saw, want.material, runs, waiting.min() else want.length)
-  var best = supply.best_of(careful, waiting, chosen, edit watch)
+  var best = supply.best_of(ways.spaced, waiting, chosen, edit watch)
 
   // The wood that was left for the blade may be just what somebody lacks. That's no reason to go
   // ahead, though.
   if best?.short_count != 0
       and wants.first() == want
-      and supply.best_of(tight, waiting, chosen, edit watch) is some(other)
+      and supply.best_of(ways.into_neighbor, waiting, chosen, edit watch) is some(other)
       and not (best is some(spaced) and spaced.shortfall() <= other.shortfall()) {
     best = other
   }
 
   forecast = try best
   Choice { want, run: forecast.way.past_margin(), forecast }
-}
-
-// The blade reaches across a flaw that's narrower than itself. So this returns the ways to cut a
-// piece that start a whole blade past the run before, and then the ways that cut into that run.
-// None takes wood that a longer piece has to have.
-fn ways_to_cut(want: Want, runs: [Run], wants: [Want], kerf: Distance) -> (List<Way>, List<Way>) {
-  proved require are_in_order(runs)
-  claim every way in result.0 { is_way_for(want, way, runs, kerf) }
-  claim every way in result.1 { is_way_for(want, way, runs, kerf) }
-  claim if has_wood(runs, want.material, want.length) { result.0.size + result.1.size > 0 }
-
-  labels = reserve.labels_of(runs, want.material)
-  scarce = reserve.scarce_lengths(labels, wants, want.length)
-  var careful = List<Way>(), tight = List<Way>()
-  for done, label in labels {
-    invariant every way in careful { is_way_for(want, way, runs, kerf) }
-    invariant every way in tight { is_way_for(want, way, runs, kerf) }
-    invariant careful.size + tight.size > 0 or every passed in labels[..done] {
-      every run in passed {
-        not reserve.may_cut(want.length, run.span, passed, kerf, scarce)
-      }
-    }
-
-    for at, run in label {
-      invariant every way in careful { is_way_for(want, way, runs, kerf) }
-      invariant every way in tight { is_way_for(want, way, runs, kerf) }
-      invariant careful.size + tight.size > 0
-        or (every passed in labels[..done] {
-          every other in passed {
-            not reserve.may_cut(want.length, other.span, passed, kerf, scarce)
-          }
-        }
-          and every other in label[..at] {
-            not reserve.may_cut(want.length, other.span, label, kerf, scarce)
-          })
-
-      spaced = if label.get(at - 1) is some(before) {
-        run.span.past(before.span, kerf)
-      } else {
-        run.span
-      }
-
-      if reserve.may_cut(want.length, spaced, label, kerf, scarce) {
-        careful.push(Way { run, margin: spaced.start - run.span.start })
-      }
-
-      if spaced != run.span and reserve.may_cut(want.length, run.span, label, kerf, scarce) {
-        tight.push(Way { run, margin: 0 })
-      }
-    }
-  }
-
-  (careful, tight)
-}
-
-spec fn is_way_for(want: Want, way: Way, runs: [Run], kerf: Int) -> Bool {
-  runs.has(way.run)
-    and way.run.wood.material == want.material
-    and way.margin + want.length <= way.run.span.end - way.run.span.start
-    and way.margin <= if way.run.span.start == 0 { 0 } else { kerf }
 }
 
 // Returns the wants in order, each repeated for every piece that it's owed.
