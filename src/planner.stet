@@ -51,8 +51,8 @@ pub fn choose(
   }
 
   owed = queue.wants()
-  wants = owed.filter(want => reach.covers(want.material, want.length))
-  first = try wants.first()
+  cuttable = owed.filter(want => reach.covers(want.material, want.length))
+  first = try cuttable.first()
   prove every at, order in queue.orders[..first.line.order - 1] {
     every index, line in order.lines {
       if line.owed > 0 and not order.is_canceled {
@@ -64,24 +64,18 @@ pub fn choose(
 
   if not queue.may_serve(first.line, reach) { return none }
 
-  // Going ahead of a shortage would use up its limit, and stop the saw before those who were
-  // passed.
-  shortage = owed.first_where(want => {
-    not reach.covers(want.material, want.length) and not queue.agrees_to_wait(want.line.order)
-  })
-
-  last_order = max(first.line.order, shortage?.line.order else queue.orders.size)
-  at_stop = keeping_stop(queue, reach, wants, stop, last_order)
+  last_order = last_to_go_ahead(queue, reach, owed, first)
+  at_stop = keeping_stop(queue, reach, cuttable, stop, last_order)
 
   // When wood is short, a piece that went ahead might take what an earlier or longer one needs.
-  for shortcut in [at_stop, least_shared(wants, first.line.order)] {
+  for shortcut in [at_stop, least_shared(cuttable, first.line.order)] {
     want = shortcut else continue
     if want == first { break }
-    choice = find_wood(saw, want, wants, runs, edit watch) else continue
+    choice = find_wood(saw, want, cuttable, runs, edit watch) else continue
     if choice.forecast.short_count == 0 { return choice }
   }
 
-  find_wood(saw, first, wants, runs, edit watch)
+  find_wood(saw, first, cuttable, runs, edit watch)
 }
 
 // It's one of the runs, less at most a blade's width at a start that needs a trim anyway.
@@ -93,40 +87,51 @@ pub spec fn lies_in(run: Run, runs: [Run], kerf: Int) -> Bool {
   }
 }
 
+// Returns the last order whose lines may be cut ahead of `first`. None goes ahead past a shortage,
+// since that would use up the short order's limit, and stop the saw before those who were passed.
+// The order that `first` is in passes nobody, so it's always included.
+inline fn last_to_go_ahead(queue: Queue, reach: Reach, owed: [Want], first: Want) -> Int {
+  shortage = owed.first_where(want => {
+    not reach.covers(want.material, want.length) and not queue.agrees_to_wait(want.line.order)
+  })
+
+  max(first.line.order, shortage?.line.order else queue.orders.size)
+}
+
 // Returns the earliest want, up to `last_order`, that can be cut with the stop where it is. It has
 // to be allowed all of its pieces now, or the stop would come back to this length anyway.
 fn keeping_stop(
   queue: Queue,
   reach: Reach,
-  wants: [Want],
+  cuttable: [Want],
   stop: Length?,
   last_order: Int,
 ) -> Want? {
   claim if result is some(found) {
-    wants.has(found)
+    cuttable.has(found)
       and found.line.order <= last_order
       and queue.may_serve(found.line, reach, found.count)
   }
 
-  want = try wants.first_where(want => want.length == stop and want.line.order <= last_order)
+  want = try cuttable.first_where(want => want.length == stop and want.line.order <= last_order)
   if queue.may_serve(want.line, reach, want.count) { want } else { none }
 }
 
 // Returns the want of this order whose length is needed again latest, or never. The order then ends
 // with the stop where a following one wants it, and nobody is overtaken.
-fn least_shared(wants: [Want], order: Int) -> Want? {
-  claim if result is some(found) { wants.has(found) and found.line.order == order }
+fn least_shared(cuttable: [Want], order: Int) -> Want? {
+  claim if result is some(found) { cuttable.has(found) and found.line.order == order }
 
   var next_use = Map<Length, Size>()
-  for at, want in reverse wants {
+  for at, want in reverse cuttable {
     if want.line.order != order { next_use[want.length] = at }
   }
 
-  own = wants.filter(want => want.line.order == order)
-  own.max_by(want => (next_use.get(want.length) else wants.size, want.length))
+  own = cuttable.filter(want => want.line.order == order)
+  own.max_by(want => (next_use.get(want.length) else cuttable.size, want.length))
 }
 
-fn find_wood(saw: Saw, want: Want, wants: [Want], runs: [Run], edit watch: Watch?) -> Choice? {
+fn find_wood(saw: Saw, want: Want, cuttable: [Want], runs: [Run], edit watch: Watch?) -> Choice? {
   proved require are_in_order(runs)
   claim if result is some(choice) {
     choice.want == want
@@ -135,25 +140,25 @@ fn find_wood(saw: Saw, want: Want, wants: [Want], runs: [Run], edit watch: Watch
       and want.length <= choice.run.span.length()
   }
 
-  claim if wants.first() == want
+  claim if cuttable.first() == want
       and want.count >= 1
       and has_wood(runs, want.material, want.length) {
     result is not none
   }
 
-  own_wants = wants.filter(other => other.material == want.material)
-  pieces = next_pieces(own_wants)
+  same_material = cuttable.filter(other => other.material == want.material)
+  pieces = next_pieces(same_material)
   chosen = try pieces.find(want)
   waiting = pieces.map(piece => piece.length)
 
-  ways = Ways.to_cut(want, runs, own_wants, saw.kerf)
+  ways = Ways.to_cut(want, runs, same_material, saw.kerf)
   supply = Supply.new(saw, want.material, runs, waiting.min() else want.length)
   var best = supply.best_of(ways.spaced, waiting, chosen, edit watch)
 
   // The wood that was left for the blade may be just what somebody lacks. That's no reason to go
   // ahead, though.
   if best?.short_count != 0
-      and wants.first() == want
+      and cuttable.first() == want
       and supply.best_of(ways.into_neighbor, waiting, chosen, edit watch) is some(other)
       and not (best is some(spaced) and spaced.shortfall() <= other.shortfall()) {
     best = other
