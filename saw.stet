@@ -5,7 +5,7 @@
 // which is why the exports take plain numbers, and refuse bad ones with a Problem.
 must only panic explicitly
 
-part proofs/turns, src/buying, src/terms
+part proofs/turns, src/buying, src/rehearsal, src/terms
 
 import bytes { Bytes }
 import crc

@@ -7,7 +7,6 @@ test "a revised call is rehearsed as finished after the next, if that loses the 
   _ = yard.place_order([pieces(600, 2)])
   _ = yard.finish(next_call(edit yard).number)
   under_way = next_call(edit yard)
-  _ = yard.add_board(oak, 2400)
-  var no_watch: Watch? = none
-  expect yard.after_finishing(under_way, edit no_watch).map(after => after.stop) == [600, none]
+  rehearsals = Rehearsal.new(yard, oak, 2400, 1).after_finishing(under_way)
+  expect rehearsals.map(after => after.yard.stop) == [600, none]
 }
