@@ -13,7 +13,7 @@ import crc
 import ./src/board { Ledger, LineId, Material }
 import ./src/call { Action, Call, Piece }
 import ./src/estimate
-import ./src/forecast { Saw, Watch }
+import ./src/forecast { Saw }
 import ./src/planner { Choice }
 import ./src/queue { Count, Order, OwedLine, Queue, Want }
 import ./src/reach { Reach }
@@ -389,8 +389,8 @@ export fn Yard.next(edit self) -> Next {
     @stop is none or (old self).is_stop_surely_at(@stop)
   }
 
-  var no_watch: Watch? = none
-  if @standing_or_chosen_call(edit no_watch) is some(call) { return :call(call) }
+  if @standing_call() is some(call) { return :call(call) }
+  if @choose() is some(choice) { return :call(@open_call_for(choice)) }
 
   wants = @queue.wants()
   if @stock.rack().first_where(wood => not @is_worth_racking(wood, wants)) is some(useless) {
@@ -661,16 +661,13 @@ export fn Yard.restore(saved: [u8]) -> Yard fails Problem {
   yard
 }
 
-// Returns the call on the screen if it's still right, or else opens one for the next piece.
-inline fn Yard.standing_or_chosen_call(edit self, edit watch: Watch?) -> Call? {
-  if @open_calls.last() is some(call) and @is_still_right(call) { return call }
-
-  choice = try @choose(edit watch)
-  piece = Piece { line: choice.want.line, length: choice.want.length }
-  @open_call(choice.run.wood, Action.toward(piece, choice.run.wood, choice.run.span.start))
+// Returns the call on the screen, if it's still right.
+inline fn Yard.standing_call(self) -> Call? {
+  call = try @open_calls.last()
+  if @is_still_right(call) { call } else { none }
 }
 
-fn Yard.choose(self, edit watch: Watch?) -> Choice? {
+fn Yard.choose(self) -> Choice? {
   claim if result is some(Choice { want, run, .. }) {
     @is_in_turn(want.line)
       and @queue.was_ordered(want.line, run.wood.material, want.length)
@@ -699,7 +696,12 @@ fn Yard.choose(self, edit watch: Watch?) -> Choice? {
     turn_by_reach(self, line, reach)
   }
 
-  planner.choose(@saw, @queue, runs, reach, @sure_stop(), edit watch)
+  planner.choose(@saw, @queue, runs, reach, @sure_stop())
+}
+
+inline fn Yard.open_call_for(edit self, choice: Choice) -> Call {
+  piece = Piece { line: choice.want.line, length: choice.want.length }
+  @open_call(choice.run.wood, Action.toward(piece, choice.run.wood, choice.run.span.start))
 }
 
 fn Yard.open_call(edit self, wood: Label, action: Action) -> Call {

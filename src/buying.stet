@@ -43,15 +43,28 @@ export fn Yard.boards_to_buy(self, material: Material, length: Int) -> Int fails
   }
 
   // More boards can lead the saw to spoil long wood on the rack, so a smaller count may still do.
-  // Any count that leaves one of the spare boards would go just as `plenty` did. The wood
-  // that's reserved for long pieces does depend on the count, but only once no more can go short.
-  for count in max(fewest, 1)..=plenty - ample.boards_spare {
+  for count in max(fewest, 1)..=@most_worth_trying(material, board, ample) {
     if @rehearse(material, board, count).is_filled {
       return @just_enough(material, board, count, count)
     }
   }
 
   fail :board_too_short
+}
+
+// Given that plenty of boards left a piece uncut, returns a count above which every other fails
+// too. This is what lets the "too short" refusal be exact without rehearsing every count.
+//
+// The number of boards sways the saw's choices in just two ways.
+// 1. A forecast can run out of them. With more than `ample` ever wanted, none does, so each
+//    forecast comes out as it did with plenty.
+// 2. Once each waiting piece has a board or an offcut to itself, `reserve` keeps it so. Fewer
+//    boards can only put that moment off, so until plenty reached it, the calls are the same. From
+//    then on, plenty cut every waiting piece. So the piece that it left uncut had already lost all
+//    of its wood, and has lost it with fewer boards too.
+fn Yard.most_worth_trying(self, material: Material, board: Length, ample: Verdict) -> Int {
+  racked = @stock.rack().count(wood => @is_whole_board_of(material, board, wood))
+  ample.boards_wanted - racked
 }
 
 // Given that the rack alone isn't enough and `plenty` of boards are, returns a count that's enough

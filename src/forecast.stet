@@ -33,17 +33,20 @@ pub data Forecast {
   first_short: Size? = none,
   short_count: Size = 0,
   worth_used: F64 = 0.0,
+  // The length of each whole board that's cut into.
+  boards_opened: List<Distance> = [],
 }
+
+pub fn Forecast.has_wood_for_all(self) -> Bool { @short_count == 0 }
 
 // Less is better. Finding wood for the earliest pieces matters most, and then for as many as
 // possible.
-pub fn Forecast.shortfall(self) -> (Int, Size) {
-  (-(@first_short else Int.max_value()), @short_count)
-}
+fn Forecast.shortfall(self) -> (Int, Size) { (-(@first_short else Int.max_value()), @short_count) }
 
-// How close the forecasts have come to running out of one kind of whole board. So long as one is
-// always left, how many there are makes no difference to any choice.
-pub data Watch { material: Material, length: Length, fewest_left: Size }
+// Returns the forecast with the least shortfall. A tie goes to the one that's listed first.
+pub fn best_of(forecasts: [Forecast]) -> read Forecast? {
+  forecasts.min_by(forecast => forecast.shortfall())
+}
 
 // How many clear runs there are of one source. It stays in its list once they're used up.
 data Lot { length: Distance, crowded: Size? = none, count: Size }
@@ -113,47 +116,24 @@ fn rank(length: Distance, crowded: Size?) -> (Distance, Int) { (length, crowded 
 // A way to cut the first piece, and the source that it takes.
 data Opening { way: Way, source: Source }
 
-// Returns the best of these ways to cut `waiting[chosen]` first. That's the one with the least
-// shortfall, and then the one that saves the most wood. A tie goes to the tightest offcut.
-pub fn Supply.best_of(
-  self,
-  ways: [Way],
-  waiting: [Length],
-  chosen: Size,
-  edit watch: Watch?,
-) -> Forecast? {
+// Forecasts the likeliest of these ways to cut `waiting[chosen]` first, by one habit after another
+// until there's wood for all. Each habit's forecasts are listed with those that save the most wood
+// first, and then the tightest offcut.
+pub fn Supply.try_ways(self, ways: [Way], waiting: [Length], chosen: Size) -> List<Forecast> {
   require chosen < waiting.size
-  claim if result is some(best) { ways.has(best.way) } else { ways.is_empty() }
+  claim every forecast in result { ways.has(forecast.way) }
+  claim if result.is_empty() { ways.is_empty() }
 
   likely = @tightest(ways, false) + @tightest(ways, true)
-  thrifty = try @best_by(:offcuts_first, likely, waiting, chosen, edit watch)
-  if thrifty.short_count == 0 { return thrifty }
-
-  sparing = try @best_by(:tightest_first, likely, waiting, chosen, edit watch)
-  if sparing.shortfall() < thrifty.shortfall() { sparing } else { thrifty }
-}
-
-fn Supply.best_by(
-  self,
-  habit: Habit,
-  openings: [Opening],
-  waiting: [Length],
-  chosen: Size,
-  edit watch: Watch?,
-) -> Forecast? {
-  require chosen < waiting.size
-  claim if result is some(best) {
-    any opening in openings { opening.way == best.way }
-  } else {
-    openings.is_empty()
-  }
-
   var forecasts = List<Forecast>()
-  for opening in openings {
-    forecasts.push(play_out(copy self, habit, waiting, chosen, opening, edit watch))
+  for habit in Habit.all {
+    var played = likely.map(opening => play_out(copy self, habit, waiting, chosen, opening))
+    played.sort_by(forecast => forecast.worth_used)
+    forecasts.append(played)
+    if forecasts.any(forecast => forecast.has_wood_for_all()) { break }
   }
 
-  forecasts.min_by(forecast => (forecast.shortfall(), forecast.worth_used))
+  forecasts
 }
 
 fn play_out(
@@ -162,30 +142,30 @@ fn play_out(
   waiting: [Length],
   chosen: Size,
   opening: Opening,
-  edit watch: Watch?,
 ) -> Forecast {
   require chosen < waiting.size
   claim result.way == opening.way
 
   Opening { way, source } = opening
   supply.remove(source)
-  var forecast = Forecast { way, worth_used: supply.cut(source, way.margin, waiting[chosen]) }
+  var forecast = Forecast { way }
+  forecast.add_cut(source, supply.cut(source, way.margin, waiting[chosen]))
   for at, length in waiting {
     if at == chosen { continue }
     if supply.take_for(length, habit) is some(next) {
-      forecast.worth_used += supply.cut(next, supply.margin_for(next, length), length)
+      forecast.add_cut(next, supply.cut(next, supply.margin_for(next, length), length))
     } else {
       forecast.first_short = forecast.first_short else at
       forecast.short_count += 1
     }
   }
 
-  if edit watch is some(seen) and seen.material == supply.material {
-    left = supply.boards.first_where(lot => lot.length == seen.length)?.count else 0
-    seen.fewest_left = min(seen.fewest_left, left)
-  }
-
   forecast
+}
+
+fn Forecast.add_cut(edit self, source: Source, worth_used: F64) {
+  @worth_used += worth_used
+  if source.is_whole_board { @boards_opened.push(source.length) }
 }
 
 // Returns a way for each of the tightest sources of whole board, or of offcut, tightest first.

@@ -2,28 +2,27 @@
 // none to repair when a customer arrives or a split turns up.
 
 import ./board { LineId }
-import ./forecast { Forecast, Saw, Supply, Watch }
+import ./forecast { Forecast, Saw, Supply, best_of }
 import ./queue { Queue, Want }
 import ./reach { Reach, has_wood }
 import ./span { Distance, Length, Span }
 import ./stock { Run, are_in_order }
-import ./way { Ways }
+import ./way { Way, Ways, is_way_for }
 
 // How many waiting pieces of a material are looked at when its wood is chosen. This bounds the time
 // that a call takes, and not the queue.
 const pieces_in_view = 256
 
-pub data Choice { want: Want, run: Run, forecast: Forecast }
+pub data Choice {
+  want: Want,
+  // The piece is cut from the start of this.
+  run: Run,
+  // Every forecast that was weighed, including those for other wood and other lines.
+  forecasts: List<Forecast>,
+}
 
 // Returns none if there's no wood for any order whose turn it may be.
-pub fn choose(
-  saw: Saw,
-  queue: Queue,
-  runs: [Run],
-  reach: Reach,
-  stop: Length?,
-  edit watch: Watch?,
-) -> Choice? {
+pub fn choose(saw: Saw, queue: Queue, runs: [Run], reach: Reach, stop: Length?) -> Choice? {
   proved require are_in_order(runs) and reach.is_of(runs)
 
   claim if result is some(Choice { want, run, .. }) {
@@ -67,15 +66,20 @@ pub fn choose(
   last_order = last_to_go_ahead(queue, reach, owed, first)
   at_stop = keeping_stop(queue, reach, cuttable, stop, last_order)
 
-  // When wood is short, a piece that went ahead might take what an earlier or longer one needs.
-  for shortcut in [at_stop, least_shared(cuttable, first.line.order)] {
-    want = shortcut else continue
-    if want == first { break }
-    choice = find_wood(saw, want, cuttable, runs, edit watch) else continue
-    if choice.forecast.short_count == 0 { return choice }
+  var forecasts = List<Forecast>()
+  for candidate in [at_stop, least_shared(cuttable, first.line.order), first] {
+    want = candidate else continue
+    tried = try_wood(saw, want, cuttable, runs)
+    best = best_of(tried) else continue
+    run = best.way.past_margin()
+
+    // When wood is short, a piece that went ahead might take what an earlier or longer one needs.
+    is_settled = want == first or best.has_wood_for_all()
+    forecasts.append(tried)
+    if is_settled { return Choice { want, run, forecasts } }
   }
 
-  find_wood(saw, first, cuttable, runs, edit watch)
+  none
 }
 
 // It's one of the runs, less at most a blade's width at a start that needs a trim anyway.
@@ -131,41 +135,32 @@ fn least_shared(cuttable: [Want], order: Int) -> Want? {
   own.max_by(want => (next_use.get(want.length) else cuttable.size, want.length))
 }
 
-fn find_wood(saw: Saw, want: Want, cuttable: [Want], runs: [Run], edit watch: Watch?) -> Choice? {
+// Returns the forecasts for cutting a piece of `want` next. There are none if it's too far back to
+// be in view.
+fn try_wood(saw: Saw, want: Want, cuttable: [Want], runs: [Run]) -> List<Forecast> {
   proved require are_in_order(runs)
-  claim if result is some(choice) {
-    choice.want == want
-      and lies_in(choice.run, runs, saw.kerf)
-      and choice.run.wood.material == want.material
-      and want.length <= choice.run.span.length()
-  }
-
+  claim every forecast in result { is_way_for(want, forecast.way, runs, saw.kerf) }
   claim if cuttable.first() == want
       and want.count >= 1
       and has_wood(runs, want.material, want.length) {
-    result is not none
+    not result.is_empty()
   }
 
   same_material = cuttable.filter(other => other.material == want.material)
   pieces = next_pieces(same_material)
-  chosen = try pieces.find(want)
+  chosen = pieces.find(want) else return []
   waiting = pieces.map(piece => piece.length)
 
   ways = Ways.to_cut(want, runs, same_material, saw.kerf)
   supply = Supply.new(saw, want.material, runs, waiting.min() else want.length)
-  var best = supply.best_of(ways.spaced, waiting, chosen, edit watch)
+  spaced = supply.try_ways(ways.spaced, waiting, chosen)
+  if spaced.any(forecast => forecast.has_wood_for_all()) { return spaced }
 
-  // The wood that was left for the blade may be just what somebody lacks. That's no reason to go
-  // ahead, though.
-  if best?.short_count != 0
-      and cuttable.first() == want
-      and supply.best_of(ways.into_neighbor, waiting, chosen, edit watch) is some(other)
-      and not (best is some(spaced) and spaced.shortfall() <= other.shortfall()) {
-    best = other
-  }
-
-  forecast = try best
-  Choice { want, run: forecast.way.past_margin(), forecast }
+  // Somebody goes short, perhaps for lack of the margin that was left for the blade. Cutting into
+  // a neighbor instead is a last resort, so it's only for the first piece, which has to be cut now.
+  // A piece that would go ahead can wait for its turn.
+  if cuttable.first() != want { return spaced }
+  spaced + supply.try_ways(ways.into_neighbor, waiting, chosen)
 }
 
 // Returns the wants in order, each repeated for every piece that it's owed.

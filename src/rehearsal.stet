@@ -4,8 +4,8 @@ part of saw
 // What came of buying some boards, and then carrying out the saw's calls.
 data Verdict {
   is_filled: Bool,
-  // How many of the boards weren't wanted by any cut, even one that was only considered.
-  boards_spare: Size,
+  // The most that any of its rehearsals wanted.
+  boards_wanted: Count,
 }
 
 // Rehearses each thing that the sawyer could do with the call on the screen, until one leaves a
@@ -16,14 +16,14 @@ fn Yard.rehearse(self, material: Material, board: Length, count: Size) -> Verdic
   if @call_revised_in(delivered.yard) is some(call) { rehearsals = delivered.after_finishing(call) }
   rehearsals.insert(0, delivered)
 
-  var boards_spare = count
+  var boards_wanted: Count = 0
   for edit rehearsal in rehearsals {
     is_filled = rehearsal.fills()
-    boards_spare = min(boards_spare, rehearsal.watch?.fewest_left else 0)
-    if not is_filled { return Verdict { is_filled, boards_spare } }
+    boards_wanted = max(boards_wanted, rehearsal.boards_wanted)
+    if not is_filled { return Verdict { is_filled, boards_wanted } }
   }
 
-  Verdict { is_filled: true, boards_spare }
+  Verdict { is_filled: true, boards_wanted }
 }
 
 // Returns the call on the screen, if it's no longer right in `later` but can still be finished.
@@ -47,7 +47,8 @@ type Rehearsal {
   board: Length,
   // How many whole boards of that kind the calls have opened, including any that were on the rack.
   boards_opened: Size = 0,
-  watch: Watch?,
+  // The most that would have been opened, had any one forecast behind those calls come true.
+  boards_wanted: Count = 0,
   has_history: Bool = true,
 }
 
@@ -55,7 +56,7 @@ fn Rehearsal.new(today: Yard, material: Material, board: Length, count: Size) ->
   var yard = copy today
   for number in 1..=yard.queue.orders.size { yard.queue.set_agrees_to_wait(number, true) }
   for _ in 0..count { _ = yard.stock.add(material, board, :new) }
-  Rehearsal { yard, material, board, watch: Watch { material, length: board, fewest_left: count } }
+  Rehearsal { yard, material, board }
 }
 
 // Returns what could come of finishing a revised call. Asking for the next one first makes a
@@ -106,7 +107,19 @@ fn Rehearsal.work_one_call(edit self) -> Bool {
   true
 }
 
-fn Rehearsal.next_call(edit self) -> Call? { @yard.standing_or_chosen_call(edit @watch) }
+// Returns the call that `next` would, unless that's a discard.
+fn Rehearsal.next_call(edit self) -> Call? {
+  if @yard.standing_call() is some(call) { return call }
+
+  choice = try @yard.choose()
+  for forecast in choice.forecasts {
+    if forecast.way.run.wood.material != @material { continue }
+    foreseen = forecast.boards_opened.count(length => length == @board)
+    @boards_wanted = max(@boards_wanted, @boards_opened + foreseen)
+  }
+
+  @yard.open_call_for(choice)
+}
 
 fn Rehearsal.finish(edit self, call: Call) {
   claim @yard.open_calls.is_empty()
