@@ -4,21 +4,16 @@
 import ./board { Material }
 import ./span { Distance, Length, Span }
 import ./stock { Run, Tag }
+import ./stretch { Kind, Pile, Stretch }
 import ./way { Way }
 
-// How many sources of offcut are tried for a piece, and how many of whole board, tightest first.
-const sources_to_try = 16
+// How many different offcuts are tried for a piece, and how many different whole boards.
+const stretches_to_try = 16
 
 // An offcut may never find a buyer, so it counts for less than the same length of whole board.
 const offcut_discount = 0.5
 
 pub data Saw { kerf: Distance, min_offcut: Length }
-
-// Clear wood. Which board it's in only matters if it's one of the supply's `crowded` runs.
-data Source { is_whole_board: Bool, length: Distance, crowded: Size? = none }
-
-// A run that's less than a blade's width from another, so that cutting one may shorten the other.
-data Crowded { wood: Tag, span: Span }
 
 // How a forecast picks the wood for the pieces after the first.
 type Habit =
@@ -48,73 +43,43 @@ pub fn best_of(forecasts: [Forecast]) -> read Forecast? {
   forecasts.min_by(forecast => forecast.shortfall())
 }
 
-// How many clear runs there are of one source. It stays in its list once they're used up.
-data Lot { length: Distance, crowded: Size? = none, count: Size }
-
-// The clear runs of one material, less the offcuts that wouldn't give the `shortest` waiting piece.
-// The lots are listed tightest last, so that adding a short remainder moves few of them.
+// The clear wood of one material, less what wouldn't give the shortest waiting piece.
 pub type Supply {
   saw: Saw,
-  material: Material,
   shortest: Length,
-  offcuts: List<Lot>,
-  boards: List<Lot>,
+  offcuts: Pile,
+  boards: Pile,
   crowded: List<Crowded>,
+  ids: Frozen<Map<Crowded, Size>>,
 }
 
 pub fn Supply.new(saw: Saw, material: Material, runs: [Run], shortest: Length) -> Supply {
-  usable = runs.filter(run => {
-    run.wood.material == material and (run.is_whole_board or run.span.length() >= shortest)
-  })
-
-  var offcuts = List<Distance>(), boards = List<Distance>(), crowded = List<Crowded>()
+  usable = runs.filter(run => run.wood.material == material and run.span.length() >= shortest)
+  var offcuts = List<Stretch>(), boards = List<Stretch>()
+  var crowded = List<Crowded>(), ids = Map<Crowded, Size>()
   for at, run in usable {
+    length = run.span.length()
     if run.is_whole_board {
-      boards.push(run.span.length())
+      boards.push(Stretch { length, kind: :whole_board })
     } else if are_close(usable.get(at - 1), run, saw.kerf)
         or are_close(run, usable.get(at + 1), saw.kerf) {
+      offcuts.push(Stretch { length, kind: :crowded(crowded.size) })
+      ids[Crowded { wood: run.wood.tag, span: run.span }] = crowded.size
       crowded.push(Crowded { wood: run.wood.tag, span: run.span })
     } else {
-      offcuts.push(run.span.length())
+      offcuts.push(Stretch { length, kind: :offcut })
     }
   }
 
-  var lots = List<Lot>()
-  for at, run in reverse crowded {
-    lots.push(Lot { length: run.span.length(), crowded: at, count: 1 })
+  Supply {
+    saw,
+    shortest,
+    offcuts: Pile.new(offcuts, shortest),
+    boards: Pile.new(boards, shortest),
+    crowded,
+    ids: Frozen.of(ids),
   }
-
-  lots.append(lots_of(offcuts))
-  lots.sort_by_int(lot => -lot.length)
-  Supply { saw, material, shortest, offcuts: lots, boards: lots_of(boards), crowded }
 }
-
-fn are_close(first: Run?, second: Run?, kerf: Distance) -> Bool {
-  first is some(before)
-    and second is some(after)
-    and before.wood.tag == after.wood.tag
-    and after.span.start - before.span.end < kerf
-}
-
-fn lots_of(take lengths: List<Distance>) -> List<Lot> {
-  lengths.sort_by_int(length => -length)
-  var lots = List<Lot>()
-  for at, length in lengths {
-    invariant every lot in lots { lot.count <= at }
-
-    if lots.last()?.length != length { lots.push(Lot { length, count: 0 }) }
-    lots[lots.size - 1].count += 1
-  }
-
-  lots
-}
-
-// Less is tighter. Of equal runs, one that isn't crowded comes first. A forecast and the calls that
-// follow it have to agree on this, or the calls could spoil wood that the forecast counted on.
-fn rank(length: Distance, crowded: Size?) -> (Distance, Int) { (length, crowded else -1) }
-
-// A way to cut the first piece, and the source that it takes.
-data Opening { way: Way, source: Source }
 
 // Forecasts the likeliest of these ways to cut `waiting[chosen]` first, by one habit after another
 // until there's wood for all. Each habit's forecasts are listed with those that save the most wood
@@ -124,10 +89,10 @@ pub fn Supply.try_ways(self, ways: [Way], waiting: [Length], chosen: Size) -> Li
   claim every forecast in result { ways.has(forecast.way) }
   claim if result.is_empty() { ways.is_empty() }
 
-  likely = @tightest(ways, false) + @tightest(ways, true)
+  likely = @likeliest(ways)
   var forecasts = List<Forecast>()
   for habit in Habit.all {
-    var played = likely.map(opening => play_out(copy self, habit, waiting, chosen, opening))
+    var played = likely.map(way => play_out(copy self, way, habit, waiting, chosen))
     played.sort_by(forecast => forecast.worth_used)
     forecasts.append(played)
     if forecasts.any(forecast => forecast.has_wood_for_all()) { break }
@@ -136,24 +101,25 @@ pub fn Supply.try_ways(self, ways: [Way], waiting: [Length], chosen: Size) -> Li
   forecasts
 }
 
+// Cuts the chosen piece in this way, and then the others in turn, from the wood that the habit
+// picks.
 fn play_out(
   take supply: Supply,
+  way: Way,
   habit: Habit,
   waiting: [Length],
   chosen: Size,
-  opening: Opening,
 ) -> Forecast {
   require chosen < waiting.size
-  claim result.way == opening.way
+  claim result.way == way
 
-  Opening { way, source } = opening
-  supply.remove(source)
   var forecast = Forecast { way }
-  forecast.add_cut(source, supply.cut(source, way.margin, waiting[chosen]))
-  for at, length in waiting {
+  first = supply.take_run(way.run)
+  forecast.add_cut(first, supply.cut(first, way.margin, waiting[chosen]))
+  for at, piece in waiting {
     if at == chosen { continue }
-    if supply.take_for(length, habit) is some(next) {
-      forecast.add_cut(next, supply.cut(next, supply.margin_for(next, length), length))
+    if supply.take_for(piece, habit) is some(next) {
+      forecast.add_cut(next, supply.cut(next, supply.margin_for(next, piece), piece))
     } else {
       forecast.first_short = forecast.first_short else at
       forecast.short_count += 1
@@ -163,74 +129,96 @@ fn play_out(
   forecast
 }
 
-fn Forecast.add_cut(edit self, source: Source, worth_used: F64) {
+fn Forecast.add_cut(edit self, stretch: Stretch, worth_used: F64) {
   @worth_used += worth_used
-  if source.is_whole_board { @boards_opened.push(source.length) }
+  if stretch.kind is :whole_board { @boards_opened.push(stretch.length) }
 }
 
-// Returns a way for each of the tightest sources of whole board, or of offcut, tightest first.
-fn Supply.tightest(self, ways: [Way], is_whole_board: Bool) -> List<Opening> {
-  claim every opening in result { ways.has(opening.way) }
-  claim if result.is_empty() {
-    every way in ways { way.run.is_whole_board != is_whole_board }
-  }
+// Returns one way for each of the tightest offcuts, and then for each of the tightest whole boards.
+fn Supply.likeliest(self, ways: [Way]) -> List<Way> {
+  claim every way in result { ways.has(way) }
+  claim if result.is_empty() { ways.is_empty() }
 
-  var numbers = Map<Crowded, Size>()
-  if not is_whole_board {
-    for at, run in @crowded { numbers[run] = at }
-  }
-
-  var found = List<Opening>()
+  var offcuts = List<(Stretch, Way)>(), boards = List<(Stretch, Way)>()
   for way in ways {
-    (run, length) = (way.run, way.run.span.length())
-    if run.is_whole_board != is_whole_board { continue }
-    if found.get(sources_to_try - 1) is some(last) and last.source.length < length { continue }
+    edit found = if way.run.is_whole_board { boards } else { offcuts }
+    if found.get(stretches_to_try - 1) is some((last, _)) and last.length < way.run.span.length() {
+      continue
+    }
 
-    crowded = numbers.get(Crowded { wood: run.wood.tag, span: run.span })
-    opening = Opening { way, source: Source { is_whole_board, length, crowded } }
-    at = found.partition_point(
-      other => rank(other.source.length, other.source.crowded) < rank(length, crowded)
-    )
-    if found.get(at) is some(alike) and alike.source == opening.source {
+    stretch = @stretch_of(way.run)
+    at = found.partition_point(((other, _)) => other.rank() < stretch.rank())
+    if found.get(at) is some((alike, rival)) and alike == stretch {
       // A run that starts at the labeled end needs no trim.
-      if (way.margin, run.span.start) < (alike.way.margin, alike.way.run.span.start) {
-        found[at] = opening
+      if (way.margin, way.run.span.start) < (rival.margin, rival.run.span.start) {
+        found[at] = (stretch, way)
       }
     } else {
-      found.insert(at, opening)
-      found.truncate(sources_to_try)
+      found.insert(at, (stretch, way))
+      found.truncate(stretches_to_try)
     }
   }
 
-  found
+  (offcuts + boards).map(((_, way)) => way)
 }
 
-fn Supply.take_for(edit self, piece: Length, habit: Habit) -> Source? {
+fn Supply.stretch_of(self, run: Run) -> Stretch {
+  length = run.span.length()
+  if run.is_whole_board { return Stretch { length, kind: :whole_board } }
+  id = @ids.get(Crowded { wood: run.wood.tag, span: run.span })
+  Stretch { length, kind: if id is some(found) { :crowded(found) } else { :offcut } }
+}
+
+fn Supply.take_run(edit self, run: Run) -> Stretch {
+  stretch = @stretch_of(run)
+  if run.is_whole_board { @boards.remove(stretch) } else { @offcuts.remove(stretch) }
+  stretch
+}
+
+fn Supply.take_for(edit self, piece: Length, habit: Habit) -> Stretch? {
   if habit is :tightest_first
-      and find_tightest(@boards, piece) is some(board)
-      and find_tightest(@offcuts, piece) is some(offcut)
-      and @boards[board].length < @offcuts[offcut].length {
-    return @take_tightest(piece, true)
+      and @boards.tightest(piece) is some(board)
+      and @offcuts.tightest(piece) is some(offcut)
+      and board.length < offcut.length {
+    return @boards.take_tightest(piece)
   }
 
-  @take_tightest(piece, false) else @take_tightest(piece, true)
+  @offcuts.take_tightest(piece) else @boards.take_tightest(piece)
 }
 
-// Removes the shortest whole board, or the shortest offcut, that has at least this length.
-fn Supply.take_tightest(edit self, length: Distance, is_whole_board: Bool) -> Source? {
-  edit lots = @lots(is_whole_board)
-  at = try find_tightest(lots, length)
-  lots[at].count -= 1
-  Source { is_whole_board, length: lots[at].length, crowded: lots[at].crowded }
+// Cuts a piece from a stretch that has been taken, starting `margin` into it, and returns how much
+// less the rack is worth for that.
+fn Supply.cut(edit self, stretch: Stretch, margin: Distance, piece: Length) -> F64 {
+  if piece > stretch.length - margin { panic("a piece fits its stretch") }
+  if stretch.kind is :crowded(id) { @cut_crowded(id, margin, piece) }
+  spare = stretch.length - margin - piece
+  if spare <= @saw.kerf { return @worth(stretch) }
+
+  kind: Kind = if stretch.kind is :whole_board { :offcut } else { stretch.kind }
+  rest = Stretch { length: spare - @saw.kerf, kind }
+  @offcuts.add(rest)
+  @worth(stretch) - @worth(rest)
 }
 
-fn find_tightest(lots: [Lot], length: Distance) -> Size? {
-  lots[..lots.partition_point(lot => lot.length >= length)].find_last_where(lot => lot.count > 0)
+// An offcut that's only just long enough to rack is worth nothing, so those get used up first.
+fn Supply.worth(self, stretch: Stretch) -> F64 {
+  if stretch.kind is :whole_board { return F64(stretch.length) }
+  offcut_discount * F64(max(stretch.length - @saw.min_offcut, 0))
 }
 
-// Returns how far into its source a piece would start, to spare the run before it if there's room.
-fn Supply.margin_for(self, source: Source, piece: Length) -> Distance {
-  at = source.crowded else return 0
+// A run that's less than a blade's width from another, so that cutting one may shorten the other.
+data Crowded { wood: Tag, span: Span }
+
+fn are_close(first: Run?, second: Run?, kerf: Distance) -> Bool {
+  first is some(before)
+    and second is some(after)
+    and before.wood.tag == after.wood.tag
+    and after.span.start - before.span.end < kerf
+}
+
+// Returns how far into its stretch a piece would start, to spare the run before it if there's room.
+fn Supply.margin_for(self, stretch: Stretch, piece: Length) -> Distance {
+  :crowded(at) = stretch.kind else return 0
   run = @crowded_run(at)
   before = @crowded.get(at - 1) else return 0
   if before.wood != run.wood or before.span.length() < @shortest { return 0 }
@@ -238,23 +226,10 @@ fn Supply.margin_for(self, source: Source, piece: Length) -> Distance {
   if spaced.length() >= piece { spaced.start - run.span.start } else { 0 }
 }
 
-// Cuts a piece from a source that has been taken, and returns how much less the rack is worth for
-// it.
-fn Supply.cut(edit self, source: Source, margin: Distance, piece: Length) -> F64 {
-  if piece > source.length - margin { panic("a piece fits its source") }
-  if source.crowded is some(at) { @cut_crowded(at, margin, piece) }
-  spare = source.length - margin - piece
-  if spare <= @saw.kerf { return @worth(source) }
-
-  rest = Source { ..source, is_whole_board: false, length: spare - @saw.kerf }
-  @add_offcut(rest)
-  @worth(source) - @worth(rest)
-}
-
 // The blade takes its width on both sides of the piece, from whichever runs lie there.
 fn Supply.cut_crowded(edit self, at: Size, margin: Distance, length: Length) {
   Crowded { wood, span } = @crowded_run(at)
-  if length > span.length() - margin { panic("a piece fits its source") }
+  if length > span.length() - margin { panic("a piece fits its stretch") }
   piece = Span { start: span.start + margin, end: span.start + margin + length }
   @crowded[at].span = span.past(piece, @saw.kerf)
   for before in reverse 0..at {
@@ -272,52 +247,13 @@ fn Supply.shorten(edit self, at: Size, span: Span) {
   proved require at < @crowded.size
   claim @crowded.size == old @crowded.size
 
-  was = Source { is_whole_board: false, length: @crowded[at].span.length(), crowded: at }
+  was = Stretch { length: @crowded[at].span.length(), kind: :crowded(at) }
   if span.length() == was.length or was.length < @shortest { return }
   @crowded[at].span = span
-  @remove(was)
-  @add_offcut(Source { ..was, length: span.length() })
+  @offcuts.remove(was)
+  @offcuts.add(Stretch { ..was, length: span.length() })
 }
 
 fn Supply.crowded_run(self, at: Size) -> Crowded {
-  @crowded.get(at) else panic("a source comes from its own supply")
-}
-
-// An offcut that's only just long enough to rack is worth nothing, so those get used up first.
-fn Supply.worth(self, source: Source) -> F64 {
-  if source.is_whole_board { return F64(source.length) }
-  offcut_discount * F64(max(source.length - @saw.min_offcut, 0))
-}
-
-fn Supply.add_offcut(edit self, source: Source) {
-  if source.length < @shortest { return }
-  at = place_of(source, @offcuts)
-  if not (@offcuts.get(at) is some(lot) and lot.is_of(source)) {
-    @offcuts.insert(at, Lot { length: source.length, crowded: source.crowded, count: 0 })
-  }
-
-  @offcuts[at].count += 1
-}
-
-fn Supply.remove(edit self, source: Source) {
-  edit lots = @lots(source.is_whole_board)
-  at = place_of(source, lots)
-  if not (lots.get(at) is some(lot) and lot.is_of(source) and lot.count > 0) {
-    panic("a source comes from its own supply")
-  }
-
-  lots[at].count -= 1
-}
-
-// Returns where a source's lot is in the list, or would go.
-fn place_of(source: Source, lots: [Lot]) -> Size {
-  lots.partition_point(lot => rank(lot.length, lot.crowded) > rank(source.length, source.crowded))
-}
-
-fn Lot.is_of(self, source: Source) -> Bool {
-  @length == source.length and @crowded == source.crowded
-}
-
-fn Supply.lots(self, is_whole_board: Bool) -> edit List<Lot> {
-  if is_whole_board { @boards } else { @offcuts }
+  @crowded.get(at) else panic("a stretch comes from its own supply")
 }
