@@ -2,11 +2,12 @@
 // none to repair when a customer arrives or a split turns up.
 
 import ./board { LineId }
-import ./forecast { Forecast, Saw, Supply, best_of }
+import ./forecast { Forecast, best_of, try_ways }
 import ./queue { Queue, Want }
 import ./reach { Reach, has_wood }
 import ./span { Distance, Length, Span }
 import ./stock { Run, are_in_order }
+import ./supply { Saw, Supply }
 import ./way { Way, Ways, is_way_for }
 
 // How many waiting pieces of a material are looked at when its wood is chosen. This bounds the time
@@ -153,14 +154,14 @@ fn try_wood(saw: Saw, want: Want, cuttable: [Want], runs: [Run]) -> List<Forecas
 
   ways = Ways.to_cut(want, runs, same_material, saw.kerf)
   supply = Supply.new(saw, want.material, runs, waiting.min() else want.length)
-  spaced = supply.try_ways(ways.spaced, waiting, chosen)
+  spaced = try_ways(supply, ways.spaced, waiting, chosen)
   if spaced.any(forecast => forecast.has_wood_for_all()) { return spaced }
 
   // Somebody goes short, perhaps for lack of the margin that was left for the blade. Cutting into
   // a neighbor instead is a last resort, so it's only for the first piece, which has to be cut now.
   // A piece that would go ahead can wait for its turn.
   if cuttable.first() != want { return spaced }
-  spaced + supply.try_ways(ways.into_neighbor, waiting, chosen)
+  spaced + try_ways(supply, ways.into_neighbor, waiting, chosen)
 }
 
 // Returns the wants in order, each repeated for every piece that it's owed.
