@@ -131,6 +131,7 @@ pub fn Board.clear_runs(self, number: Int) -> List<Span> {
   }
 
   span = @parts[number].span
+  if @flaws.is_empty() { return [Span { start: 0, end: span.length() }] }
   span.clear_runs(@flaws)
     .map(run => Span { start: run.start - span.start, end: run.end - span.start })
 }

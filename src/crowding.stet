@@ -15,17 +15,15 @@ pub type Crowding {
   spans: List<Span>,
 } where spans.size == racked.size
 
-// Finds the crowded ones among these runs.
-pub fn Crowding.new(runs: [Run], kerf: Distance) -> Crowding {
-  var racked = Set<(Tag, Span)>()
-  for at, run in runs {
-    if are_close(runs.get(at - 1), run, kerf) or are_close(run, runs.get(at + 1), kerf) {
-      racked.add((run.wood.tag, run.span))
-    }
-  }
-
+pub fn Crowding.new(crowded: [read Run], kerf: Distance) -> Crowding {
+  racked = Set.of(crowded.map(run => (run.wood.tag, run.span)))
   spans = racked.map(((_, span)) => span)
   Crowding { kerf, racked: Frozen.of(racked), spans }
+}
+
+// Returns whether the run at this position is less than a blade's width from one beside it.
+pub fn is_crowded(runs: [read Run], at: Size, kerf: Distance) -> Bool {
+  are_close(runs.get(at - 1), runs.get(at), kerf) or are_close(runs.get(at), runs.get(at + 1), kerf)
 }
 
 fn are_close(first: read Run?, second: read Run?, kerf: Distance) -> Bool {
@@ -33,6 +31,16 @@ fn are_close(first: read Run?, second: read Run?, kerf: Distance) -> Bool {
     and second is some(after)
     and before.wood.tag == after.wood.tag
     and after.span.start - before.span.end < kerf
+}
+
+pub fn Crowding.reset_to(edit self, uncut: Crowding) {
+  @spans.clear()
+  @spans.extend(uncut.spans)
+}
+
+// Returns the crowded runs in the order of their ids.
+pub fn Crowding.stretches(self) -> List<Stretch> {
+  List.filled_by(@spans.size, id => Stretch { length: @spans[id].length(), kind: :crowded(id) })
 }
 
 // Returns none if the run isn't crowded.

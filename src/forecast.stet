@@ -12,6 +12,7 @@ const stretches_to_try = 16
 // What's expected to follow from cutting a piece in this way.
 pub data Forecast {
   way: Way,
+  habit: Habit,
   // The position of the first waiting piece that's then left without wood.
   first_short: Size? = none,
   short_count: Size = 0,
@@ -22,29 +23,37 @@ pub data Forecast {
 
 pub fn Forecast.has_wood_for_all(self) -> Bool { @short_count == 0 }
 
-// Less is better. Finding wood for the earliest pieces matters most, and then for as many as
-// possible.
-fn Forecast.shortfall(self) -> (Int, Size) { (-(@first_short else Int.max_value()), @short_count) }
-
-// Returns the forecast with the least shortfall. A tie goes to the one that's listed first.
+// Returns the best of the forecasts for one piece. A tie goes to the one that was tried first.
 pub fn best_of(forecasts: [Forecast]) -> read Forecast? {
-  forecasts.min_by(forecast => forecast.shortfall())
+  forecasts.min_by(
+    forecast => (
+      // Finding wood for the earliest pieces matters most, and then for as many as possible.
+      -(forecast.first_short else Int.max_value()),
+      forecast.short_count,
+      // These two are fallbacks, so they win only by finding wood for more, or for earlier, pieces.
+      forecast.way.cuts_into_neighbor,
+      forecast.habit is :tightest_first,
+      forecast.worth_used,
+    )
+  )
 }
 
 // Forecasts the likeliest of these ways to cut `waiting[chosen]` first, by one habit after another
-// until there's wood for all. Each habit's forecasts are listed with those that save the most wood
-// first, and then the tightest offcut.
+// until there's wood for all.
 pub fn try_ways(supply: Supply, ways: [Way], waiting: [Length], chosen: Size) -> List<Forecast> {
   require chosen < waiting.size
   claim every forecast in result { ways.has(forecast.way) }
   claim if result.is_empty() { ways.is_empty() }
 
   likely = likeliest(supply, ways)
-  var forecasts = List<Forecast>()
+  var forecasts = List<Forecast>(), scratch = copy supply
   for habit in Habit.all {
-    var played = likely.map(way => play_out(copy supply, way, habit, waiting, chosen))
-    played.sort_by(forecast => forecast.worth_used)
-    forecasts.append(played)
+    forecasts.reserve(likely.size)
+    for way in likely {
+      forecasts.push(play_out(edit scratch, way, habit, waiting, chosen))
+      scratch.reset_to(supply)
+    }
+
     if forecasts.any(forecast => forecast.has_wood_for_all()) { break }
   }
 
@@ -54,7 +63,7 @@ pub fn try_ways(supply: Supply, ways: [Way], waiting: [Length], chosen: Size) ->
 // Cuts the chosen piece in this way, and then the others in turn, from the wood that the habit
 // picks.
 fn play_out(
-  take supply: Supply,
+  edit supply: Supply,
   way: Way,
   habit: Habit,
   waiting: [Length],
@@ -63,7 +72,7 @@ fn play_out(
   require chosen < waiting.size
   claim result.way == way
 
-  var forecast = Forecast { way }
+  var forecast = Forecast { way, habit }
   first = supply.take_run(way.run)
   forecast.add_cut(first, supply.cut(first, way.margin, waiting[chosen]))
   for at, piece in waiting {

@@ -127,12 +127,14 @@ fn keeping_stop(
 fn least_shared(cuttable: [Want], order: Int) -> Want? {
   claim if result is some(found) { cuttable.has(found) and found.line.order == order }
 
+  own = cuttable.filter(want => want.line.order == order)
+  if own.size == 1 { return own[0] }
+
   var next_use = Map<Length, Size>()
   for at, want in reverse cuttable {
     if want.line.order != order { next_use[want.length] = at }
   }
 
-  own = cuttable.filter(want => want.line.order == order)
   own.max_by(want => (next_use.get(want.length) else cuttable.size, want.length))
 }
 

@@ -142,7 +142,9 @@ fn Yard.has_wood_for_each(self, material: Material) -> Bool {
 }
 
 fn Yard.owes_any(self, material: Material) -> Bool {
-  @queue.wants().any(want => want.material == material)
+  @queue.orders.any(order => {
+    not order.is_canceled and order.lines.any(line => line.material == material and line.owed > 0)
+  })
 }
 
 // Returns a yard that would cut the same pieces from the same wood, and sooner, since it has only

@@ -24,8 +24,9 @@ data Lot { stretch: Stretch, count: Size }
 // listed tightest last, so that adding a short remainder moves few of them.
 pub type Pile { shortest: Length, lots: List<Lot> }
 
+// Stretches of equal length have to be given in the order of their ranks.
 pub fn Pile.new(take stretches: List<Stretch>, shortest: Length) -> Pile {
-  stretches.sort_by_int(stretch => -stretch.rank().1)
+  stretches.reverse()
   stretches.sort_by_int(stretch => -stretch.length)
   var lots = List<Lot>()
   for at, stretch in stretches {
@@ -39,11 +40,18 @@ pub fn Pile.new(take stretches: List<Stretch>, shortest: Length) -> Pile {
   Pile { shortest, lots }
 }
 
+pub fn Pile.reset_to(edit self, uncut: Pile) {
+  @lots.clear()
+  @lots.extend(uncut.lots)
+}
+
 // Returns the tightest stretch that would give this piece.
 pub fn Pile.tightest(self, piece: Length) -> Stretch? { @lots[try @find_tightest(piece)].stretch }
 
-pub fn Pile.take_tightest(edit self, piece: Length) -> Stretch? {
+// Removes the tightest stretch that would give this piece, unless it's longer than `at_most`.
+pub fn Pile.take_tightest(edit self, piece: Length, at_most: Distance? = none) -> Stretch? {
   edit lot = @lots[try @find_tightest(piece)]
+  if at_most is some(length) and lot.stretch.length > length { return none }
   lot.count -= 1
   lot.stretch
 }

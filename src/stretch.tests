@@ -9,10 +9,10 @@ fn Pile.take_all(edit self, piece: Length) -> List<Stretch> {
 }
 
 test "a pile gives its tightest wood first, and of equal lengths, what isn't crowded" {
-  stretches = [crowded(600, 1), offcut(900), offcut(600), crowded(600, 0), offcut(599), offcut(600)]
+  stretches = [offcut(600), offcut(900), offcut(600), crowded(600, 0), offcut(599), crowded(600, 1)]
   first_added = each(0..=stretches.size)
   var pile = Pile.new(copy stretches[..first_added], 100)
-  for stretch in stretches[first_added..] { pile.add(stretch) }
+  for stretch in reverse stretches[first_added..] { pile.add(stretch) }
   expect pile.tightest(601) == offcut(900) and pile.tightest(901) is none
   expect pile.take_all(600)
     == [offcut(600), offcut(600), crowded(600, 0), crowded(600, 1), offcut(900)]

@@ -1,7 +1,7 @@
 // The rack as a forecast uses it up.
 
 import ./board { Material }
-import ./crowding { Crowding }
+import ./crowding { Crowding, is_crowded }
 import ./span { Distance, Length }
 import ./stock { Run }
 import ./stretch { Kind, Pile, Stretch }
@@ -21,30 +21,45 @@ pub type Habit =
 pub type Supply { saw: Saw, shortest: Length, offcuts: Pile, boards: Pile, crowding: Crowding }
 
 pub fn Supply.new(saw: Saw, material: Material, runs: [Run], shortest: Length) -> Supply {
-  usable = runs.filter(run => run.wood.material == material and run.span.length() >= shortest)
-  crowding = Crowding.new(usable, saw.kerf)
-  var offcuts = List<Stretch>(), boards = List<Stretch>()
-  for run in usable {
-    edit stretches = if run.is_whole_board { boards } else { offcuts }
-    stretches.push(stretch_in(run, crowding))
+  // This borrows the runs, since `filter` would copy them and a rack may have very many.
+  var usable = List<read Run>()
+  for run in runs {
+    if run.wood.material == material and run.span.length() >= shortest { usable.push(run) }
   }
 
+  var offcuts = List<Stretch>(), boards = List<Stretch>(), crowded = List<read Run>()
+  for at, run in usable {
+    if run.is_whole_board {
+      boards.push(Stretch { length: run.span.length(), kind: :whole_board })
+    } else if is_crowded(usable, at, saw.kerf) {
+      crowded.push(run)
+    } else {
+      offcuts.push(Stretch { length: run.span.length(), kind: :offcut })
+    }
+  }
+
+  crowding = Crowding.new(crowded, saw.kerf)
   Supply {
     saw,
     shortest,
-    offcuts: Pile.new(offcuts, shortest),
+    offcuts: Pile.new(offcuts + crowding.stretches(), shortest),
     boards: Pile.new(boards, shortest),
     crowding,
   }
 }
 
-// Returns the stretch that stands for one of the rack's runs, before any cut.
-pub fn Supply.stretch_of(self, run: Run) -> Stretch { stretch_in(run, @crowding) }
+// Undoes the cuts in a copy of `uncut`. That's quicker than making another copy.
+pub fn Supply.reset_to(edit self, uncut: Supply) {
+  @offcuts.reset_to(uncut.offcuts)
+  @boards.reset_to(uncut.boards)
+  @crowding.reset_to(uncut.crowding)
+}
 
-fn stretch_in(run: Run, crowding: Crowding) -> Stretch {
+// Returns the stretch that stands for one of the rack's runs, before any cut.
+pub fn Supply.stretch_of(self, run: Run) -> Stretch {
   length = run.span.length()
   if run.is_whole_board { return Stretch { length, kind: :whole_board } }
-  if crowding.id_of(run) is some(id) { return Stretch { length, kind: :crowded(id) } }
+  if @crowding.id_of(run) is some(id) { return Stretch { length, kind: :crowded(id) } }
   Stretch { length, kind: :offcut }
 }
 
@@ -54,15 +69,10 @@ pub fn Supply.take_run(edit self, run: Run) -> Stretch {
   stretch
 }
 
+// Removes the stretch that the habit picks for this piece. An offcut wins a tie with a whole board.
 pub fn Supply.take_for(edit self, piece: Length, habit: Habit) -> Stretch? {
-  if habit is :tightest_first
-      and @boards.tightest(piece) is some(board)
-      and @offcuts.tightest(piece) is some(offcut)
-      and board.length < offcut.length {
-    return @boards.take_tightest(piece)
-  }
-
-  @offcuts.take_tightest(piece) else @boards.take_tightest(piece)
+  rival = if habit is :tightest_first { @boards.tightest(piece) } else { none }
+  @offcuts.take_tightest(piece, at_most: rival?.length) else @boards.take_tightest(piece)
 }
 
 // Returns how far into a stretch the saw would start this piece.

@@ -7,7 +7,8 @@ import ./span { Distance, Span }
 import ./stock { Run, are_in_order }
 
 // One way to cut a piece: from this run, starting `margin` into it.
-pub data Way { run: Run, margin: Distance } where margin <= run.span.length()
+pub data Way { run: Run, margin: Distance, cuts_into_neighbor: Bool = false }
+  where margin <= run.span.length()
 
 pub fn Way.past_margin(self) -> Run {
   Run { ..@run, span: Span { ..@run.span, start: @run.span.start + @margin } }
@@ -35,6 +36,7 @@ pub fn Ways.to_cut(want: Want, runs: [Run], wants: [Want], kerf: Distance) -> Wa
   labels = reserve.labels_of(runs, want.material)
   scarce = reserve.scarce_lengths(labels, wants, want.length)
   var spaced = List<Way>(), into_neighbor = List<Way>()
+  spaced.reserve(labels.size)
   for done, label in labels {
     invariant every way in spaced { is_way_for(want, way, runs, kerf) }
     invariant every way in into_neighbor { is_way_for(want, way, runs, kerf) }
@@ -68,7 +70,7 @@ pub fn Ways.to_cut(want: Want, runs: [Run], wants: [Want], kerf: Distance) -> Wa
       }
 
       if past_blade != run.span and reserve.may_cut(want.length, run.span, label, kerf, scarce) {
-        into_neighbor.push(Way { run, margin: 0 })
+        into_neighbor.push(Way { run, margin: 0, cuts_into_neighbor: true })
       }
     }
   }
