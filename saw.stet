@@ -5,7 +5,9 @@
 // which is why the exports take plain numbers, and refuse bad ones with a Problem.
 must only panic explicitly
 
-part proofs/turns, src/buying, src/rehearsal, src/terms
+// This file is the interface, with what each function promises. `boards_to_buy` is in src/buying,
+// the words that the claims use are in src/terms, and the other parts are private helpers.
+part proofs/turns, src/arguments, src/bench, src/buying, src/calling, src/rehearsal, src/terms
 
 import bytes { Bytes }
 import crc
@@ -659,192 +661,4 @@ export fn Yard.restore(saved: [u8]) -> Yard fails Problem {
   yard.stop = none
   for edit call in yard.open_calls { call.moves_stop = call.action is :cut(_) }
   yard
-}
-
-// Returns the call on the screen, if it's still right.
-inline fn Yard.standing_call(self) -> Call? {
-  call = try @open_calls.last()
-  if @is_still_right(call) { call } else { none }
-}
-
-fn Yard.choose(self) -> Choice? {
-  claim if result is some(Choice { want, run, .. }) {
-    @is_in_turn(want.line)
-      and @queue.was_ordered(want.line, run.wood.material, want.length)
-      and @is_on_rack(run.wood)
-      and @stock.is_clear(run.wood.tag, run.span)
-      and want.length <= run.span.length()
-  }
-
-  claim if result is some(Choice { run, .. }) and run.span.start > 0 {
-    @stock.is_past_flaw(run.wood.tag, run.span.start, @saw.kerf)
-  }
-
-  claim if result is none {
-    every line: LineId { not (@is_in_turn(line) and @has_wood_for(line)) }
-  }
-
-  claim if result is none and @queue.do_all_agree() {
-    every line: LineId { not @is_waiting(line) }
-  }
-
-  runs = @stock.runs()
-  reach = Reach.of(runs)
-  prove @has_reach(reach)
-  proof orders_wait_by_reach(self, reach)
-  prove every line: LineId { @queue.may_serve(line, reach) == @is_in_turn(line) } by {
-    turn_by_reach(self, line, reach)
-  }
-
-  planner.choose(@saw, @queue, runs, reach, @sure_stop())
-}
-
-inline fn Yard.open_call_for(edit self, choice: Choice) -> Call {
-  piece = Piece { line: choice.want.line, length: choice.want.length }
-  @open_call(choice.run.wood, Action.toward(piece, choice.run.wood, choice.run.span.start))
-}
-
-fn Yard.open_call(edit self, wood: Label, action: Action) -> Call {
-  proved require action.fits(wood.length)
-  claim every order: Int {
-    @has_waiting_line(order) == (old self).has_waiting_line(order)
-  }
-
-  claim every tag: Tag { @is_useful(tag) == (old self).is_useful(tag) }
-
-  before = @sure_stop()
-  @stop = if action is :cut(piece) { piece.length } else { before }
-  @last_call += 1
-  @has_new_blade = false
-  call = Call { number: @last_call, wood, action, moves_stop: @stop != before }
-  @open_calls.push(call)
-  call
-}
-
-// Returns where the stop is, whether or not the sawyer has begun any of the open calls.
-fn Yard.sure_stop(self) -> Length? {
-  if @open_calls.any(call => call.moves_stop) { none } else { @stop }
-}
-
-fn Yard.is_on_rack(self, wood: Label) -> Bool {
-  claim result == (wood.place is :rack and @stock.is_described_by(wood))
-
-  wood.place is :rack and @stock.label(wood.tag) == wood
-}
-
-fn Yard.is_still_right(self, call: Call) -> Bool {
-  if not @is_on_rack(call.wood) { return false }
-
-  // A mark is worked out for one blade. An earlier release's save doesn't say whether that has
-  // changed, but the mark may show it.
-  if call.action is :trim(trim)
-      and (@has_new_blade or not @stock.has_flaw_near(call.wood.tag, trim.mark, @saw.kerf)) {
-    return false
-  }
-
-  match call.goal() {
-    some((line, span)) => @may_give(call.wood, span, line, @reach_ahead_of(line))
-    none => not @is_worth_racking(call.wood, @queue.wants())
-  }
-}
-
-fn Yard.wants_without_wood(self) -> List<Want> {
-  claim every line: LineId {
-    (any want in result { want.line == line })
-      == (@queue.is_owed_to(line) and not @has_wood_for(line))
-  }
-
-  claim every want in result { @queue.is_owed(want) }
-
-  reach = Reach.of(@stock.runs())
-  @queue.wants().filter(want => not reach.covers(want.material, want.length))
-}
-
-// Returns the reach by which to judge the orders ahead of this line. It only matters to a customer
-// who agrees to wait, so the rack isn't searched unless there is one.
-fn Yard.reach_ahead_of(self, line: LineId) -> Reach {
-  claim if @queue.has_line(line) { @is_judged_by(line, result) }
-  claim @queue.may_serve(line, result) == @is_in_turn(line)
-
-  is_needed = @queue.has_line(line)
-    and @queue.orders[..line.order - 1].any(order => order.agrees_to_wait and order.is_open())
-  reach = if is_needed { Reach.of(@stock.runs()) } else { Reach.of([]) }
-  prove if is_needed { @has_reach(reach) }
-  proof orders_wait_by_reach(self, reach)
-
-  reach
-}
-
-// Returns whether this span of wood is what the line ordered, and it may be that order's turn.
-fn Yard.may_give(self, wood: Label, span: Span, line: LineId, reach: Reach) -> Bool {
-  @queue.may_serve(line, reach)
-    and @queue.line(line).material == wood.material
-    and @queue.line(line).length == span.length()
-    and @stock.is_clear(wood.tag, span)
-}
-
-// Gives the wood to the line if it may have it. Returns whether that completed the order.
-fn Yard.offer(edit self, tag: Tag, line: LineId, reach: Reach) -> Bool {
-  proved require @stock.part_at(tag)?.place == :rack
-  claim if (old @stock).label(tag) is some(found) {
-    is_due = (old @queue).may_serve(line, reach)
-      and (old @queue).was_ordered(line, found.material, found.length)
-      and misses_flaws(old @stock, tag, 0, found.length)
-    @stock.owner(tag) == if is_due { some(line) } else { none }
-  }
-
-  claim identical(self, old self)
-    or (@stock.label(tag)?.place == :customer(line) and @queue.has_served(line, reach, old @queue))
-  claim @stock.only_moved(tag, old @stock)
-
-  wood = @stock.label(tag) else panic("the wood on the bench has a label")
-  if not @may_give(wood, Span { start: 0, end: wood.length }, line, reach) { return false }
-  @stock.give(tag, line)
-  @queue.serve(line, reach)
-  not @queue.orders[line.order - 1].is_open()
-}
-
-// Scraps wood that isn't a customer's and isn't worth racking. Returns its label either way.
-fn Yard.put_away(edit self, tag: Tag) -> Label {
-  claim identical(@queue, old @queue)
-  claim result.place is :scrap or (old @stock).label(tag) == result
-  claim @stock.label(tag) == result
-  claim if (old @stock).part_at(tag)?.place == :rack {
-    @is_sorted(result)
-  } else {
-    identical(self, old self)
-  }
-
-  claim every other: Tag { @is_useful(other) == (old self).is_useful(other) }
-  claim @stock.only_moved(tag, old @stock)
-
-  wood = @stock.label(tag) else panic("the wood on the bench has a label")
-  if wood.place is not :rack or @is_worth_racking(wood, @queue.wants()) { return wood }
-  @stock.scrap(tag)
-  Label { ..wood, place: :scrap }
-}
-
-fn Yard.is_worth_racking(self, wood: Label, wants: [Want]) -> Bool {
-  proved require @is_on_rack(wood) and @queue.are_all_wants(wants)
-  claim result == @is_useful(wood.tag)
-
-  if @stock.is_whole_board(wood.tag) { return true }
-  clear = @stock.longest_clear(wood.tag)
-  clear >= @saw.min_offcut
-    or wants.any(want => want.material == wood.material and want.length <= clear)
-}
-
-// Returns the saw, and the limit on overtaking.
-fn checked_settings(settings: Settings) -> (Saw, Count) {
-  kerf = Distance.of(settings.kerf) else fail Problem.bad_settings
-  min_offcut = Length.of(settings.min_offcut) else fail Problem.bad_settings
-  max_overtakes = Count.of(settings.max_overtakes) else fail Problem.bad_settings
-  (Saw { kerf, min_offcut }, max_overtakes)
-}
-
-fn checked_length(length: Int) -> Length { Length.of(length) else fail Problem.bad_length }
-
-fn checked_line(line: Line) -> OwedLine {
-  if line.count < 1 { fail Problem.bad_count }
-  OwedLine { material: line.material, length: checked_length(line.length), owed: line.count }
 }
