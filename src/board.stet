@@ -4,7 +4,7 @@
 
 import bytes { Bytes }
 
-import ./span { Distance, Length, Span }
+import ./span { Distance, Length, Span, all_clear_without_flaws }
 
 // The counter's code for a species, grade and cross-section. Only equal codes are interchangeable.
 pub type Material = Int
@@ -131,7 +131,11 @@ pub fn Board.clear_runs(self, number: Int) -> List<Span> {
   }
 
   span = @parts[number].span
-  if @flaws.is_empty() { return [Span { start: 0, end: span.length() }] }
+  if @flaws.is_empty() {
+    proof all_clear_without_flaws(span, @flaws)
+    return [Span { start: 0, end: span.length() }]
+  }
+
   span.clear_runs(@flaws)
     .map(run => Span { start: run.start - span.start, end: run.end - span.start })
 }

@@ -43,7 +43,7 @@ export fn Yard.boards_to_buy(self, material: Material, length: Int) -> Int fails
   }
 
   // More boards can lead the saw to spoil long wood on the rack, so a smaller count may still do.
-  for count in max(fewest, 1)..=@most_worth_trying(material, board, ample) {
+  for count in max(fewest, 1)..=min(@most_worth_trying(material, board, ample), plenty - 1) {
     if @rehearse(material, board, count).is_filled {
       return @just_enough(material, board, count, count)
     }

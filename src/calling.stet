@@ -66,6 +66,10 @@ fn Yard.choose(self) -> Choice? {
     @stock.is_past_flaw(run.wood.tag, run.span.start, @saw.kerf)
   }
 
+  claim if result is some(Choice { want, .. }) {
+    not @is_behind_shortage(want.line.order) or @is_first_with_wood(want.line.order)
+  }
+
   claim if result is none {
     every line: LineId { not (@is_in_turn(line) and @has_wood_for(line)) }
   }
@@ -86,6 +90,9 @@ fn Yard.choose(self) -> Choice? {
 }
 
 inline fn Yard.open_call_for(edit self, choice: Choice) -> Call {
+  proved require choice.want.length <= choice.run.span.length()
+  proved require choice.run.span.end <= choice.run.wood.length
+
   piece = Piece { line: choice.want.line, length: choice.want.length }
   @open_call(choice.run.wood, Action.toward(piece, choice.run.wood, choice.run.span.start))
 }

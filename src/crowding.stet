@@ -34,8 +34,7 @@ fn are_close(first: read Run?, second: read Run?, kerf: Distance) -> Bool {
 }
 
 pub fn Crowding.reset_to(edit self, uncut: Crowding) {
-  @spans.clear()
-  @spans.extend(uncut.spans)
+  if not uncut.spans.is_empty() { self = uncut }
 }
 
 // Returns the crowded runs in the order of their ids.

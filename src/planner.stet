@@ -33,6 +33,22 @@ pub fn choose(saw: Saw, queue: Queue, runs: [Run], reach: Reach, stop: Length?) 
       and want.length <= run.span.length()
   }
 
+  // An order behind a shortage passes nobody who has wood.
+  claim if result is some(Choice { want, .. }) {
+    is_behind_shortage = any line: LineId {
+      line.order < want.line.order
+        and queue.is_owed_to(line)
+        and not queue.orders[line.order - 1].agrees_to_wait
+        and not reach.covers(queue.line(line).material, queue.line(line).length)
+    }
+
+    not is_behind_shortage or every line: LineId {
+      if line.order < want.line.order and queue.is_owed_to(line) {
+        not reach.covers(queue.line(line).material, queue.line(line).length)
+      }
+    }
+  }
+
   claim if result is none {
     every line: LineId {
       if queue.may_serve(line, reach) {

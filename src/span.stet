@@ -34,6 +34,13 @@ pub spec fn misses(flaws: [Span], start: Int, end: Int) -> Bool {
   every flaw in flaws { flaw.end <= start or end <= flaw.start }
 }
 
+pub proof fn all_clear_without_flaws(span: Span, flaws: [Span]) {
+  require flaws.is_empty()
+  claim every length: Length { span.has_clear(flaws, length) == (length <= span.length()) }
+
+  prove misses(flaws, span.start, span.end)
+}
+
 // Returns the stretches of this span that lie between the flaws, in order. The flaws may be in any
 // order, overlap each other, or lie outside the span.
 pub fn Span.clear_runs(self, flaws: [Span]) -> List<Span> {
