@@ -50,7 +50,8 @@ pub data Outcome {
   front: Label?,
   // The wood on the far side of the blade.
   rest: Label?,
-  // Whether `front` is the last piece that its order was waiting for.
+  // Whether `front` is the last piece that its order was owed. An order that still has a line on
+  // back order isn't complete.
   completes_order: Bool,
 }
 
@@ -64,6 +65,8 @@ pub table Problem | description: Str {
   unknown_board   | "there is no such board"
   unknown_tag     | "no wood has that tag now"
   unknown_order   | "there is no such order"
+  // The order is complete or canceled. The name is kept for C callers, though an order that isn't
+  // waiting because its lines are all on back order is still open, and doesn't get this.
   not_waiting     | "that order is already complete or canceled"
   closed_call     | "that call is not open"
   bad_save        | "that is not a saved yard, or it has been damaged"
@@ -330,16 +333,11 @@ export fn Yard.next(edit self) -> Next {
   // `finish` would accept this call.
   claim if result is :call(call) { @open_calls.last() == call and @is_on_rack(call.wood) }
 
-  // A piece is only called for if it's owed, it may be its turn, and the wood is racked and clear.
-  claim if result is :call(call) and call.goal() is some((line, span)) {
-    @is_on_rack(call.wood)
-      and @is_in_turn(line)
-      and @queue.was_ordered(line, call.wood.material, span.length())
-      and @stock.is_clear(call.wood.tag, span)
-  }
+  // The piece lies within the wood.
+  claim if result is :call(call) and call.goal() is some((_, span)) { span.end <= call.wood.length }
 
-  // **No call asks for a piece that includes a flaw,** or that isn't due. This doesn't rely on the
-  // code's own tests.
+  // **No call asks for a piece that includes a flaw,** or that isn't owed and in turn. This
+  // doesn't rely on the code's own tests.
   claim if result is :call(call) {
     match call.action {
       :cut(piece) | :hand_over(piece) => @is_due(piece, call.wood, 0)
