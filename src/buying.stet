@@ -58,10 +58,10 @@ export fn Yard.boards_to_buy(self, material: Material, length: Int) -> Int fails
 // The number of boards sways the saw's choices in just two ways.
 // 1. A forecast can run out of them. With more than `ample` ever wanted, none does, so each
 //    forecast comes out as it did with plenty.
-// 2. Once each waiting piece has a board or an offcut to itself, `reserve` keeps it so. Fewer
-//    boards can only put that moment off, so until plenty reached it, the calls are the same. From
-//    then on, plenty cut every waiting piece. So the piece that it left uncut had already lost all
-//    of its wood, and has lost it with fewer boards too.
+// 2. `reserve` only acts once every piece that has any wood can have a board or an offcut to
+//    itself. Fewer boards can't bring that moment sooner, so up to where plenty reached it, the
+//    calls are the same. From there on, `reserve` gets all of those pieces cut. So the piece that
+//    plenty left uncut had no wood by then, and has none with fewer boards either.
 fn Yard.most_worth_trying(self, material: Material, board: Length, ample: Verdict) -> Int {
   racked = @stock.rack().count(wood => @is_whole_board_of(material, board, wood))
   ample.boards_wanted - racked

@@ -5,10 +5,10 @@ import ./board { LineId }
 import ./forecast { Forecast, best_of, try_ways }
 import ./queue { Queue, Want }
 import ./reach { Reach, has_wood }
-import ./span { Distance, Length, Span }
+import ./span { Length }
 import ./stock { Run, are_in_order }
 import ./supply { Saw, Supply }
-import ./way { Way, Ways, is_way_for }
+import ./way { Ways, is_way_for }
 
 // How many waiting pieces of a material are looked at when its wood is chosen. This bounds the time
 // that a call takes, and not the queue.
@@ -83,6 +83,7 @@ pub fn choose(saw: Saw, queue: Queue, runs: [Run], reach: Reach, stop: Length?) 
   last_order = last_to_go_ahead(queue, reach, owed, first)
   at_stop = keeping_stop(queue, reach, cuttable, stop, last_order)
 
+  // Two lines that would save moving the stop are tried before the one that's first in the queue.
   var forecasts = List<Forecast>()
   for candidate in [at_stop, least_shared(cuttable, first.line.order), first] {
     want = candidate else continue
