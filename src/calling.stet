@@ -82,6 +82,8 @@ fn Yard.choose(self) -> Choice? {
   reach = Reach.of(runs)
   prove @has_reach(reach)
   proof orders_wait_by_reach(self, reach)
+
+  // The planner asks the queue whose turn it may be, and that's the same as going by the records.
   prove every line: LineId { @queue.may_serve(line, reach) == @is_in_turn(line) } by {
     turn_by_reach(self, line, reach)
   }

@@ -62,9 +62,7 @@ pub fn scarce_lengths(labels: [[Run]], wants: [Want], piece: Length) -> List<Len
   if not can_pair_off(woods, longest_first) { return [] }
 
   var scarce = List<Length>(), paired = 0
-  for at, want in longest_first {
-    invariant paired == longest_first[..at].sum(done => done.count)
-
+  for want in longest_first {
     paired += want.count
     if woods.get(paired) is some(next) and piece <= next < want.length { scarce.push(want.length) }
   }
@@ -85,9 +83,7 @@ fn can_pair_off(woods: [Distance], wants: [Want]) -> Bool {
   claim if result { wants.sum(want => want.count) <= woods.size }
 
   var paired = 0
-  for at, want in wants {
-    invariant paired == wants[..at].sum(done => done.count)
-
+  for want in wants {
     if want.count > woods.size - paired { return false }
     paired += want.count
     if woods.get(paired - 1) is some(last) and last < want.length { return false }

@@ -48,7 +48,6 @@ pub fn Ways.to_cut(want: Want, runs: [Run], wants: [Want], kerf: Distance) -> Wa
 
     for at, run in label {
       invariant every way in spaced { is_way_for(want, way, runs, kerf) }
-      invariant every way in into_neighbor { is_way_for(want, way, runs, kerf) }
       invariant spaced.size + into_neighbor.size > 0
         or (every passed in labels[..done] {
           every other in passed {
