@@ -1,25 +1,83 @@
 # Saw Counter Cut Caller
 
-A library for a lumberyard counter's C program. The program keeps the screen and the label printer,
-and reports wood, orders, finished cuts and flaws. The library looks across the waiting orders,
-picks a board or a saved offcut, calls one cut at a time, and says which remainders to rack or
-scrap. When a split turns up, it revises the call. It also keeps back orders, and says what to buy.
+This is a library for the C program at a lumberyard's counter, where customers order boards cut to
+length. It looks across the waiting orders, picks a board or a saved offcut, and tells the sawyer
+one cut at a time. It also says which remainders to keep, revises the cuts when a split turns up,
+keeps back orders, and says what to buy. Your program keeps the screen and the label printer, and
+reports the wood, the orders, the finished cuts and the flaws.
+
+Three words come up throughout:
+- **The stop** is the block on the saw that the wood is pushed against, which sets the length of a
+  cut. Moving it takes time, so the library tries to leave it where it is.
+- **A line** is one item of an order. It asks for some number of pieces of one material and length.
+- **A trim** is a cut to a pencil mark that takes off a flaw, so that a piece can be cut from the
+  clear wood behind it. It doesn't move the stop.
 
 ## Try it
+
+From the top of this folder, build the library and [counter.c](hosts/c/counter.c), a small caller
+that reads typed commands.
 
 ```sh
 stet build --lib c saw.stet -o dist/c
 cc -iquote dist/c hosts/c/counter.c dist/c/saw_rt.c dist/c/libsaw.a -pthread -o dist/counter
-dist/counter < hosts/c/morning.txt
 ```
 
-[counter.c](hosts/c/counter.c) is a small caller that reads typed commands, and
-[morning.expected](hosts/c/morning.expected) is what it prints for that morning.
-[afternoon.txt](hosts/c/afternoon.txt) has a back order and a purchase, and
-[saturday.txt](hosts/c/saturday.txt) changes the settings. To ship the library, write `release` in
-place of `build`.
+Then give it an order. Its blade is 3 mm wide, and it keeps offcuts of 300 mm or more.
+
+```sh
+dist/counter <<END
+# A 2400 mm board of material 1 comes in, and a customer wants two pieces of 900 mm.
+board 1 2400
+order 1 900 2
+# The sawyer makes the first cut, and finds a split from 80 to 200 mm along what's left.
+done 1
+flaw 1 3 80 200
+# They follow the revised calls, and we ask where the board went.
+done 3
+done 4
+ledger 1
+END
+```
+
+It prints this:
+
+```text
+  Label: board 1 part 1 (2400 mm of material 1) to the rack
+  Order 1 is placed
+Call 1: set the stop to 900 and cut board 1 part 1 (2400 mm of material 1)
+  Label: board 1 part 2 (900 mm of material 1) to order 1
+  Label: board 1 part 3 (1497 mm of material 1) to the rack
+Call 2: keep the stop at 900 and cut board 1 part 3 (1497 mm of material 1)
+  Label: board 1 part 3 (1497 mm of material 1) to the rack
+Call 3: trim the first 200 mm, blade included, off board 1 part 3 (1497 mm of material 1)
+  Label: board 1 part 4 (197 mm of material 1) to scrap
+  Label: board 1 part 5 (1297 mm of material 1) to the rack
+Call 4: keep the stop at 900 and cut board 1 part 5 (1297 mm of material 1)
+  Label: board 1 part 6 (900 mm of material 1) to order 1
+  Label: board 1 part 7 (394 mm of material 1) to the rack
+  Order 1 is ready
+  2400 mm = 1800 pieces + 9 blade + 197 scrap + 394 remainder
+```
+
+Type `help` to see its other commands. [hosts/c](hosts/c) has three longer days to try. To ship the
+library, write `release` in place of `build`.
+
+## More words used here
+
+- **A call** is one numbered job for the sawyer. It's a cut, a trim, a hand-over of wood that's
+  already the right length, or a discard of an offcut that nobody needs. A call stands until a
+  report or a change of settings makes it wrong, and is then revised.
+- **The rack** holds the boards and offcuts that can still be cut. Each has a printed label, whose
+  **tag** is its board and part number.
+- **The limit** is how many pieces may go to later orders while an order waits. Each such piece
+  overtakes the order, and adds one to its count.
+- **A shortage** is a waiting line for which no wood on the rack would give even one piece.
 
 ## Call it from C
+
+Your program reports what happens, asks for the next call, and reports when that's finished. This
+one cuts the same two pieces from a board with no flaw, and prints `1497 left` and `594 left`.
 
 ```c
 #include <inttypes.h>
@@ -42,7 +100,7 @@ int main(void) {
     // Show next.call here, and wait until the sawyer has done it.
     saw_OutcomeOrProblem done = saw_Yard_finish(yard, next.call.number);
     if (done.kind != saw_OutcomeOrProblem_ok) return 1;
-    if (done.ok.rest.is_some) printf("%" PRId64 " left\n", done.ok.rest.value.length);  // 1497, 594
+    if (done.ok.rest.is_some) printf("%" PRId64 " left\n", done.ok.rest.value.length);
   }
   saw_drop_Yard(yard);
 }
@@ -68,6 +126,8 @@ dist/c/saw.h has the details.
   the labeled end.** A cut gives both halves new labels, and the old tag is then refused.
 - **Save after `next`, and before you show its call.** `next` changes the yard, so an older save
   doesn't have that call, and may give its number to a different cut.
+- Saves from earlier releases restore, and any order in one from before back orders has no agreement
+  to wait. But you can't always go back, since an earlier release may refuse a newer save.
 - A bad number or an unknown id comes back as a `saw_Problem`. Running out of memory aborts.
 - Free a yard, an order or a list with its `saw_drop_…`. Use a yard from one thread at a time.
 
@@ -110,6 +170,9 @@ again. So can a call that's asked for in the meantime. The small caller asks for
 command, so there, record the agreements first, then ask with `buy`, and take the delivery in with
 one `boards` command.
 
+**Buy one material at a time.** If you ask about two and take both deliveries in together, a piece
+can be left uncut, because each delivery can change the order of the other's cuts.
+
 It refuses a length below 1 (`bad_length`), asking while over 2,000 pieces are owed in all materials
 (`too_many_pieces`), and a board of which no number would do (`board_too_short`). The count is for
 the saw's own calls, and a cleverer plan might need fewer. Very rarely, extra boards lead the saw to
@@ -117,7 +180,8 @@ spoil a long length on the rack, so take in just the count that it gives.
 
 It rehearses the calls on a copy of the yard. With 1,000 boards racked and 200 pieces owed, all of
 3,600 drawn yards were answered within a second, and most within 0.1 s. With 2,000 pieces owed it
-takes seconds, and can take half a minute.
+takes seconds, and can take half a minute. **It's slower on a rack with many flaws.** With 1,000
+boards that had 10 to 20 flaws each, and 200 pieces owed, it took up to 2.4 s.
 
 **The "too short" refusal is exact, even where that takes over a second.** Very rarely, a few boards
 work where plenty don't, so it may have to rehearse each count. With 200 pieces owed that can take
@@ -142,7 +206,8 @@ materials, and splits in one board in three, it sells over 91% against under 83%
 third as many offcuts, and moves the stop at least 5% less.
 
 A call takes about 2 ms with 10,000 boards and 1,000 orders, and 50 ms with 200,000 boards on the
-rack. Records of used boards and old orders are never dropped, so time and memory grow with them.
+rack. Records of used boards and old orders are never dropped, since a piece may come back at any
+time, so time and memory grow with them.
 
 ## When a customer can still go without
 
@@ -166,6 +231,9 @@ rack. Records of used boards and old orders are never dropped, so time and memor
 
 ## What's proved, and what's tested
 
+To check the proofs, run `stet prove --thorough`. To run the tests, including the example at the
+top, run `stet test --thorough --scripts`.
+
 These are proved, whatever is reported and in whatever order.
 
 **Wood**
@@ -176,7 +244,8 @@ These are proved, whatever is reported and in whatever order.
 - Each label says what the records do.
 - Wood is labeled for the rack if it's a whole board, or has a clear stretch that's at least
   `min_offcut` or would do for a piece that's owed. Only other wood is labeled scrap, or gets a
-  discard call. But a discard that's reported done scraps its wood, even if it's wanted by then.
+  discard call, which comes once there's nothing to cut. But a discard that's reported done scraps
+  its wood, even if it's wanted by then.
 
 **Flaws**
 - No customer's piece includes a reported flaw, and no call asks for a piece that would.
@@ -226,11 +295,10 @@ which passes as soon as each piece that's still owed has its own board or offcut
 
 These are only tested, by examples, by random days against a model that really cuts its wood up, and
 from C:
-- The choice of wood and of order, including the seasons' figures.
+- The wood and the order of cuts are chosen as "How it chooses" says, with the seasons' figures.
 - Buying what `boards_to_buy` says fills the lines whatever becomes of the call on the screen, and
   one board fewer doesn't always. A board is too short only if no count would do, and asking is
   refused from 2,001 pieces.
-- Where nobody agrees to wait, the calls are those that the tests from before back orders expect.
 - If the rack has a separate board or offcut for each waiting piece of a material, it still has
   after any new call, and all of them get cut.
 - Back orders are listed by order number and then line.
@@ -244,14 +312,27 @@ from C:
 - A call stands until a report or a change of settings makes it wrong.
 - `needs_wood` names the line that's holding up the saw.
 - A tag is refused for good once its wood is cut.
-- The saves kept in [tests/saves](tests/saves), from the first release on, restore and carry on. A
-  release from before trims were worked out afresh refuses a newer save.
+- The saves kept in [tests/saves](tests/saves), from the first release on, restore and carry on.
 - A damaged save is refused, and so is one with a right checksum that fails the checks below.
 
 At run time, `restore` checks a checksum, and that each board adds up with no overlap, each
 customer's piece is clear and as ordered, and no recorded tag or open call has a number that's still
 to be given out. It can't check how many pieces an order is owed, since the count that was ordered
-isn't saved, or how often it was overtaken, since the limit may have been higher then. Five internal
-assumptions, marked by `panic` in the source, are also checked, as are six counters for overflow. Any
-of those would abort the program if it broke, and a save that's forged with a counter at its limit
-could break one.
+isn't saved, or how often it was overtaken, since the limit may have been higher then. So it catches
+damage, but not every save that's edited on purpose and given a right checksum.
+
+Five internal assumptions, marked by `panic` in the source, are also checked at run time, as are
+five counters for overflow. Any of those would abort the program if it broke, and a save that's
+forged with a counter at its limit could break one.
+
+## Finding your way in the source
+
+[saw.stet](saw.stet) has the interface and its promises, and [NOTES.md](NOTES.md) has the finer
+rules. To see how a call is chosen, read [calling.stet](src/calling.stet), then
+[planner.stet](src/planner.stet) for the piece, and [forecast.stet](src/forecast.stet) for its wood.
+What to buy is in [buying.stet](src/buying.stet) and [rehearsal.stet](src/rehearsal.stet). The tests
+have a file for each subject in [tests](tests).
+
+The claims' spec functions, the model in tests/model.tests, the season's sawyer by hand and the raw
+records in tests/forged.tests look like copies of the code that they check. Keep them apart from it,
+or one slip would change both.

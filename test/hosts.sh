@@ -18,6 +18,12 @@ for day in morning afternoon saturday; do
   diff "hosts/c/$day.expected" "dist/$day.out"
 done
 
+# README.md's example is its second block of code, and the third is what that prints.
+readme_block() { awk -v nth="$1" '/^```/ { fences++; next } fences == 2 * nth - 1' README.md; }
+readme_block 2 | sh > dist/readme.out
+readme_block 3 | diff - dist/readme.out
+test -s dist/readme.out
+
 compile large_test
 dist/large_test 10000 1000
 
