@@ -15,13 +15,13 @@ import crc
 import ./src/board { Ledger, LineId, Material }
 import ./src/call { Action, Call, Piece }
 import ./src/estimate
+import ./src/forecast { Saw }
 import ./src/planner { Choice }
 import ./src/queue { Count, Order, OwedLine, Queue, Want }
 import ./src/reach { Reach }
 import ./src/reserve
 import ./src/span { Distance, Length, Span }
 import ./src/stock { Label, Stock, Tag }
-import ./src/supply { Saw }
 
 // Every length is in one unit of your choosing, such as millimeters or 32nds of an inch.
 pub data Settings {

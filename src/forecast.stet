@@ -9,6 +9,9 @@ import ./way { Way }
 // How many different offcuts are tried for a piece, and how many different whole boards.
 const stretches_to_try = 16
 
+// A yard saves this, and saved/ knows it by this module's name.
+pub data Saw { kerf: Distance, min_offcut: Length }
+
 // What's expected to follow from cutting a piece in this way.
 pub data Forecast {
   way: Way,

@@ -2,12 +2,12 @@
 // none to repair when a customer arrives or a split turns up.
 
 import ./board { LineId }
-import ./forecast { Forecast, best_of, try_ways }
+import ./forecast { Forecast, Saw, best_of, try_ways }
 import ./queue { Queue, Want }
 import ./reach { Reach, has_wood }
 import ./span { Length }
 import ./stock { Run, are_in_order }
-import ./supply { Saw, Supply }
+import ./supply { Supply }
 import ./way { Ways, is_way_for }
 
 // How many waiting pieces of a material are looked at when its wood is chosen. This bounds the time

@@ -2,14 +2,13 @@
 
 import ./board { Material }
 import ./crowding { Crowding, is_crowded }
+import ./forecast { Saw }
 import ./span { Distance, Length }
 import ./stock { Run }
 import ./stretch { Kind, Pile, Stretch }
 
 // An offcut may never find a buyer, so it counts for less than the same length of whole board.
 const offcut_discount = 0.5
-
-pub data Saw { kerf: Distance, min_offcut: Length }
 
 // How a forecast picks the wood for the pieces after the first.
 pub type Habit =
