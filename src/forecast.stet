@@ -76,6 +76,7 @@ fn play_out(
   claim result.way == way
 
   var forecast = Forecast { way, habit }
+  forecast.boards_opened.reserve(waiting.size)
   first = supply.take_run(way.run)
   forecast.add_cut(first, supply.cut(first, way.margin, waiting[chosen]))
   for at, piece in waiting {
